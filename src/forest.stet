@@ -1,0 +1,113 @@
+// The trees, the places in them where she can be, and where those places are under a weight.
+import ./wood { Thickness }
+
+// She moves sideways in paces, and along a trunk in rungs. These are their sizes in centimeters.
+pub const pace = 40
+pub const rung = 60
+
+// In centimeters, from the forest's left edge and up from its floor.
+pub data Point { x: Int, y: Int }
+
+pub table Side | sign: Int {
+  left         | -1
+  right        | 1
+}
+
+// A tree's `column` is in paces from the forest's left edge.
+pub data Tree { column: Int, rungs: Int }
+
+pub data Branch {
+  tree: Size,
+  // The rung where it leaves the trunk.
+  fork: Int,
+  side: Side,
+  paces: Size,
+  // Centimeters gained in each pace, with no weight on it.
+  rise: Int,
+  thickness: Thickness,
+}
+
+pub type Place = floor(column: Int) | trunk(tree: Size, level: Int) | branch(id: Size, paces: Size)
+
+// A bunch of leaves that are good to eat.
+pub data Sprig { place: Place, leaves: Size }
+
+pub data Load { place: Place, grams: Size }
+
+pub data Forest {
+  // The floor runs from column 0 to this one.
+  last_column: Int,
+  trees: List<Tree>,
+  branches: List<Branch>,
+  // What grows each night, where its branch still stands.
+  sprigs: List<Sprig>,
+  // The tree in whose crown she roosts.
+  home: Size,
+  // The branches that have broken off.
+  snapped: List<Size> = [],
+}
+
+pub fn Forest.roost(self) -> Place { :trunk(@home, @trees[@home].rungs) }
+
+// The foot of a trunk is part of the floor.
+pub fn Forest.trunk_place(self, tree: Size, level: Int) -> Place {
+  if level == 0 { :floor(@trees[tree].column) } else { :trunk(tree, level) }
+}
+
+pub fn Forest.tree_at(self, column: Int) -> Size? {
+  @trees.find_where(tree => tree.column == column)
+}
+
+pub fn Forest.branch_at(self, tree: Size, level: Int, side: Side) -> Size? {
+  id = try @branches.find_where(
+    branch => branch.tree == tree and branch.fork == level and branch.side == side
+  )
+  if @snapped.has(id) { none } else { id }
+}
+
+pub fn Forest.column(self, place: Place) -> Int {
+  match place {
+    :floor(column) => column
+    :trunk(tree, _) => @trees[tree].column
+    :branch(id, paces) => @trees[@branches[id].tree].column + @branches[id].side.sign * paces
+  }
+}
+
+// How far out along a branch a column is. The answer may be behind the trunk, or beyond the tip.
+pub fn Forest.paces_out(self, id: Size, column: Int) -> Int {
+  (column - @trees[@branches[id].tree].column) * @branches[id].side.sign
+}
+
+pub fn Forest.resting_height(self, place: Place) -> Int {
+  match place {
+    :floor(_) => 0
+    :trunk(_, level) => level * rung
+    :branch(id, paces) => @branches[id].fork * rung + @branches[id].rise * paces
+  }
+}
+
+// A load bends only the branch that it's on.
+pub fn Forest.sag(self, place: Place, load: Load) -> Int {
+  if place is :branch(id, paces) and load.place is :branch(loaded, load_at) and id == loaded {
+    wood.sag(@branches[id].thickness, load.grams, load_at, paces)
+  } else {
+    0
+  }
+}
+
+pub fn Forest.position(self, place: Place, load: Load) -> Point {
+  Point { x: @column(place) * pace, y: @resting_height(place) - @sag(place, load) }
+}
+
+pub fn Forest.supports(self, load: Load) -> Bool {
+  :branch(id, paces) = load.place else return true
+  not @snapped.has(id) and wood.bears(@branches[id].thickness, load.grams, paces)
+}
+
+// This is only here for its claim, which covers all the heights that she stands at or lands on.
+pub fn more_weight_lifts_nothing(forest: Forest, place: Place, load: Load, extra: Size) -> Bool {
+  claim result
+
+  heavier = Load { ..load, grams: load.grams + extra }
+  forest.position(place, heavier).y <= forest.position(place, load).y
+}

@@ -1,0 +1,16 @@
+import ./samples { across, stout, thin, two_trees }
+
+test "a load bends its own branch, and nothing else" {
+  load = Load { place: :branch(thin, 8), grams: 8000 }
+  expect two_trees().position(:branch(thin, 8), load) == Point { x: 720, y: 600 }
+  expect two_trees().position(:branch(stout, 8), load) == Point { x: 720, y: 400 }
+  expect two_trees().position(:branch(across, 7), load) == Point { x: 880, y: 720 }
+  expect two_trees().position(:trunk(0, 12), load) == Point { x: 400, y: 720 }
+}
+
+test "a branch that has snapped can't be found or stood on" {
+  load = Load { place: :branch(thin, 1), grams: 8000 }
+  expect two_trees().branch_at(0, 12, :right) == thin and two_trees().supports(load)
+  broken = Forest { ..two_trees(), snapped: [thin] }
+  expect broken.branch_at(0, 12, :right) is none and not broken.supports(load)
+}
