@@ -1,0 +1,98 @@
+// Jumps and falls: the arc that she follows, and what catches her.
+import ./forest { Forest, Load, Place, Point, Side, pace, rung }
+
+// From the lowest aim to the steepest. Speeds are in centimeters per tick.
+pub table Jump | forward: Int | upward: Int | energy: Size {
+  drop         | 0            | 0           | 0
+  hop          | 5            | 11          | 3
+  dive         | 13           | 6           | 4
+  leap         | 9            | 16          | 6
+  vault        | 5            | 21          | 9
+  spring       | 0            | 24          | 11
+}
+
+// What each tick takes off her upward speed.
+const gravity = 1
+
+pub data Flight {
+  // Where her feet are at each tick, until she touches down.
+  arc: List<Point> = [],
+  // The branches that give way under her.
+  snapped: List<Size> = [],
+  landing: Place,
+}
+
+// She ends up on something that bears her, and that didn't break on the way.
+pub spec fn lands_safely(woods: Forest, flight: Flight, grams: Size) -> Bool {
+  woods.supports(Load { place: flight.landing, grams })
+    and not (flight.landing is :branch(id, _) and flight.snapped.has(id))
+}
+
+pub fn jump(woods: Forest, load: Load, kind: Jump, facing: Side) -> Flight {
+  claim lands_safely(woods, result, load.grams)
+
+  var start = woods.position(load.place, load)
+
+  // To drop, she lets go from underneath, so that her own branch doesn't catch her.
+  if kind == :drop { start.y -= 1 }
+  fly(woods, load, start, Point { x: kind.forward * facing.sign, y: kind.upward }, [])
+}
+
+// The fall after branch `id` gives way under the load.
+pub fn fall(woods: Forest, load: Load, id: Size) -> Flight {
+  claim lands_safely(woods, result, load.grams)
+
+  fly(woods, load, woods.position(load.place, load), Point { x: 0, y: 0 }, [id])
+}
+
+// Branches catch her where they were when she took off, which is where the player saw them.
+fn fly(woods: Forest, load: Load, start: Point, speed: Point, already_snapped: [Size]) -> Flight {
+  claim lands_safely(woods, result, load.grams)
+
+  var arc = List<Point>(), snapped = copy already_snapped, from = start, upward = speed.y
+  loop {
+    arc.push(from)
+
+    // The thicket at each edge of the forest stops her, and she slides down it.
+    to = Point { x: (from.x + speed.x).clamp(0, woods.last_column * pace), y: from.y + upward }
+    column = nearest_column(to)
+    for id in branches_crossed(woods, load, from, to) {
+      if snapped.has(id) { continue }
+      place = Place.branch(id, woods.paces_out(id, column))
+      if woods.supports(Load { ..load, place }) { return Flight { arc, snapped, landing: place } }
+      snapped.push(id)
+    }
+
+    if to.y <= 0 { return Flight { arc, snapped, landing: :floor(column) } }
+    if trunk_reached(woods, from, to) is some(landing) { return Flight { arc, snapped, landing } }
+    from = to
+    upward -= gravity
+  }
+}
+
+fn nearest_column(point: Point) -> Int { (point.x + pace / 2) / pace }
+
+// The branches that she comes down on in one tick, highest first. She passes those that she meets
+// from below.
+fn branches_crossed(woods: Forest, load: Load, from: Point, to: Point) -> List<Size> {
+  var crossed = List<(Size, Int)>()
+  for id, branch in woods.branches {
+    paces = woods.paces_out(id, nearest_column(to))
+    if not 1 <= paces <= branch.paces or woods.snapped.has(id) { continue }
+
+    // A branch slopes, so each end of the tick is compared with the height in its own column.
+    height_before = woods.position(:branch(id, woods.paces_out(id, nearest_column(from))), load).y
+    height = woods.position(:branch(id, paces), load).y
+    if from.y >= height_before and to.y < height { crossed.push((id, height)) }
+  }
+
+  crossed.sorted_by(((_, height)) => -height).map(((id, _)) => id)
+}
+
+// She grabs a trunk as she enters its column, at the rung below her.
+fn trunk_reached(woods: Forest, from: Point, to: Point) -> Place? {
+  if nearest_column(from) == nearest_column(to) { return none }
+  tree = try woods.tree_at(nearest_column(to))
+  level = to.y / rung
+  if level <= woods.trees[tree].rungs { woods.trunk_place(tree, level) } else { none }
+}

@@ -1,0 +1,92 @@
+import ./grow
+import ./samples { across, stout, thin, two_trees }
+
+fn landing(place: Place, grams: Size, kind: Jump) -> Place {
+  jump(two_trees(), Load { place, grams }, kind, :right).landing
+}
+
+test "one more step outward brings the next tree within a leap" {
+  expect landing(:branch(thin, 4), 8000, :leap) == :floor(27)
+  expect landing(:branch(thin, 5), 8000, :leap) == :branch(across, 7)
+}
+
+test "a branch that's too weak gives way, and she falls on past it" {
+  flown = jump(two_trees(), Load { place: :branch(thin, 5), grams: 9000 }, :leap, :right)
+  expect flown.snapped == [across] and flown.landing == :floor(28)
+}
+
+// The branches that she can land on with one jump.
+fn branches_in_reach(woods: Forest, load: Load) -> Set<Size> {
+  var reached = Set<Size>()
+  for kind in Jump.all {
+    for facing in Side.all {
+      flown = jump(woods, load, kind, facing)
+      if flown.landing is :branch(id, _) { reached.add(id) }
+    }
+  }
+
+  reached
+}
+
+test "sag alone closes some gaps and opens others" {
+  woods = grow.from_seed(each(1..6))
+  var closed = 0, opened = 0
+  for id, branch in woods.branches {
+    // Nothing else can break, so that any difference comes from this branch's sag.
+    var strong = copy woods
+    for edit other in strong.branches { other.thickness = 90 }
+    strong.branches[id] = branch
+    for paces in 1..=branch.paces {
+      heavy = Load { place: :branch(id, paces), grams: 10_000 }
+      if not strong.supports(heavy) { break }
+      when_light = branches_in_reach(strong, Load { ..heavy, grams: 7500 })
+      when_heavy = branches_in_reach(strong, heavy)
+      closed += when_light.count(other => other != id and not when_heavy.has(other))
+      opened += when_heavy.count(other => other != id and not when_light.has(other))
+    }
+  }
+
+  expect closed > 0 and opened > 0
+}
+
+test "a drop lands on whatever is next below" {
+  expect landing(:branch(thin, 5), 8000, :drop) == :branch(stout, 5)
+  expect landing(:branch(stout, 5), 8000, :drop) == :floor(15)
+  expect landing(:trunk(0, 12), 8000, :drop) == :floor(10)
+}
+
+test "a spring comes back to where it began, or passes up through a branch and lands on it" {
+  expect landing(:branch(thin, 8), 8000, :spring) == :branch(thin, 8)
+  var woods = two_trees()
+  woods.branches[stout].fork = 8
+  expect jump(woods, Load { place: :branch(stout, 2), grams: 8000 }, :spring, :right).landing
+    == :branch(thin, 2)
+}
+
+test "the forest's edge stops a jump" { expect landing(:floor(39), 8000, :leap) == :floor(40) }
+
+test "no jump is fast enough to skip a column" { expect Jump.all.all(kind => kind.forward < pace) }
+
+test "a jump lands on a real place, within a tick of its arc's end" (
+  seed: Int,
+  choice: u8,
+  kind: Jump,
+  facing: Side,
+) {
+  woods = grow.from_seed(seed)
+  id = choice % woods.branches.size
+  for paces in 1..=woods.branches[id].paces {
+    load = Load { place: :branch(id, paces), grams: 9000 }
+    if not woods.supports(load) { break }
+    flown = jump(woods, load, kind, facing)
+    last = flown.arc[flown.arc.size - 1]
+    spot = woods.position(flown.landing, load)
+    last_speed = (kind.upward - flown.arc.size).abs()
+    expect (last.x - spot.x).abs() <= pace and (last.y - spot.y).abs() <= rung + last_speed
+    expect match flown.landing {
+      :floor(column) => 0 <= column <= woods.last_column
+      :trunk(tree, level) => 1 <= level <= woods.trees[tree].rungs
+      :branch(caught, at) => 1 <= at <= woods.branches[caught].paces
+    }
+  }
+}
