@@ -1,0 +1,60 @@
+// Plans a move from one place to another. Nothing here changes the game, so a plan is also a
+// preview.
+import ./flight { Flight, Jump }
+import ./forest { Forest, Load, Place, Side }
+
+pub const step_energy = 1
+pub const climb_energy = 4
+
+// A step or a climb is a flight with no arc.
+pub data Move { flight: Flight, energy: Size }
+
+pub fn Move.breaks_a_branch(self) -> Bool { not @flight.snapped.is_empty() }
+
+// Returns none if there's nothing to step onto.
+pub fn step(woods: Forest, load: Load, side: Side) -> Move? {
+  claim if result is some(planned) { flight.lands_safely(woods, planned.flight, load.grams) }
+
+  next = Load { ..load, place: try place_beside(woods, load.place, side) }
+  if next.place is :branch(id, _) and not woods.supports(next) {
+    return Move { flight: flight.fall(woods, next, id), energy: step_energy }
+  }
+
+  Move { flight: Flight { landing: next.place }, energy: step_energy }
+}
+
+fn place_beside(woods: Forest, place: Place, side: Side) -> Place? {
+  match place {
+    :floor(column) if 0 <= column + side.sign <= woods.last_column => :floor(column + side.sign)
+    :floor(_) => none
+    :trunk(tree, level) => :branch(try woods.branch_at(tree, level, side), 1)
+    :branch(id, paces) => {
+      branch = woods.branches[id]
+      next = if side == branch.side { paces + 1 } else { paces - 1 }
+      if next > branch.paces { return none }
+      if next == 0 { :trunk(branch.tree, branch.fork) } else { :branch(id, next) }
+    }
+  }
+}
+
+// Returns none if there's no trunk above her.
+pub fn climb(woods: Forest, place: Place) -> Move? {
+  (tree, level) = match place {
+    :floor(column) => (try woods.tree_at(column), 0)
+    :trunk(tree, level) => (tree, level)
+    :branch(_, _) => return none
+  }
+
+  if level == woods.trees[tree].rungs { return none }
+  Move { flight: Flight { landing: :trunk(tree, level + 1) }, energy: climb_energy }
+}
+
+// Returns none unless she's on a trunk.
+pub fn descend(woods: Forest, place: Place) -> Move? {
+  :trunk(tree, level) = place else return none
+  Move { flight: Flight { landing: woods.trunk_place(tree, level - 1) }, energy: step_energy }
+}
+
+pub fn jump(woods: Forest, load: Load, kind: Jump, facing: Side) -> Move {
+  Move { flight: flight.jump(woods, load, kind, facing), energy: kind.energy }
+}

@@ -1,0 +1,50 @@
+import ./grow
+import ./samples { stout, thin, two_trees }
+
+fn step_to(place: Place, side: Side) -> Place? {
+  step(two_trees(), Load { place, grams: 8000 }, side)?.flight.landing
+}
+
+test "she steps between a trunk and its branch, but not off into the air" {
+  expect step_to(:trunk(0, 12), :right) == :branch(thin, 1)
+  expect step_to(:branch(thin, 1), :left) == :trunk(0, 12)
+  expect step_to(:trunk(0, 12), :left) is none and step_to(:trunk(0, 11), :right) is none
+  expect step_to(:branch(stout, 10), :right) is none
+}
+
+test "she walks the floor as far as its edges" {
+  expect step_to(:floor(1), :left) == :floor(0) and step_to(:floor(39), :right) == :floor(40)
+  expect step_to(:floor(0), :left) is none and step_to(:floor(40), :right) is none
+}
+
+test "a step too far is planned as a fall" {
+  planned = step(two_trees(), Load { place: :branch(thin, 8), grams: 8000 }, :right)
+  expect planned is some(fall)
+    and fall.flight.snapped == [thin]
+    and fall.flight.landing == :branch(stout, 9)
+}
+
+test "she climbs a trunk between its foot and its top" {
+  expect climb(two_trees(), :floor(10))
+    == Move { flight: Flight { landing: :trunk(0, 1) }, energy: 4 }
+  expect descend(two_trees(), :trunk(0, 1))
+    == Move { flight: Flight { landing: :floor(10) }, energy: 1 }
+  expect climb(two_trees(), each(:floor(11), :trunk(0, 12), :branch(thin, 1))) is none
+  expect descend(two_trees(), each(:floor(10), :branch(thin, 1))) is none
+}
+
+test "drops are free, and from any branch they end on the floor" (seed: Int, choice: u8) {
+  woods = grow.from_seed(seed)
+  id = choice % woods.branches.size
+  for paces in 1..=woods.branches[id].paces {
+    var load = Load { place: :branch(id, paces), grams: 8000 }
+    if not woods.supports(load) { break }
+    while load.place is not :floor(_) {
+      dropped = jump(woods, load, :drop, :right)
+      landed = Load { ..load, place: dropped.flight.landing }
+      expect dropped.energy == 0
+      expect woods.position(landed.place, landed).y < woods.position(load.place, load).y
+      load = landed
+    }
+  }
+}
