@@ -1,0 +1,46 @@
+import ./samples { across, stout, thin, two_trees }
+
+// A new game, after she has walked this far along the thin branch.
+fn out_on_the_limb(paces: Size) -> Game {
+  var played = Game.new(two_trees())
+  for _ in 0..paces { played.act(:walk(:right)) }
+  played
+}
+
+test "a jump lands where its preview showed, and costs its energy" {
+  var played = out_on_the_limb(5)
+  expect played.preview().flight.landing == :branch(across, 7)
+  played.act(:jump)
+  expect played.place == :branch(across, 7) and played.energy == full_energy - 5 - 6
+}
+
+test "turning around is free, and doesn't move her" {
+  var played = out_on_the_limb(2)
+  played.act(:walk(:left))
+  expect played.place == :branch(thin, 2) and played.energy == full_energy - 2
+  played.act(:walk(:left))
+  expect played.place == :branch(thin, 1)
+}
+
+test "walking on and on stops at the warning, and only going ahead breaks the branch" {
+  var played = out_on_the_limb(30)
+  expect played.place == :branch(thin, 9) and played.energy == full_energy - 9
+  expect played.warning is not none and played.woods.snapped.is_empty()
+  played.act(:go_ahead)
+  expect played.place == :branch(stout, 10) and played.woods.snapped == [thin]
+}
+
+test "any other action withdraws a warning, even one that's refused" {
+  var played = out_on_the_limb(30)
+  expect played.act(:climb) fails :no_trunk
+  expect played.act(:go_ahead) fails :no_warning
+}
+
+test "with no energy she can still drop, but not climb back" {
+  var played = Game { ..Game.new(two_trees()), energy: 0 }
+  expect played.act(:jump) fails :too_tired
+  played.act(:aim(:drop))
+  played.act(:jump)
+  expect played.place == :floor(10)
+  expect played.act(:climb) fails :too_tired
+}
