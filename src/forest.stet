@@ -5,6 +5,9 @@ import ./wood { Thickness }
 pub const pace = 40
 pub const rung = 60
 
+// How many centimeters above or below her feet she can pick leaves.
+const stretch = 90
+
 // In centimeters, from the forest's left edge and up from its floor.
 pub data Point { x: Int, y: Int }
 
@@ -102,6 +105,20 @@ pub fn Forest.position(self, place: Place, load: Load) -> Point {
 pub fn Forest.supports(self, load: Load) -> Bool {
   :branch(id, paces) = load.place else return true
   not @snapped.has(id) and wood.bears(@branches[id].thickness, load.grams, paces)
+}
+
+// A sprig whose branch has snapped lies on the floor below where it grew.
+pub fn Forest.sprig_position(self, sprig: Sprig, load: Load) -> Point {
+  @position(if @is_gone(sprig.place) { :floor(@column(sprig.place)) } else { sprig.place }, load)
+}
+
+pub fn Forest.is_gone(self, place: Place) -> Bool { place is :branch(id, _) and @snapped.has(id) }
+
+// The sprig needn't be on her own branch, so a strong one can lower her to a weak one's leaves.
+pub fn Forest.is_in_reach(self, sprig: Sprig, load: Load) -> Bool {
+  feet = @position(load.place, load)
+  leaves = @sprig_position(sprig, load)
+  (leaves.x - feet.x).abs() <= pace and (leaves.y - feet.y).abs() <= stretch
 }
 
 // This is only here for its claim, which covers all the heights that she stands at or lands on.

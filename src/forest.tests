@@ -14,3 +14,11 @@ test "a branch that has snapped can't be found or stood on" {
   broken = Forest { ..two_trees(), snapped: [thin] }
   expect broken.branch_at(0, 12, :right) is none and not broken.supports(load)
 }
+
+test "sag can lower her to the leaves of another branch" {
+  var woods = two_trees()
+  woods.branches[stout].fork = 8
+  sprig = Sprig { place: :branch(stout, 9), leaves: 1 }
+  expect not woods.is_in_reach(sprig, Load { place: :branch(thin, 8), grams: 6500 })
+  expect woods.is_in_reach(sprig, Load { place: :branch(thin, 8), grams: 8000 })
+}

@@ -1,9 +1,12 @@
 // The state of a game, and what the player can do to it.
 import ./flight { Jump }
-import ./forest { Forest, Load, Place, Side }
+import ./forest { Forest, Load, Place, Side, Sprig }
 import ./moves { Move }
+import ./pouch { Pouch }
 
 pub const full_energy = 150
+pub const leaf_energy = 6
+pub const leaf_grams = 60
 const mother_grams = 7000
 
 pub type Action =
@@ -12,10 +15,20 @@ pub type Action =
   | descend
   | aim(Jump)
   | jump
+  | pick
+  | eat
   // Makes the move that she was just warned about.
   | go_ahead
 
-pub type Refusal = no_footing | no_trunk | too_tired | no_warning
+pub type Refusal =
+  | no_footing
+  | no_trunk
+  | too_tired
+  | no_warning
+  | nothing_in_reach
+  | too_heavy
+  | pouch_empty
+  | not_hungry
 
 pub type Game {
   pub readonly woods: Forest,
@@ -23,22 +36,34 @@ pub type Game {
   pub readonly facing: Side = :right,
   pub readonly aim: Jump = :leap,
   pub readonly energy: Int = full_energy,
+  pub readonly pouch: Pouch = Pouch.new(),
+  // The sprigs that are still to be picked today.
+  pub readonly sprigs: List<Sprig>,
   // The move that was just held back, because it would break a branch.
   pub readonly warning: Move? = none,
 }
   claim 0 <= @energy <= full_energy
   // She's never left on a branch that's gone, or that can't bear her.
-  claim @woods.supports(Load { place: @place, grams: mother_grams })
+  claim @woods.supports(Load { place: @place, grams: weight(@pouch.carried) })
   claim if @warning is some(risky) {
-    flight.lands_safely(@woods, risky.flight, mother_grams) and risky.energy <= @energy
+    flight.lands_safely(@woods, risky.flight, weight(@pouch.carried)) and risky.energy <= @energy
   }
 
-pub fn Game.new(take woods: Forest) -> Game { Game { place: woods.roost(), woods } }
+fn weight(leaves: Size) -> Size { mother_grams + leaves * leaf_grams }
 
-pub fn Game.load(self) -> Load { Load { place: @place, grams: mother_grams } }
+pub fn Game.new(take woods: Forest) -> Game {
+  Game { place: woods.roost(), sprigs: woods.sprigs, woods }
+}
+
+pub fn Game.load(self) -> Load { Load { place: @place, grams: weight(@pouch.carried) } }
 
 // The jump that she's aiming now.
 pub fn Game.preview(self) -> Move { moves.jump(@woods, @load(), @aim, @facing) }
+
+// The position in `sprigs` of the one that she'd pick.
+pub fn Game.sprig_in_reach(self) -> Size? {
+  @sprigs.find_where(sprig => @woods.is_in_reach(sprig, @load()))
+}
 
 pub fn Game.act(edit self, action: Action) {
   // A jump that she has the energy for lands where its preview showed, or else waits as a warning.
@@ -59,6 +84,9 @@ pub fn Game.act(edit self, action: Action) {
     @woods == old @woods
   }
 
+  // Every leaf that's counted as picked came off a sprig, and none leaves a sprig uncounted.
+  claim @pouch.picked + leaves_on(@sprigs) == old @pouch.picked + leaves_on(old @sprigs)
+
   claim if action is :climb and succeeds { @energy < old @energy }
   claim if action is :jump and @aim == :drop { @energy == old @energy }
 
@@ -69,9 +97,13 @@ pub fn Game.act(edit self, action: Action) {
     :descend => @attempt(moves.descend(@woods, @place) else fail Refusal.no_trunk)
     :aim(kind) => @aim = kind
     :jump => @attempt(@preview())
+    :pick => @pick()
+    :eat => @eat()
     :go_ahead => @make(warned else fail Refusal.no_warning)
   }
 }
+
+spec fn leaves_on(sprigs: [Sprig]) -> Int { sprigs.sum(sprig => sprig.leaves) }
 
 // She turns on the spot first, so that she can aim either way from anywhere.
 fn Game.walk(edit self, side: Side) {
@@ -98,4 +130,24 @@ fn Game.make(edit self, planned: Move) {
   @energy -= planned.energy
   @place = planned.flight.landing
   @woods.snapped.extend(planned.flight.snapped)
+}
+
+fn Game.pick(edit self) {
+  proved require @warning is none
+
+  at = @sprig_in_reach() else fail Refusal.nothing_in_reach
+  leaves = @sprigs[at].leaves
+  laden = Load { place: @place, grams: weight(@pouch.carried + leaves) }
+  if not @woods.supports(laden) { fail Refusal.too_heavy }
+  _ = @sprigs.remove(at)
+  @pouch.add(leaves)
+}
+
+fn Game.eat(edit self) {
+  proved require @warning is none
+
+  if @pouch.carried == 0 { fail Refusal.pouch_empty }
+  if @energy + leaf_energy > full_energy { fail Refusal.not_hungry }
+  @pouch.feed_mother()
+  @energy += leaf_energy
 }

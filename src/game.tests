@@ -44,3 +44,35 @@ test "with no energy she can still drop, but not climb back" {
   expect played.place == :floor(10)
   expect played.act(:climb) fails :too_tired
 }
+
+test "she picks a sprig from a pace away, and only once" {
+  var played = out_on_the_limb(2)
+  expect played.act(:pick) fails :nothing_in_reach
+  played.act(:walk(:right))
+  unladen = played.load().grams
+  played.act(:pick)
+  expect played.pouch.carried == 2 and played.load().grams == unladen + 120
+  expect played.act(:pick) fails :nothing_in_reach
+}
+
+test "she won't pick leaves whose weight would break her branch" {
+  var played = out_on_the_limb(30)
+  expect played.act(:pick) fails :too_heavy
+  expect played.pouch.picked == 0 and played.sprigs == two_trees().sprigs
+}
+
+test "a broken branch's leaves can be picked up from the floor" {
+  var played = out_on_the_limb(30)
+  for action in [Action.go_ahead, :aim(:drop), :jump, :pick] { played.act(action) }
+  expect played.place is :floor(_) and played.pouch.carried == 9
+}
+
+test "a leaf restores energy, and none is eaten in vain" {
+  var played = out_on_the_limb(5)
+  expect played.act(:eat) fails :pouch_empty
+  played.act(:pick)
+  expect played.act(:eat) fails :not_hungry
+  played.act(:walk(:right))
+  played.act(:eat)
+  expect played.energy == full_energy and played.pouch.carried == 1 and played.pouch.eaten() == 1
+}

@@ -1,0 +1,45 @@
+// The count of every leaf that she has picked.
+
+pub type Pouch {
+  pub readonly picked: Size = 0,
+  pub readonly carried: Size = 0,
+  pub readonly eaten_by_mother: Size = 0,
+  pub readonly eaten_by_joey: Size = 0,
+}
+  // Leaves eaten and leaves carried always add up to leaves picked.
+  claim @eaten_by_mother + @eaten_by_joey + @carried == @picked
+
+pub fn Pouch.new() -> Pouch { Pouch {} }
+
+pub fn Pouch.eaten(self) -> Size {
+  claim result + @carried == @picked
+
+  @eaten_by_mother + @eaten_by_joey
+}
+
+pub fn Pouch.add(edit self, leaves: Size) {
+  @picked += leaves
+  @carried += leaves
+}
+
+pub fn Pouch.feed_mother(edit self) {
+  proved require @carried > 0
+
+  @carried -= 1
+  @eaten_by_mother += 1
+}
+
+// The joey eats all that there is.
+pub fn Pouch.feed_joey(edit self) {
+  @eaten_by_joey += @carried
+  @carried = 0
+}
+
+test "each leaf is carried until one of them eats it" {
+  var pouch = Pouch.new()
+  pouch.add(5)
+  pouch.feed_mother()
+  pouch.feed_joey()
+  pouch.add(2)
+  expect pouch == Pouch { picked: 7, carried: 2, eaten_by_mother: 1, eaten_by_joey: 4 }
+}
