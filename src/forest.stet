@@ -52,6 +52,11 @@ pub data Forest {
 
 pub fn Forest.roost(self) -> Place { :trunk(@home, @trees[@home].rungs) }
 
+// She doesn't sleep out on a branch, since the joey's growth in the night might break it.
+pub fn Forest.nearest_bed(self, place: Place) -> Place {
+  if place is :branch(id, _) { :trunk(@branches[id].tree, @branches[id].fork) } else { place }
+}
+
 // The foot of a trunk is part of the floor.
 pub fn Forest.trunk_place(self, tree: Size, level: Int) -> Place {
   if level == 0 { :floor(@trees[tree].column) } else { :trunk(tree, level) }

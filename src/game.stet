@@ -1,10 +1,13 @@
 // The state of a game, and what the player can do to it.
 import ./flight { Jump }
 import ./forest { Forest, Load, Place, Side, Sprig }
+import ./joey { Joey }
 import ./moves { Move }
 import ./pouch { Pouch }
 
+// She wakes with full energy in her roost, and with less anywhere else.
 pub const full_energy = 150
+pub const restless_energy = 100
 pub const leaf_energy = 6
 pub const leaf_grams = 60
 const mother_grams = 7000
@@ -17,6 +20,7 @@ pub type Action =
   | jump
   | pick
   | eat
+  | sleep
   // Makes the move that she was just warned about.
   | go_ahead
 
@@ -29,6 +33,7 @@ pub type Refusal =
   | too_heavy
   | pouch_empty
   | not_hungry
+  | game_over
 
 pub type Game {
   pub readonly woods: Forest,
@@ -36,6 +41,7 @@ pub type Game {
   pub readonly facing: Side = :right,
   pub readonly aim: Jump = :leap,
   pub readonly energy: Int = full_energy,
+  pub readonly joey: Joey = Joey.new(),
   pub readonly pouch: Pouch = Pouch.new(),
   // The sprigs that are still to be picked today.
   pub readonly sprigs: List<Sprig>,
@@ -44,18 +50,19 @@ pub type Game {
 }
   claim 0 <= @energy <= full_energy
   // She's never left on a branch that's gone, or that can't bear her.
-  claim @woods.supports(Load { place: @place, grams: weight(@pouch.carried) })
+  claim @woods.supports(Load { place: @place, grams: weight(@joey, @pouch.carried) })
   claim if @warning is some(risky) {
-    flight.lands_safely(@woods, risky.flight, weight(@pouch.carried)) and risky.energy <= @energy
+    flight.lands_safely(@woods, risky.flight, weight(@joey, @pouch.carried))
+      and risky.energy <= @energy
   }
 
-fn weight(leaves: Size) -> Size { mother_grams + leaves * leaf_grams }
+fn weight(young: Joey, leaves: Size) -> Size { mother_grams + young.grams() + leaves * leaf_grams }
 
 pub fn Game.new(take woods: Forest) -> Game {
   Game { place: woods.roost(), sprigs: woods.sprigs, woods }
 }
 
-pub fn Game.load(self) -> Load { Load { place: @place, grams: weight(@pouch.carried) } }
+pub fn Game.load(self) -> Load { Load { place: @place, grams: weight(@joey, @pouch.carried) } }
 
 // The jump that she's aiming now.
 pub fn Game.preview(self) -> Move { moves.jump(@woods, @load(), @aim, @facing) }
@@ -65,9 +72,13 @@ pub fn Game.sprig_in_reach(self) -> Size? {
   @sprigs.find_where(sprig => @woods.is_in_reach(sprig, @load()))
 }
 
+pub fn Game.is_at_roost(self) -> Bool { @woods.nearest_bed(@place) == @woods.roost() }
+
 pub fn Game.act(edit self, action: Action) {
   // A jump that she has the energy for lands where its preview showed, or else waits as a warning.
-  claim if action is :jump and (old self).preview().energy <= old @energy {
+  claim if action is :jump
+      and (old @joey).ending() is none
+      and (old self).preview().energy <= old @energy {
     succeeds
       and if (old self).preview().breaks_a_branch() {
         @warning == (old self).preview() and @place == old @place
@@ -77,7 +88,7 @@ pub fn Game.act(edit self, action: Action) {
   }
 
   // Only going ahead after a warning breaks anything, and it does just what the warning said.
-  claim if action is :go_ahead and old @warning is some(risky) {
+  claim if action is :go_ahead and succeeds and old @warning is some(risky) {
     @woods == Forest { ..old @woods, snapped: old @woods.snapped + risky.flight.snapped }
       and @place == risky.flight.landing
   } else {
@@ -85,12 +96,17 @@ pub fn Game.act(edit self, action: Action) {
   }
 
   // Every leaf that's counted as picked came off a sprig, and none leaves a sprig uncounted.
-  claim @pouch.picked + leaves_on(@sprigs) == old @pouch.picked + leaves_on(old @sprigs)
+  claim if action is :sleep {
+    @pouch.picked == old @pouch.picked
+  } else {
+    @pouch.picked + leaves_on(@sprigs) == old @pouch.picked + leaves_on(old @sprigs)
+  }
 
   claim if action is :climb and succeeds { @energy < old @energy }
   claim if action is :jump and @aim == :drop { @energy == old @energy }
 
   warned = @warning.take()
+  if @joey.ending() is not none { fail Refusal.game_over }
   match action {
     :walk(side) => @walk(side)
     :climb => @attempt(moves.climb(@woods, @place) else fail Refusal.no_trunk)
@@ -99,6 +115,7 @@ pub fn Game.act(edit self, action: Action) {
     :jump => @attempt(@preview())
     :pick => @pick()
     :eat => @eat()
+    :sleep => @sleep()
     :go_ahead => @make(warned else fail Refusal.no_warning)
   }
 }
@@ -137,7 +154,7 @@ fn Game.pick(edit self) {
 
   at = @sprig_in_reach() else fail Refusal.nothing_in_reach
   leaves = @sprigs[at].leaves
-  laden = Load { place: @place, grams: weight(@pouch.carried + leaves) }
+  laden = Load { place: @place, grams: weight(@joey, @pouch.carried + leaves) }
   if not @woods.supports(laden) { fail Refusal.too_heavy }
   _ = @sprigs.remove(at)
   @pouch.add(leaves)
@@ -150,4 +167,14 @@ fn Game.eat(edit self) {
   if @energy + leaf_energy > full_energy { fail Refusal.not_hungry }
   @pouch.feed_mother()
   @energy += leaf_energy
+}
+
+fn Game.sleep(edit self) {
+  proved require @warning is none and @joey.ending() is none
+
+  @energy = if @is_at_roost() { full_energy } else { restless_energy }
+  @place = @woods.nearest_bed(@place)
+  @joey.pass_night(@pouch.carried)
+  @pouch.feed_joey()
+  @sprigs = @woods.sprigs.filter(sprig => not @woods.is_gone(sprig.place))
 }

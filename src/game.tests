@@ -1,3 +1,4 @@
+import ./grow
 import ./samples { across, stout, thin, two_trees }
 
 // A new game, after she has walked this far along the thin branch.
@@ -24,10 +25,10 @@ test "turning around is free, and doesn't move her" {
 
 test "walking on and on stops at the warning, and only going ahead breaks the branch" {
   var played = out_on_the_limb(30)
-  expect played.place == :branch(thin, 9) and played.energy == full_energy - 9
+  expect played.place == :branch(thin, 8) and played.energy == full_energy - 8
   expect played.warning is not none and played.woods.snapped.is_empty()
   played.act(:go_ahead)
-  expect played.place == :branch(stout, 10) and played.woods.snapped == [thin]
+  expect played.place == :branch(stout, 9) and played.woods.snapped == [thin]
 }
 
 test "any other action withdraws a warning, even one that's refused" {
@@ -64,7 +65,7 @@ test "she won't pick leaves whose weight would break her branch" {
 test "a broken branch's leaves can be picked up from the floor" {
   var played = out_on_the_limb(30)
   for action in [Action.go_ahead, :aim(:drop), :jump, :pick] { played.act(action) }
-  expect played.place is :floor(_) and played.pouch.carried == 9
+  expect played.place is :floor(_) and played.pouch.carried == 12
 }
 
 test "a leaf restores energy, and none is eaten in vain" {
@@ -75,4 +76,51 @@ test "a leaf restores energy, and none is eaten in vain" {
   played.act(:walk(:right))
   played.act(:eat)
   expect played.energy == full_energy and played.pouch.carried == 1 and played.pouch.eaten() == 1
+}
+
+test "overnight the joey eats and grows, the leaves grow back, and she leaves the limb" {
+  var played = out_on_the_limb(4)
+  played.act(:pick)
+  played.act(:sleep)
+  expect played.joey.day == 2 and played.pouch.eaten_by_joey == 2 and played.load().grams == 7700
+  expect played.sprigs == two_trees().sprigs and played.place == :trunk(0, 12)
+}
+
+test "she only sleeps well in her roost" {
+  var played = Game.new(two_trees())
+  for action in [Action.descend, :sleep] { played.act(action) }
+  expect played.energy == 100
+  for action in [Action.climb, :sleep] { played.act(action) }
+  expect played.energy == 150
+}
+
+test "a broken branch stays broken, and grows no more leaves" {
+  var played = out_on_the_limb(30)
+  for action in [Action.go_ahead, :sleep] { played.act(action) }
+  expect played.woods.snapped == [thin]
+  expect played.sprigs == [Sprig { place: :branch(stout, 10), leaves: 20 }]
+}
+
+test "nothing more happens once the game is over" (action: Action) {
+  var played = Game.new(two_trees())
+  for _ in 0..3 { played.act(:sleep) }
+  expect played.act(action) fails :game_over
+}
+
+test "in any play, a refused action changes nothing but the warning" (
+  seed: Int,
+  runs: List<(Action, u8)>,
+) {
+  var played = Game.new(grow.from_seed(seed))
+
+  // Each action is repeated, since single ones would seldom get her far from the roost.
+  for (action, repeats) in runs {
+    for _ in 0..=repeats % 9 {
+      before = Game { ..played, warning: none }
+      played.act(action) catch _ { expect played == before }
+      if action is :sleep { break }
+    }
+  }
+
+  expect played.woods.supports(played.load())
 }

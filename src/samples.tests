@@ -17,7 +17,7 @@ pub fn two_trees() -> Forest {
     ],
     sprigs: [
       Sprig { place: :branch(thin, 4), leaves: 2 },
-      Sprig { place: :branch(thin, 9), leaves: 9 },
+      Sprig { place: :branch(thin, 9), leaves: 12 },
       Sprig { place: :branch(stout, 10), leaves: 20 },
     ],
     home: 0,

@@ -1,0 +1,28 @@
+// The joey, who is heavier and hungrier every day.
+
+pub const last_day = 10
+pub const full_health = 3
+
+pub type Ending = grown | starved
+
+pub type Joey { pub readonly day: Size = 1, pub readonly health: Size = full_health }
+
+pub fn Joey.new() -> Joey { Joey {} }
+
+pub fn Joey.grams(self) -> Size { 100 + 300 * @day }
+
+// The leaves that it needs tonight.
+pub fn Joey.appetite(self) -> Size { 5 + @day }
+
+pub fn Joey.ending(self) -> Ending? {
+  if @health == 0 { :starved } else if @day > last_day { :grown } else { none }
+}
+
+pub fn Joey.pass_night(edit self, supper: Size) {
+  require @health > 0
+  claim @grams() > (old self).grams()
+  claim (@health < old @health) == (supper < (old self).appetite())
+
+  if supper < @appetite() { @health -= 1 }
+  @day += 1
+}
