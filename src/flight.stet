@@ -23,8 +23,8 @@ pub data Flight {
 }
 
 // She ends up on something that bears her, and that didn't break on the way.
-pub spec fn lands_safely(woods: Forest, flight: Flight, grams: Size) -> Bool {
-  woods.supports(Load { place: flight.landing, grams })
+pub spec fn lands_safely(woods: Forest, flight: Flight, grams: Int) -> Bool {
+  woods.is_safe(flight.landing, grams)
     and not (flight.landing is :branch(id, _) and flight.snapped.has(id))
 }
 

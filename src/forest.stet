@@ -107,7 +107,15 @@ pub fn Forest.position(self, place: Place, load: Load) -> Point {
   Point { x: @column(place) * pace, y: @resting_height(place) - @sag(place, load) }
 }
 
+pub spec fn Forest.is_safe(self, place: Place, grams: Int) -> Bool {
+  :branch(id, paces) = place else return true
+  branch = @branches.get(id) else return false
+  not @snapped.has(id) and wood.is_strong_enough(branch.thickness, grams, paces)
+}
+
 pub fn Forest.supports(self, load: Load) -> Bool {
+  claim result == @is_safe(load.place, load.grams)
+
   :branch(id, paces) = load.place else return true
   not @snapped.has(id) and wood.bears(@branches[id].thickness, load.grams, paces)
 }

@@ -50,13 +50,13 @@ pub type Game {
 }
   claim 0 <= @energy <= full_energy
   // She's never left on a branch that's gone, or that can't bear her.
-  claim @woods.supports(Load { place: @place, grams: weight(@joey, @pouch.carried) })
+  claim @woods.is_safe(@place, weight(@joey, @pouch.carried))
   claim if @warning is some(risky) {
     flight.lands_safely(@woods, risky.flight, weight(@joey, @pouch.carried))
       and risky.energy <= @energy
   }
 
-fn weight(young: Joey, leaves: Size) -> Size { mother_grams + young.grams() + leaves * leaf_grams }
+fn weight(young: Joey, leaves: Size) -> Int { mother_grams + young.grams() + leaves * leaf_grams }
 
 pub fn Game.new(take woods: Forest) -> Game {
   Game { place: woods.roost(), sprigs: woods.sprigs, woods }
@@ -134,14 +134,16 @@ fn Game.walk(edit self, side: Side) {
 }
 
 fn Game.attempt(edit self, take planned: Move) {
-  proved require @warning is none and flight.lands_safely(@woods, planned.flight, @load().grams)
+  proved require @warning is none
+    and flight.lands_safely(@woods, planned.flight, weight(@joey, @pouch.carried))
 
   if planned.energy > @energy { fail Refusal.too_tired }
   if planned.breaks_a_branch() { @warning = planned } else { @make(planned) }
 }
 
 fn Game.make(edit self, planned: Move) {
-  proved require @warning is none and flight.lands_safely(@woods, planned.flight, @load().grams)
+  proved require @warning is none
+    and flight.lands_safely(@woods, planned.flight, weight(@joey, @pouch.carried))
   proved require planned.energy <= @energy
 
   @energy -= planned.energy

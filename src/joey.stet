@@ -3,9 +3,11 @@
 pub const last_day = 10
 pub const full_health = 3
 
+// The game ends on the morning after the last day.
+pub type Day = Int where 1 <= it <= last_day + 1
 pub type Ending = grown | starved
 
-pub type Joey { pub readonly day: Size = 1, pub readonly health: Size = full_health }
+pub type Joey { pub readonly day: Day = 1, pub readonly health: Size = full_health }
 
 pub fn Joey.new() -> Joey { Joey {} }
 
@@ -19,7 +21,7 @@ pub fn Joey.ending(self) -> Ending? {
 }
 
 pub fn Joey.pass_night(edit self, supper: Size) {
-  require @health > 0
+  require @ending() is none
   claim @grams() > (old self).grams()
   claim (@health < old @health) == (supper < (old self).appetite())
 

@@ -30,7 +30,13 @@ fn strength(thickness: Thickness) -> Int {
   thickness * thickness * thickness * strength_percent / 100
 }
 
+pub spec fn is_strong_enough(thickness: Thickness, grams: Int, load_at: Int) -> Bool {
+  100 * grams * load_at <= strength_percent * thickness * thickness * thickness
+}
+
 pub fn bears(thickness: Thickness, grams: Size, load_at: Size) -> Bool {
+  claim result == is_strong_enough(thickness, grams, load_at)
+
   grams * load_at <= strength(thickness)
 }
 
