@@ -43,8 +43,8 @@ fn grow_branches(edit rng: Rng, tree: Size, rungs: Int, side: Side) -> List<Bran
   while fork >= 6 {
     paces = rng.between(6, 10)
 
-    // Most tips bear her on the first day, and give out at some time before the last.
-    thickness = 39 + paces * 5 / 2 + rng.between(-1, 10)
+    // Most branches bear her to within a pace of the tip on the first day, but not on the last.
+    thickness = 36 + paces * 5 / 2 + rng.below(11)
     branches.push(Branch { tree, fork, side, paces, rise: rng.between(2, 9), thickness })
     fork -= rng.between(4, 6)
   }

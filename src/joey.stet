@@ -14,7 +14,7 @@ pub fn Joey.new() -> Joey { Joey {} }
 pub fn Joey.grams(self) -> Size { 100 + 300 * @day }
 
 // The leaves that it needs tonight.
-pub fn Joey.appetite(self) -> Size { 5 + @day }
+pub fn Joey.appetite(self) -> Size { 6 + @day }
 
 pub fn Joey.ending(self) -> Ending? {
   if @health == 0 { :starved } else if @day > last_day { :grown } else { none }
