@@ -1,0 +1,24 @@
+fn shown(drawn: Picture) -> Frame {
+  var frame = Frame.new((drawn.width, drawn.height / 2))
+  drawn.show(edit frame)
+  frame
+}
+
+test "pixels pair up into half blocks, and those outside are clipped" {
+  var drawn = Picture.new(4, 1)
+  for (x, y) in [(0, 0), (1, 1), (2, 0), (2, 1), (3, 0), (-1, 1), (4, 0), (1, -1), (1, 2)] {
+    drawn.plot(x, y, :red)
+  }
+
+  drawn.plot(3, 1, :blue)
+  expect shown(drawn).text().trim() == "▀▄█▀"
+  expect shown(drawn).runs()[0].last()?.style == Style { color: :red, background: :blue }
+}
+
+test "a mark goes behind a pixel, and a badge in front" {
+  var drawn = Picture.new(3, 1)
+  for x in 0..2 { drawn.plot(x, 0, :red) }
+  drawn.badge(0, 0, 'X', :yellow)
+  for x in 0..3 { drawn.mark(x, 0, '.', :white) }
+  expect shown(drawn).text().trim() == "X▀."
+}
