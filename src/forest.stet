@@ -11,6 +11,10 @@ const stretch = 90
 // In centimeters, from the forest's left edge and up from its floor.
 pub data Point { x: Int, y: Int }
 
+pub fn Point.toward(self, target: Point, part: Int, whole: Int) -> Point {
+  Point { x: @x + (target.x - @x) * part / whole, y: @y + (target.y - @y) * part / whole }
+}
+
 pub table Side | sign: Int {
   left         | -1
   right        | 1

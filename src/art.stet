@@ -1,0 +1,100 @@
+// The colors and sprites.
+import extra/tui { Color }
+import ./forest { Side }
+import ./picture { Picture }
+
+pub const bark = Color.rgb(122, 102, 82)
+pub const dark_bark = Color.rgb(86, 70, 58)
+pub const limb = Color.rgb(168, 142, 108)
+pub const moss = Color.rgb(70, 116, 56)
+pub const soil = Color.rgb(50, 38, 28)
+pub const straw = Color.rgb(214, 190, 120)
+pub const leaf = Color.rgb(140, 226, 84)
+pub const gold = Color.rgb(255, 220, 96)
+pub const danger = Color.rgb(255, 84, 104)
+
+// Each letter in a sprite's rows is a pixel.
+table ink(letter: u8) -> Color? {
+  'r'  => :rgb(204, 98, 44)
+  'd'  => :rgb(150, 64, 34)
+  'y'  => :rgb(244, 192, 96)
+  'k'  => :rgb(28, 16, 12)
+  'j'  => :rgb(255, 214, 206)
+  'L'  => leaf
+  'l'  => :rgb(78, 172, 66)
+  'm'  => moss
+  's'  => straw
+  'b'  => bark
+  else => none
+}
+
+// A sprite faces right. Its anchor is the column and row of the pixel that it stands on.
+pub data Sprite { anchor: (Int, Int), rows: Text }
+
+pub const standing = Sprite {
+  anchor: (4, 6),
+  rows: """
+    .....d.d.
+    .....rrr.
+    ..drrrkry
+    .drrrry..
+    .drrjjr..
+    yddyy.y..
+    y........
+    y........
+    .y.......
+    """,
+}
+
+pub const climbing = Sprite {
+  anchor: (3, 6),
+  rows: """
+    .d.d..
+    .rrr..
+    .rkry.
+    drrry.
+    drjj..
+    ddryy.
+    y.....
+    y.....
+    y.....
+    """,
+}
+
+pub const sprig = Sprite {
+  anchor: (2, 2),
+  rows: """
+    .L..L
+    ..lL.
+    .....
+    .lLl.
+    L.l.L
+    """,
+}
+
+pub const nest = Sprite {
+  anchor: (4, 1),
+  rows: """
+    s.......s
+    .sbssbss.
+    ..ssbss..
+    """,
+}
+
+pub const fern = Sprite {
+  anchor: (2, 3),
+  rows: """
+    m...m
+    .m.m.
+    ..m..
+    """,
+}
+
+pub fn Sprite.draw(self, edit canvas: Picture, x: Int, y: Int, facing: Side = :right) {
+  for row, letters in @rows.lines() {
+    for column, letter in letters.bytes {
+      color = ink(letter) else continue
+      canvas.plot(x + (column - @anchor.0) * facing.sign, y + row - @anchor.1, color)
+    }
+  }
+}

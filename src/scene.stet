@@ -1,0 +1,153 @@
+// Draws the forest around her.
+import extra/tui { Color, Frame }
+import ./art { Sprite }
+import ./forest { Forest, Load, Place, Point, Tree, pace, rung }
+import ./game { Game }
+import ./picture { Picture }
+
+// A pixel's size in centimeters.
+const pixel = 20
+
+// How she appears in one frame.
+pub data Pose {
+  sprite: Sprite,
+  feet: Point,
+  // What bends a branch in this frame.
+  load: Load,
+  // What the camera looks at.
+  focus: Point,
+}
+
+pub fn resting_pose(woods: Forest, load: Load) -> Pose {
+  feet = woods.position(load.place, load)
+  is_climbing = load.place is :trunk(_, _) and load.place != woods.roost()
+
+  // The camera stays level with the fork, so that she's seen to sink as she walks out.
+  focus = Point { x: feet.x, y: woods.resting_height(woods.nearest_bed(load.place)) }
+  Pose { sprite: if is_climbing { art.climbing } else { art.standing }, feet, load, focus }
+}
+
+// A picture of part of the forest. `left` and `top` are its edges, in pixels from the forest's
+// origin.
+type Scene { canvas: Picture, left: Int, top: Int }
+
+fn Scene.new(columns: Size, rows: Size, focus: Point) -> Scene {
+  canvas = Picture.new(columns, rows)
+  top = max(focus.y / pixel + canvas.height * 2 / 5, canvas.height - 4)
+  Scene { left: focus.x / pixel - canvas.width / 2, top, canvas }
+}
+
+fn Scene.project(self, point: Point) -> (Int, Int) {
+  (point.x / pixel - @left, @top - (point.y + pixel / 2) / pixel)
+}
+
+pub fn draw(edit frame: Frame, played: Game, pose: Pose) {
+  var scene = Scene.new(frame.columns, frame.rows, pose.focus)
+  woods = played.woods
+  scene.draw_distance()
+  for tree in woods.trees { scene.draw_tree(tree) }
+  scene.draw_floor(woods)
+  for id in 0..woods.branches.size {
+    if not woods.snapped.has(id) { scene.draw_branch(played, id, pose.load) }
+  }
+
+  scene.stamp(art.nest, woods.position(woods.roost(), pose.load))
+  for sprig in played.sprigs {
+    scene.draw_sprig(woods.sprig_position(sprig, pose.load), sprig.leaves)
+  }
+
+  (x, y) = scene.project(pose.feet)
+  pose.sprite.draw(edit scene.canvas, x, y, played.facing)
+  scene.canvas.show(edit frame)
+}
+
+fn Scene.stamp(edit self, sprite: Sprite, point: Point) {
+  (x, y) = @project(point)
+  sprite.draw(edit @canvas, x, y)
+}
+
+// A number below `limit` that looks random, but is always the same for the same spot.
+fn speckle(x: Int, y: Int, limit: Int) -> Int {
+  mixed = (u32.wrap(x) *% 374_761_393) ^ (u32.wrap(y) *% 668_265_263)
+  Int(((mixed ^ (mixed >> 13)) *% 1_274_126_177) >> 16) % limit
+}
+
+// Mist that brightens with height, and far trunks that slide by at half speed.
+fn Scene.draw_distance(edit self) {
+  for y in 0..@canvas.height by 2 {
+    for x in 0..@canvas.width {
+      is_far_trunk = speckle((x + @left.floor_div(2)).floor_div(2), 0, 7) == 0 and @top - y < 70
+      light = (@top - y).clamp(0, 90) / 2 + if is_far_trunk { 0 } else { 5 }
+      @canvas.tint(x, y, Color.rgb(u8(6 + light / 3), u8(16 + light), u8(18 + light)))
+    }
+  }
+}
+
+fn Scene.draw_tree(edit self, tree: Tree) {
+  (x, top) = @project(Point { x: tree.column * pace, y: tree.rungs * rung })
+  for across in -18..=18 {
+    crown = (18 * 18 - across * across).isqrt() * 2 / 3 + speckle(across / 3, tree.column, 3)
+    for down in -crown..crown / 3 {
+      is_lit = speckle(across / 2 + tree.column, down / 2, 24) < 2 - down
+      @canvas.tint(x + across, top + down, if is_lit { :rgb(26, 82, 48) } else { :rgb(18, 64, 40) })
+    }
+  }
+
+  for y in top..@top {
+    // The trunk flares into buttress roots.
+    radius = max(1, 5 - (@top - y))
+    for across in -radius..=radius {
+      is_mossy = speckle(tree.column + across, (@top - y) / 2, 9) == 0
+      color = if is_mossy { art.moss } else if across > 0 { art.dark_bark } else { art.bark }
+      @canvas.plot(x + across, y, color)
+    }
+  }
+}
+
+fn Scene.draw_floor(edit self, woods: Forest) {
+  for x in 0..@canvas.width {
+    is_thicket = not -3 <= x + @left <= woods.last_column * pace / pixel + 3
+    for y in 0..@canvas.height {
+      if y >= @top {
+        @canvas.plot(x, y, if y == @top { art.moss } else { art.soil })
+      }
+
+      if is_thicket { @canvas.mark(x, y, '░', art.moss) }
+    }
+  }
+
+  for column in 0..=woods.last_column by 3 {
+    if speckle(column, 0, 3) == 0 { @stamp(art.fern, Point { x: column * pace, y: 0 }) }
+  }
+}
+
+// The pixels along the top of a branch, from the trunk outward, each with the pace that it leads
+// to.
+fn Scene.outline(self, woods: Forest, id: Size, load: Load) -> List<(Size, (Int, Int))> {
+  var pixels = List<(Size, (Int, Int))>()
+  for paces in 1..=woods.branches[id].paces {
+    inner = woods.position(:branch(id, paces - 1), load)
+    outer = woods.position(:branch(id, paces), load)
+    pixels.push((paces, @project(inner.toward(outer, 1, 2))))
+    pixels.push((paces, @project(outer)))
+  }
+
+  pixels
+}
+
+// The part that wouldn't bear her is red. A thicker branch keeps its second row of pixels longer.
+fn Scene.draw_branch(edit self, played: Game, id: Size, load: Load) {
+  for (paces, (x, y)) in @outline(played.woods, id, load) {
+    is_safe = played.woods.supports(Load { ..played.load(), place: :branch(id, paces) })
+    @canvas.plot(x, y, if is_safe { art.limb } else { art.danger })
+    if played.woods.branches[id].thickness >= 48 + 3 * paces {
+      @canvas.plot(x, y + 1, art.dark_bark)
+    }
+  }
+}
+
+fn Scene.draw_sprig(edit self, point: Point, leaves: Size) {
+  @stamp(art.sprig, point)
+  (x, y) = @project(point)
+  for at, digit in "{leaves}".char_list() { @canvas.badge(x + at, y + 2, digit, art.leaf) }
+}

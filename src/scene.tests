@@ -1,0 +1,31 @@
+import ./samples { two_trees }
+
+fn drawn(played: Game, size: (Int, Int) = (80, 20)) -> Frame {
+  var frame = Frame.new(size)
+  draw(edit frame, played, resting_pose(played.woods, played.load()))
+  frame
+}
+
+fn has_color(frame: Frame, color: Color) -> Bool {
+  frame.runs().any(row => row.any(run => run.style.color == color or run.style.background == color))
+}
+
+test "wood is red only if it's standing, and wouldn't bear her" {
+  expect has_color(drawn(Game.new(two_trees())), art.danger)
+  expect not has_color(
+    drawn(Game.new(Forest { ..two_trees(), snapped: [samples.thin] })),
+    art.danger,
+  )
+}
+
+test "a sprig shows its number of leaves until it's picked" {
+  var played = Game.new(two_trees())
+  expect drawn(played).text().count("2") == 3
+  for _ in 0..3 { played.act(:walk(:right)) }
+  played.act(:pick)
+  expect drawn(played).text().count("2") == 2
+}
+
+test "it can be drawn at any size" {
+  expect drawn(Game.new(two_trees()), (each(0, 1, 300), each(0, 1, 90))) succeeds
+}
