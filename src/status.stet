@@ -1,0 +1,78 @@
+// The lines of text above and below the picture.
+import extra/tui { Color, Run, Style }
+import ./forest { Side }
+import ./game { Game, Refusal, full_energy }
+import ./joey { full_health }
+import ./wood
+
+fn plain(text: Str) -> Run { Run { text } }
+fn colored(color: Color, text: Str) -> Run { Run { text, style: Style { color, bold: true } } }
+
+pub fn summary(played: Game) -> List<Run> {
+  young = played.joey
+  bars = (played.energy * 10).ceil_div(full_energy)
+  has_supper = played.pouch.carried >= young.appetite()
+  [
+    plain("Day {min(young.day, joey.last_day)}/{joey.last_day}   Energy "),
+    colored(if bars > 2 { :green } else { :red }, "{"■".repeat(bars)}{"·".repeat(10 - bars)}"),
+    plain(" {"{played.energy}".pad_end(3)}   Leaves "),
+    colored(if has_supper { :green } else { :yellow }, "{played.pouch.carried}/{young.appetite()}"),
+    plain("   Joey "),
+    colored(:red, "{"♥".repeat(young.health)}{"·".repeat(full_health - young.health)}"),
+    plain("   Weight {kilograms(played.load().grams)}"),
+  ]
+}
+
+pub fn kilograms(grams: Int) -> Text { "{(F64(grams) / 1000.0).to_fixed(1)} kg" }
+
+fn meters(centimeters: Int) -> Text { "{(F64(centimeters) / 100.0).to_fixed(1)} m" }
+
+// The most pressing thing that the player should know.
+pub fn advice(played: Game, refusal: Refusal?) -> List<Run> {
+  if played.warning is some(risky) {
+    branches = risky.flight.snapped.size.with_noun("branch", "branches")
+    return [colored(:red, "CREAK! That would break {branches} for good. Press y to do it anyway.")]
+  }
+
+  if refusal is some(reason) { return [colored(:yellow, explanation(reason))] }
+  [plain(footing(played)), prompt(played)]
+}
+
+table explanation(reason: Refusal) -> Str {
+  :no_footing       => "There's nothing to step onto. Space jumps."
+  :no_trunk         => "There's no trunk that way. To let go, aim a drop (1) and press space."
+  :too_tired        => "She's too tired for that. Eat a leaf (e), or sleep (z)."
+  :no_warning       => "There's nothing to say yes to."
+  :nothing_in_reach => "No leaves are within reach."
+  :too_heavy        => "Those leaves would break her branch. Step back, or eat (e) to lighten up."
+  :pouch_empty      => "She has no leaves to eat."
+  :not_hungry       => "She isn't hungry yet."
+  :game_over        => "The game is over."
+}
+
+fn footing(played: Game) -> Text {
+  load = played.load()
+  match played.place {
+    :floor(_) => "On the forest floor."
+    :trunk(tree, level) => {
+      height = meters(played.woods.resting_height(played.place))
+      var text = if played.is_at_roost() { "In her roost." } else { "On a trunk, {height} up." }
+      sides = Side.all.filter(side => played.woods.branch_at(tree, level, side) is not none)
+      if not sides.is_empty() {
+        text.add(" She can step {sides.map(side => "{side}").join(" or ")}.")
+      }
+
+      text
+    }
+    :branch(id, paces) => {
+      thickness = played.woods.branches[id].thickness
+      strain = wood.strain_percent(thickness, load.grams, paces)
+      "Branch {thickness} mm, sag {played.woods.sag(played.place, load)} cm, strain {strain}%."
+    }
+  }
+}
+
+fn prompt(played: Game) -> Run {
+  at = played.sprig_in_reach() else return plain("")
+  colored(:green, "  Press f to pick {played.sprigs[at].leaves.with_noun("leaf", "leaves")}.")
+}
