@@ -3,6 +3,7 @@ import extra/tui { Color, Frame }
 import ./art { Sprite }
 import ./forest { Forest, Load, Place, Point, Tree, pace, rung }
 import ./game { Game }
+import ./moves { Move }
 import ./picture { Picture }
 
 // A pixel's size in centimeters.
@@ -41,7 +42,7 @@ fn Scene.project(self, point: Point) -> (Int, Int) {
   (point.x / pixel - @left, @top - (point.y + pixel / 2) / pixel)
 }
 
-pub fn draw(edit frame: Frame, played: Game, pose: Pose) {
+pub fn draw(edit frame: Frame, played: Game, pose: Pose, preview: Move? = none) {
   var scene = Scene.new(frame.columns, frame.rows, pose.focus)
   woods = played.woods
   scene.draw_distance()
@@ -58,6 +59,7 @@ pub fn draw(edit frame: Frame, played: Game, pose: Pose) {
 
   (x, y) = scene.project(pose.feet)
   pose.sprite.draw(edit scene.canvas, x, y, played.facing)
+  if preview is some(planned) { scene.draw_preview(played, planned) }
   scene.canvas.show(edit frame)
 }
 
@@ -150,4 +152,22 @@ fn Scene.draw_sprig(edit self, point: Point, leaves: Size) {
   @stamp(art.sprig, point)
   (x, y) = @project(point)
   for at, digit in "{leaves}".char_list() { @canvas.badge(x + at, y + 2, digit, art.leaf) }
+}
+
+// The X is where her feet will be once the branch that catches her has sagged.
+fn Scene.draw_preview(edit self, played: Game, planned: Move) {
+  is_unwise = planned.breaks_a_branch() or planned.energy > played.energy
+  color = if is_unwise { art.danger } else { art.gold }
+  for tick in 0..planned.flight.arc.size by 3 {
+    (x, y) = @project(planned.flight.arc[tick])
+    @canvas.mark(x, y - 1, '•', color)
+  }
+
+  landed = Load { ..played.load(), place: planned.flight.landing }
+  (x, y) = @project(played.woods.position(landed.place, landed))
+  if y - 1 < @canvas.height {
+    @canvas.badge(x, y - 1, 'X', color)
+  } else {
+    @canvas.badge(x, @canvas.height - 1, '▼', color)
+  }
 }

@@ -1,3 +1,6 @@
+import ./flight { Jump }
+import ./forest { Side }
+import ./grow
 import ./samples { two_trees }
 
 fn drawn(played: Game, size: (Int, Int) = (80, 20)) -> Frame {
@@ -28,4 +31,25 @@ test "a sprig shows its number of leaves until it's picked" {
 
 test "it can be drawn at any size" {
   expect drawn(Game.new(two_trees()), (each(0, 1, 300), each(0, 1, 90))) succeeds
+}
+
+test "after each jump, her feet are in the cell that had the X" (
+  seed: Int,
+  jumps: [(Jump, Side); 4],
+) {
+  var played = Game.new(grow.from_seed(seed))
+  for (kind, side) in jumps {
+    if side != played.facing { played.act(:walk(side)) }
+    played.act(:aim(kind))
+    pose = resting_pose(played.woods, played.load())
+
+    // This is tall enough to show the floor from any crown.
+    var frame = Frame.new((90, 64))
+    draw(edit frame, played, pose, played.preview())
+
+    played.act(:jump)
+    if played.warning is not none { played.act(:go_ahead) }
+    (x, y) = Scene.new(90, 64, pose.focus).project(resting_pose(played.woods, played.load()).feet)
+    expect frame.text().lines()[(y - 1) / 2].char_list()[x] == 'X'
+  }
 }

@@ -1,8 +1,10 @@
 // The lines of text above and below the picture.
 import extra/tui { Color, Run, Style }
-import ./forest { Side }
+import ./flight { Jump }
+import ./forest { Load, Side }
 import ./game { Game, Refusal, full_energy }
 import ./joey { full_health }
+import ./moves { Move }
 import ./wood
 
 fn plain(text: Str) -> Run { Run { text } }
@@ -26,6 +28,39 @@ pub fn summary(played: Game) -> List<Run> {
 pub fn kilograms(grams: Int) -> Text { "{(F64(grams) / 1000.0).to_fixed(1)} kg" }
 
 fn meters(centimeters: Int) -> Text { "{(F64(centimeters) / 100.0).to_fixed(1)} m" }
+
+// The jumps to choose from, and where the previewed move ends.
+pub fn aim(played: Game, preview: Move) -> List<Run> {
+  var runs = List<Run>()
+  for kind in Jump.all {
+    style = if kind == played.aim { Style { reverse: true } } else { Style { dim: true } }
+    runs.push(Run {
+      text: if kind == played.aim {
+        " {Int(kind) + 1} {kind.name.pad_end(6)} "
+      } else {
+        " {Int(kind) + 1} "
+      },
+      style,
+    })
+  }
+
+  runs.push(plain("  {preview.energy} energy: {destination(played, preview)}"))
+  if preview.breaks_a_branch() { runs.push(colored(:red, "  BREAKS WOOD")) }
+  runs
+}
+
+fn destination(played: Game, preview: Move) -> Text {
+  landed = Load { ..played.load(), place: preview.flight.landing }
+  gain = played.woods.position(landed.place, landed).y
+    - played.woods.position(played.place, played.load()).y
+  surface = match landed.place {
+    :floor(_) => "floor"
+    :trunk(_, _) => "trunk"
+    :branch(_, _) => "branch"
+  }
+
+  "{surface}, {meters(gain.abs())} {if gain > 0 { "up" } else { "down" }}"
+}
 
 // The most pressing thing that the player should know.
 pub fn advice(played: Game, refusal: Refusal?) -> List<Run> {

@@ -16,10 +16,17 @@ pub fn show(edit state: App) {
   })
 
   played = state.played
+  preview = state.preview()
   ui.styled_text(status.summary(played), wraps: false)
   ui.canvas(
-    (edit frame) => scene.draw(edit frame, played, scene.resting_pose(played.woods, played.load()))
+    (edit frame) => scene.draw(
+      edit frame,
+      played,
+      scene.resting_pose(played.woods, played.load()),
+      preview,
+    )
   )
+  ui.styled_text(status.aim(played, preview), wraps: false)
   ui.styled_text(status.advice(played, state.refusal), wraps: false)
   ui.label(
     "←→↑↓ move  w/s aim  space jump  f pick  e eat  z sleep  q quit",

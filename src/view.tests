@@ -52,3 +52,15 @@ test "on a trunk, it says whether there's a branch to step onto" {
   expect screen_after("").contains("In her roost. She can step right.")
   expect screen_after("j").lines().any(line => line.trim() == "On a trunk, 6.6 m up.")
 }
+
+test "the preview follows each step, and points down at a landing that's out of sight" {
+  expect screen_after("llll").contains("6 energy: floor, 7.1 m down")
+    and screen_after("llll").contains("▼")
+  expect screen_after("lllll").contains("6 energy: branch, 0.6 m down")
+    and screen_after("lllll").contains("X")
+}
+
+test "a jump that would break a branch says so before space is pressed" {
+  expect not screen_after("2lllll").contains("BREAKS WOOD")
+    and screen_after("2llllll").contains("BREAKS WOOD")
+}
