@@ -11,6 +11,7 @@ pub const soil = Color.rgb(50, 38, 28)
 pub const straw = Color.rgb(214, 190, 120)
 pub const leaf = Color.rgb(140, 226, 84)
 pub const gold = Color.rgb(255, 220, 96)
+pub const ghost = Color.rgb(92, 98, 64)
 pub const danger = Color.rgb(255, 84, 104)
 
 // Each letter in a sprite's rows is a pixel.
@@ -47,28 +48,28 @@ pub const standing = Sprite {
 }
 
 pub const climbing = Sprite {
-  anchor: (3, 6),
+  anchor: (2, 6),
   rows: """
-    .d.d..
-    .rrr..
-    .rkry.
-    drrry.
-    drjj..
-    ddryy.
-    y.....
-    y.....
-    y.....
+    .d.d.
+    .rrr.
+    .rkry
+    drry.
+    drjj.
+    ddyy.
+    y....
+    y....
+    y....
     """,
 }
 
 pub const sprig = Sprite {
-  anchor: (2, 2),
+  anchor: (2, 1),
   rows: """
-    .L..L
-    ..lL.
+    .lL..
     .....
-    .lLl.
-    L.l.L
+    lLLLl
+    .LLL.
+    ..l..
     """,
 }
 

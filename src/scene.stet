@@ -48,15 +48,13 @@ pub fn draw(edit frame: Frame, played: Game, pose: Pose, preview: Move? = none) 
   scene.draw_distance()
   for tree in woods.trees { scene.draw_tree(tree) }
   scene.draw_floor(woods)
+  if preview is some(planned) { scene.draw_ghost(played, planned.flight.landing) }
   for id in 0..woods.branches.size {
     if not woods.snapped.has(id) { scene.draw_branch(played, id, pose.load) }
   }
 
   scene.stamp(art.nest, woods.position(woods.roost(), pose.load))
-  for sprig in played.sprigs {
-    scene.draw_sprig(woods.sprig_position(sprig, pose.load), sprig.leaves)
-  }
-
+  scene.draw_sprigs(played, pose.load)
   (x, y) = scene.project(pose.feet)
   pose.sprite.draw(edit scene.canvas, x, y, played.facing)
   if preview is some(planned) { scene.draw_preview(played, planned) }
@@ -148,10 +146,21 @@ fn Scene.draw_branch(edit self, played: Game, id: Size, load: Load) {
   }
 }
 
-fn Scene.draw_sprig(edit self, point: Point, leaves: Size) {
-  @stamp(art.sprig, point)
-  (x, y) = @project(point)
-  for at, digit in "{leaves}".char_list() { @canvas.badge(x + at, y + 2, digit, art.leaf) }
+// The numbers go on last, so that a neighbor's leaves don't hide them.
+fn Scene.draw_sprigs(edit self, played: Game, load: Load) {
+  for sprig in played.sprigs { @stamp(art.sprig, played.woods.sprig_position(sprig, load)) }
+  for sprig in played.sprigs {
+    (x, y) = @project(played.woods.sprig_position(sprig, load))
+    for at, digit in "{sprig.leaves}".char_list() { @canvas.badge(x + at, y + 2, digit, art.leaf) }
+  }
+}
+
+// The branch that she'd land on, as it will bend under her.
+fn Scene.draw_ghost(edit self, played: Game, landing: Place) {
+  :branch(id, _) = landing else return
+  for (_, (x, y)) in @outline(played.woods, id, Load { ..played.load(), place: landing }) {
+    @canvas.plot(x, y, art.ghost)
+  }
 }
 
 // The X is where her feet will be once the branch that catches her has sagged.

@@ -44,7 +44,7 @@ pub fn aim(played: Game, preview: Move) -> List<Run> {
     })
   }
 
-  runs.push(plain("  {preview.energy} energy: {destination(played, preview)}"))
+  runs.push(plain(" Costs {preview.energy}, to {destination(played, preview)}"))
   if preview.breaks_a_branch() { runs.push(colored(:red, "  BREAKS WOOD")) }
   runs
 }
@@ -54,12 +54,12 @@ fn destination(played: Game, preview: Move) -> Text {
   gain = played.woods.position(landed.place, landed).y
     - played.woods.position(played.place, played.load()).y
   surface = match landed.place {
-    :floor(_) => "floor"
-    :trunk(_, _) => "trunk"
-    :branch(_, _) => "branch"
+    :floor(_) => "the floor"
+    :trunk(_, _) => "a trunk"
+    :branch(_, _) => "a branch"
   }
 
-  "{surface}, {meters(gain.abs())} {if gain > 0 { "up" } else { "down" }}"
+  "{surface} {meters(gain.abs())} {if gain > 0 { "up" } else { "down" }}"
 }
 
 // The most pressing thing that the player should know.

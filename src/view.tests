@@ -54,9 +54,9 @@ test "on a trunk, it says whether there's a branch to step onto" {
 }
 
 test "the preview follows each step, and points down at a landing that's out of sight" {
-  expect screen_after("llll").contains("6 energy: floor, 7.1 m down")
+  expect screen_after("llll").contains("Costs 6, to the floor 7.1 m down")
     and screen_after("llll").contains("▼")
-  expect screen_after("lllll").contains("6 energy: branch, 0.6 m down")
+  expect screen_after("lllll").contains("Costs 6, to a branch 0.6 m down")
     and screen_after("lllll").contains("X")
 }
 
