@@ -67,9 +67,11 @@ pub fn Game.load(self) -> Load { Load { place: @place, grams: weight(@joey, @pou
 // The jump that she's aiming now.
 pub fn Game.preview(self) -> Move { moves.jump(@woods, @load(), @aim, @facing) }
 
-// The position in `sprigs` of the one that she'd pick.
+// The position in `sprigs` of the one that she'd pick. It's the smallest in reach, so that one
+// that's too heavy for her branch doesn't keep her from another.
 pub fn Game.sprig_in_reach(self) -> Size? {
-  @sprigs.find_where(sprig => @woods.is_in_reach(sprig, @load()))
+  at = try @sprigs.find_min_by(sprig => (not @woods.is_in_reach(sprig, @load()), sprig.leaves))
+  if @woods.is_in_reach(@sprigs[at], @load()) { at } else { none }
 }
 
 pub fn Game.is_at_roost(self) -> Bool { @woods.nearest_bed(@place) == @woods.roost() }

@@ -62,6 +62,13 @@ test "she won't pick leaves whose weight would break her branch" {
   expect played.pouch.picked == 0 and played.sprigs == two_trees().sprigs
 }
 
+test "a sprig that's too heavy doesn't keep her from a smaller one" {
+  var played = out_on_the_limb(8)
+  played.sprigs.push(Sprig { place: :branch(thin, 7), leaves: 1 })
+  played.act(:pick)
+  expect played.pouch.carried == 1
+}
+
 test "a broken branch's leaves can be picked up from the floor" {
   var played = out_on_the_limb(30)
   for action in [Action.go_ahead, :aim(:drop), :jump, :pick] { played.act(action) }
