@@ -2,7 +2,7 @@ import ./samples { across, stout, thin, two_trees }
 
 test "a load bends its own branch, and nothing else" {
   load = Load { place: :branch(thin, 8), grams: 8000 }
-  expect two_trees().position(:branch(thin, 8), load) == Point { x: 720, y: 600 }
+  expect two_trees().position(:branch(thin, 8), load) == Point { x: 720, y: 562 }
   expect two_trees().position(:branch(stout, 8), load) == Point { x: 720, y: 400 }
   expect two_trees().position(:branch(across, 7), load) == Point { x: 880, y: 720 }
   expect two_trees().position(:trunk(0, 12), load) == Point { x: 400, y: 720 }
@@ -19,6 +19,6 @@ test "sag can lower her to the leaves of another branch" {
   var woods = two_trees()
   woods.branches[stout].fork = 8
   sprig = Sprig { place: :branch(stout, 9), leaves: 1 }
-  expect not woods.is_in_reach(sprig, Load { place: :branch(thin, 8), grams: 6500 })
+  expect not woods.is_in_reach(sprig, Load { place: :branch(thin, 8), grams: 5000 })
   expect woods.is_in_reach(sprig, Load { place: :branch(thin, 8), grams: 8000 })
 }

@@ -45,7 +45,7 @@ fn grow_branches(edit rng: Rng, tree: Size, rungs: Int, side: Side) -> List<Bran
 
     // Most branches bear her to within a pace of the tip on the first day, but not on the last.
     thickness = 36 + paces * 5 / 2 + rng.below(11)
-    branches.push(Branch { tree, fork, side, paces, rise: rng.between(2, 9), thickness })
+    branches.push(Branch { tree, fork, side, paces, rise: rng.between(0, 6), thickness })
     fork -= rng.between(4, 6)
   }
 

@@ -24,7 +24,7 @@ fn screen_after(keys: Str) -> Text {
 
 test "walking out shows the sag and the strain" {
   screen = screen_after(each("l", "\x1b[C").repeat(6))
-  expect screen.contains("Branch 60 mm, sag 46 cm, strain 69%.") and screen.contains(" 144 ")
+  expect screen.contains("Branch 60 mm, sag 61 cm, strain 69%.") and screen.contains(" 144 ")
 }
 
 test "leaves are offered, picked and counted" {
@@ -54,9 +54,9 @@ test "on a trunk, it says whether there's a branch to step onto" {
 }
 
 test "the preview follows each step, and points down at a landing that's out of sight" {
-  expect screen_after("llll").contains("Costs 6, to the floor 7.1 m down")
+  expect screen_after("llll").contains("Costs 6, to the floor 7.0 m down")
     and screen_after("llll").contains("▼")
-  expect screen_after("lllll").contains("Costs 6, to a branch 0.6 m down")
+  expect screen_after("lllll").contains("Costs 6, to a branch 0.8 m down")
     and screen_after("lllll").contains("X")
 }
 

@@ -4,8 +4,8 @@
 // A branch's diameter in millimeters.
 pub type Thickness = Int where 40 <= it <= 90
 
-// These two are tuned for play. A 60 mm branch just bears 8 kg at eight paces, and sags 1.2 m.
-const flexibility = 190
+// These two are tuned for play. A 60 mm branch just bears 8 kg at eight paces, and sags 1.6 m.
+const flexibility = 250
 const strength_percent = 30
 
 // How many centimeters the branch sinks at `at`, with a weight at `load_at`.
