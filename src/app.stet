@@ -1,20 +1,39 @@
 // The state of the interface: a game, and what's being shown of it.
+import ./animation
 import ./game { Action, Game, Refusal }
 import ./grow
 import ./moves { Move }
+import ./scene { Pose }
 
 pub data App {
   seed: Int,
   played: Game,
   // Why the last action didn't happen.
   refusal: Refusal? = none,
+  // What's still to be shown of the last jump.
+  poses: List<Pose> = [],
 }
 
 pub fn App.new(seed: Int) -> App { App { seed, played: Game.new(grow.from_seed(seed)) } }
 
 pub fn App.act(edit self, action: Action) {
+  takeoff = @played.load()
+  planned = @preview()
   @refusal = none
-  @played.act(action) catch reason { @refusal = reason }
+  @played.act(action) catch reason {
+    @refusal = reason
+    return
+  }
+
+  if action is :jump | :go_ahead and @played.warning is none {
+    @poses = animation.poses(@played.woods, takeoff, planned.flight)
+  }
+}
+
+pub fn App.is_animating(self) -> Bool { not @poses.is_empty() }
+
+pub fn App.pose(self) -> Pose {
+  @poses.first() else scene.resting_pose(@played.woods, @played.load())
 }
 
 // The move that y would make if there's a warning, and otherwise the one that space would.

@@ -62,6 +62,18 @@ pub const climbing = Sprite {
     """,
 }
 
+pub const leaping = Sprite {
+  anchor: (7, 6),
+  rows: """
+    ........d.d.
+    ........rrr.
+    y...ddrrrkry
+    .yyddrrrry..
+    ...ddrjj.yy.
+    ..yy........
+    """,
+}
+
 pub const sprig = Sprite {
   anchor: (2, 1),
   rows: """

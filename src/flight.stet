@@ -19,6 +19,8 @@ pub data Flight {
   arc: List<Point> = [],
   // The branches that give way under her.
   snapped: List<Size> = [],
+  // The tick at which the first of those breaks.
+  crack_tick: Size = 0,
   landing: Place,
 }
 
@@ -49,7 +51,8 @@ pub fn fall(woods: Forest, load: Load, id: Size) -> Flight {
 fn fly(woods: Forest, load: Load, start: Point, speed: Point, already_snapped: [Size]) -> Flight {
   claim lands_safely(woods, result, load.grams)
 
-  var arc = List<Point>(), snapped = copy already_snapped, from = start, upward = speed.y
+  var arc = List<Point>(), snapped = copy already_snapped, crack_tick = 0
+  var from = start, upward = speed.y
   loop {
     arc.push(from)
 
@@ -59,12 +62,22 @@ fn fly(woods: Forest, load: Load, start: Point, speed: Point, already_snapped: [
     for id in branches_crossed(woods, load, from, to) {
       if snapped.has(id) { continue }
       place = Place.branch(id, woods.paces_out(id, column))
-      if woods.supports(Load { ..load, place }) { return Flight { arc, snapped, landing: place } }
+      if woods.supports(Load { ..load, place }) {
+        return Flight { arc, snapped, crack_tick, landing: place }
+      }
+
+      if snapped.is_empty() { crack_tick = arc.size }
       snapped.push(id)
     }
 
-    if to.y <= 0 { return Flight { arc, snapped, landing: :floor(column) } }
-    if trunk_reached(woods, from, to) is some(landing) { return Flight { arc, snapped, landing } }
+    if to.y <= 0 {
+      return Flight { arc, snapped, crack_tick, landing: :floor(column) }
+    }
+
+    if trunk_reached(woods, from, to) is some(landing) {
+      return Flight { arc, snapped, crack_tick, landing }
+    }
+
     from = to
     upward -= gravity
   }

@@ -17,6 +17,9 @@ pub data Pose {
   load: Load,
   // What the camera looks at.
   focus: Point,
+  // The branches that have just broken, and how many centimeters they've fallen.
+  debris: List<Size> = [],
+  debris_drop: Int = 0,
 }
 
 pub fn resting_pose(woods: Forest, load: Load) -> Pose {
@@ -53,6 +56,7 @@ pub fn draw(edit frame: Frame, played: Game, pose: Pose, preview: Move? = none) 
     if not woods.snapped.has(id) { scene.draw_branch(played, id, pose.load) }
   }
 
+  scene.draw_debris(woods, pose)
   scene.stamp(art.nest, woods.position(woods.roost(), pose.load))
   scene.draw_sprigs(played, pose.load)
   (x, y) = scene.project(pose.feet)
@@ -146,6 +150,14 @@ fn Scene.draw_branch(edit self, played: Game, id: Size, load: Load) {
   }
 }
 
+fn Scene.draw_debris(edit self, woods: Forest, pose: Pose) {
+  for id in pose.debris {
+    for (_, (x, y)) in @outline(woods, id, pose.load) {
+      @canvas.plot(x, min(y + pose.debris_drop / pixel, @top - 1), art.danger)
+    }
+  }
+}
+
 // The numbers go on last, so that a neighbor's leaves don't hide them.
 fn Scene.draw_sprigs(edit self, played: Game, load: Load) {
   for sprig in played.sprigs { @stamp(art.sprig, played.woods.sprig_position(sprig, load)) }
@@ -155,9 +167,10 @@ fn Scene.draw_sprigs(edit self, played: Game, load: Load) {
   }
 }
 
-// The branch that she'd land on, as it will bend under her.
+// Another branch that she'd land on, as it will bend under her.
 fn Scene.draw_ghost(edit self, played: Game, landing: Place) {
   :branch(id, _) = landing else return
+  if played.place is :branch(own, _) and own == id { return }
   for (_, (x, y)) in @outline(played.woods, id, Load { ..played.load(), place: landing }) {
     @canvas.plot(x, y, art.ghost)
   }

@@ -1,6 +1,7 @@
 // What the screen shows, and what each key does.
 import extra/term_ui as ui
 import extra/tui { Key }
+import ./animation
 import ./app { App }
 import ./flight { Jump }
 import ./game { Action }
@@ -15,17 +16,13 @@ pub fn show(edit state: App) {
     true
   })
 
+  if state.is_animating() and ui.every("frame", animation.frame_time) { _ = state.poses.remove(0) }
+
   played = state.played
   preview = state.preview()
   ui.styled_text(status.summary(played), wraps: false)
-  ui.canvas(
-    (edit frame) => scene.draw(
-      edit frame,
-      played,
-      scene.resting_pose(played.woods, played.load()),
-      preview,
-    )
-  )
+  arc = if state.is_animating() { none } else { some(preview) }
+  ui.canvas((edit frame) => scene.draw(edit frame, played, state.pose(), arc))
   ui.styled_text(status.aim(played, preview), wraps: false)
   ui.styled_text(status.advice(played, state.refusal), wraps: false)
   ui.label(
@@ -36,7 +33,12 @@ pub fn show(edit state: App) {
 
 fn press(edit state: App, key: Key) {
   if key is :char('q') { ui.quit() }
-  if action_for(key, state.played.aim) is some(action) { state.act(action) }
+  is_jump_shown = not state.is_animating() and state.preview() == state.played.preview()
+  state.poses.clear()
+  action = action_for(key, state.played.aim) else return
+
+  // She never makes a jump whose preview isn't on the screen, so then space just brings it back.
+  state.act(if action is :jump and not is_jump_shown { :aim(state.played.aim) } else { action })
 }
 
 // Going ahead has a key of its own, so that one that's held down can't run through a warning.

@@ -1,4 +1,5 @@
 // A Session runs the view with no terminal.
+import ./forest { Place }
 import ./game { Game }
 import ./samples { across, thin, two_trees }
 
@@ -63,4 +64,23 @@ test "the preview follows each step, and points down at a landing that's out of 
 test "a jump that would break a branch says so before space is pressed" {
   expect not screen_after("2lllll").contains("BREAKS WOOD")
     and screen_after("2llllll").contains("BREAKS WOOD")
+}
+
+test "a jump is played out, and then the next one is previewed" {
+  var tester = Tester.new()
+  expect not tester.type_keys("lllll ").contains("•")
+  for _ in 0..40 {
+    tester.session.advance(animation.frame_time)
+    _ = tester.type_keys("")
+  }
+
+  expect tester.type_keys("").contains("•") and tester.session.next_timeout() is none
+}
+
+test "space doesn't jump while she's in the air, or while a step's fall is previewed" {
+  (keys, place) = each(("lllll  ", Place.branch(across, 7)), ("lllllllll ", Place.branch(thin, 8)))
+  var tester = Tester.new()
+  _ = tester.type_keys(keys)
+  expect tester.state.played.place == place
+  expect not tester.state.is_animating() and tester.state.played.warning is none
 }

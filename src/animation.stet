@@ -1,0 +1,40 @@
+// Replays a jump that has already been made, a frame at a time.
+import ./art
+import ./flight { Flight }
+import ./forest { Forest, Load }
+import ./scene { Pose, resting_pose }
+
+pub const frame_time = 30ms
+const ticks_per_frame = 2
+
+// The percentage of her weight that's on a branch in each frame as she leaves it, and as she lands.
+const rebound = [100, 55, 15, 0, 12, 22, 12]
+const bounce = [0, 50, 100, 125, 130, 115, 95, 88, 94]
+
+// It's empty for a step or a climb, which have no arc.
+pub fn poses(woods: Forest, takeoff: Load, flown: Flight) -> List<Pose> {
+  if flown.arc.is_empty() { return [] }
+  start = resting_pose(woods, takeoff)
+  end = resting_pose(woods, Load { ..takeoff, place: flown.landing })
+
+  var frames = List<Pose>()
+  for tick in 0..flown.arc.size by ticks_per_frame {
+    ticks_falling = max(tick - flown.crack_tick, 0)
+    frames.push(Pose {
+      sprite: art.leaping,
+      feet: flown.arc[tick],
+      load: scaled(takeoff, rebound.get(frames.size) else 0),
+      focus: start.focus.toward(end.focus, tick * tick, flown.arc.size * flown.arc.size),
+      debris: flown.snapped,
+      debris_drop: ticks_falling * ticks_falling,
+    })
+  }
+
+  if flown.landing is :branch(_, _) {
+    for percent in bounce { frames.push(resting_pose(woods, scaled(end.load, percent))) }
+  }
+
+  frames
+}
+
+fn scaled(load: Load, percent: Int) -> Load { Load { ..load, grams: load.grams * percent / 100 } }
