@@ -5,11 +5,16 @@ import ./grow
 import ./moves { Move }
 import ./scene { Pose }
 
+pub type Mode = playing | map | help | bedtime | leaving
+
+// What came of the last action, where the picture doesn't say.
+pub type Notice = refused(Refusal) | morning | crash
+
 pub data App {
   seed: Int,
   played: Game,
-  // Why the last action didn't happen.
-  refusal: Refusal? = none,
+  mode: Mode = :playing,
+  notice: Notice? = none,
   // What's still to be shown of the last jump.
   poses: List<Pose> = [],
 }
@@ -19,10 +24,15 @@ pub fn App.new(seed: Int) -> App { App { seed, played: Game.new(grow.from_seed(s
 pub fn App.act(edit self, action: Action) {
   takeoff = @played.load()
   planned = @preview()
-  @refusal = none
   @played.act(action) catch reason {
-    @refusal = reason
+    @notice = :refused(reason)
     return
+  }
+
+  @notice = match action {
+    :sleep => :morning
+    :go_ahead => :crash
+    else => none
   }
 
   if action is :jump | :go_ahead and @played.warning is none {

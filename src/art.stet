@@ -8,6 +8,7 @@ pub const dark_bark = Color.rgb(86, 70, 58)
 pub const limb = Color.rgb(168, 142, 108)
 pub const moss = Color.rgb(70, 116, 56)
 pub const soil = Color.rgb(50, 38, 28)
+pub const shade = Color.rgb(12, 30, 32)
 pub const straw = Color.rgb(214, 190, 120)
 pub const leaf = Color.rgb(140, 226, 84)
 pub const gold = Color.rgb(255, 220, 96)

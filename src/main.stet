@@ -34,7 +34,7 @@ fn run_on_screen(edit app: App) -> ui.Ending {
 
 fn main() -> u8 {
   options = cli.read<Options>("limb") catch e { return cli.report(e) }
-  var app = App.new(options.seed else Random.below(100_000))
+  var app = App { ..App.new(options.seed else Random.below(100_000)), mode: :help }
   ending = run_on_screen(edit app) catch e {
     return io.report(1, "limb: can't use the terminal: {e}")
   }

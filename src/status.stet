@@ -1,5 +1,6 @@
 // The lines of text above and below the picture.
 import extra/tui { Color, Run, Style }
+import ./app { Notice }
 import ./flight { Jump }
 import ./forest { Load, Side }
 import ./game { Game, Refusal, full_energy }
@@ -25,7 +26,7 @@ pub fn summary(played: Game) -> List<Run> {
   ]
 }
 
-pub fn kilograms(grams: Int) -> Text { "{(F64(grams) / 1000.0).to_fixed(1)} kg" }
+fn kilograms(grams: Int) -> Text { "{(F64(grams) / 1000.0).to_fixed(1)} kg" }
 
 fn meters(centimeters: Int) -> Text { "{(F64(centimeters) / 100.0).to_fixed(1)} m" }
 
@@ -63,14 +64,22 @@ fn destination(played: Game, preview: Move) -> Text {
 }
 
 // The most pressing thing that the player should know.
-pub fn advice(played: Game, refusal: Refusal?) -> List<Run> {
+pub fn advice(played: Game, notice: Notice?) -> List<Run> {
   if played.warning is some(risky) {
     branches = risky.flight.snapped.size.with_noun("branch", "branches")
     return [colored(:red, "CREAK! That would break {branches} for good. Press y to do it anyway.")]
   }
 
-  if refusal is some(reason) { return [colored(:yellow, explanation(reason))] }
-  [plain(footing(played)), prompt(played)]
+  young = played.joey
+  news: Text = match notice {
+    none => return [plain(footing(played)), prompt(played)]
+    some(:refused(reason)) => explanation(reason)
+    some(:morning) if young.ending() is not none => ""
+    some(:morning) => "Morning. The joey weighs {kilograms(young.grams())}, and needs {young.appetite()} leaves by tonight."
+    some(:crash) => "CRACK! Any leaves that it had are on the floor until tonight."
+  }
+
+  [colored(:yellow, news)]
 }
 
 table explanation(reason: Refusal) -> Str {

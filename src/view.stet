@@ -3,8 +3,10 @@ import extra/term_ui as ui
 import extra/tui { Key }
 import ./animation
 import ./app { App }
+import ./dialogs
 import ./flight { Jump }
 import ./game { Action }
+import ./overview
 import ./scene
 import ./status
 
@@ -17,22 +19,68 @@ pub fn show(edit state: App) {
   })
 
   if state.is_animating() and ui.every("frame", animation.frame_time) { _ = state.poses.remove(0) }
+  show_game(state)
+  show_dialog(state)
+}
 
+fn show_game(state: App) {
   played = state.played
   preview = state.preview()
   ui.styled_text(status.summary(played), wraps: false)
+  if state.mode is :map {
+    ui.canvas((edit frame) => overview.draw(edit frame, played, preview.flight.landing))
+    return ui.label(overview.legend)
+  }
+
   arc = if state.is_animating() { none } else { some(preview) }
   ui.canvas((edit frame) => scene.draw(edit frame, played, state.pose(), arc))
   ui.styled_text(status.aim(played, preview), wraps: false)
-  ui.styled_text(status.advice(played, state.refusal), wraps: false)
+  ui.styled_text(status.advice(played, state.notice), wraps: false)
   ui.label(
-    "←→↑↓ move  w/s aim  space jump  f pick  e eat  z sleep  q quit",
+    "←→↑↓ move  w/s aim  space jump  f pick  e eat  z sleep  m map  ? help  q quit",
     style: ui.theme().muted,
   )
 }
 
+fn show_dialog(state: App) {
+  if state.played.joey.ending() is some(outcome) {
+    return dialogs.ending(state.played, outcome, state.seed)
+  }
+
+  match state.mode {
+    :playing | :map => {}
+    :help => dialogs.help(state.seed)
+    :bedtime => dialogs.bedtime(state.played)
+    :leaving => dialogs.leaving()
+  }
+}
+
 fn press(edit state: App, key: Key) {
-  if key is :char('q') { ui.quit() }
+  if state.played.joey.ending() is not none { return press_at_ending(edit state, key) }
+
+  // Any key closes a dialog or the map.
+  match (replace(edit state.mode, :playing), key) {
+    (:playing, :char('m')) => state.mode = :map
+    (:playing, :char('?')) => state.mode = :help
+    (:playing, :char('z')) => state.mode = :bedtime
+    (:bedtime, :char('y')) => state.act(:sleep)
+    (:leaving, :char('y')) => ui.quit()
+    (:playing | :help, :char('q')) => state.mode = :leaving
+    (:playing, _) => press_in_play(edit state, key)
+    else => {}
+  }
+}
+
+fn press_at_ending(edit state: App, key: Key) {
+  match key {
+    :char('r') => state = App.new(state.seed)
+    :char('n') => state = App.new(state.seed +% 1)  // After the last forest comes the first.
+    :char('q') => ui.quit()
+    else => {}
+  }
+}
+
+fn press_in_play(edit state: App, key: Key) {
   is_jump_shown = not state.is_animating() and state.preview() == state.played.preview()
   state.poses.clear()
   action = action_for(key, state.played.aim) else return
@@ -54,7 +102,6 @@ fn action_for(key: Key, aim: Jump) -> Action? {
     :char(' ') => :jump
     :char('f') => :pick
     :char('e') => :eat
-    :char('z') => :sleep
     :char('y') => :go_ahead
     else => none
   }

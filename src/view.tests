@@ -84,3 +84,52 @@ test "space doesn't jump while she's in the air, or while a step's fall is previ
   expect tester.state.played.place == place
   expect not tester.state.is_animating() and tester.state.played.warning is none
 }
+
+test "sleeping asks first, and says what the night would bring" {
+  expect screen_after("z").contains("It would go hungry")
+    and screen_after("z").contains("with 150 energy")
+  expect screen_after("jz").contains("with 100 energy") and screen_after("zz").contains("Day 1/10")
+  expect screen_after("zy").contains("Morning. The joey weighs 0.7 kg, and needs 8 leaves")
+}
+
+test "quitting asks first" {
+  (keys, quits) = each(("q", false), ("qny", false), ("qy", true), ("?qy", true))
+  var tester = Tester.new()
+  _ = tester.type_keys(keys)
+  expect tester.session.has_quit() == quits
+}
+
+test "the key that closes the help does nothing else" {
+  expect screen_after("?").contains("Press any key to play.")
+    and screen_after("? ") == screen_after("")
+}
+
+test "ten good suppers win, and the leaves add up" {
+  // She walks out on the stout branch, picks its sprig and eats one. She wakes at its fork.
+  screen = screen_after("jjjjjj" + "lllllllllfezy".repeat(10))
+  expect screen.contains("The joey is grown!")
+  expect screen.contains("Leaves picked: 200. She ate 10, and the joey ate 190.")
+}
+
+test "three hungry nights lose, and then she can start again" {
+  expect screen_after("zyzyzy").contains("Too many hungry nights")
+  expect screen_after("zyzyzyr?").contains("forest 0")
+    and screen_after("zyzyzyn?").contains("forest 1")
+}
+
+test "no keys and no size of screen make it panic" (
+  seed: Int,
+  columns: u8,
+  rows: u8,
+  choices: [u8; 12],
+) {
+  keys = ["llll", "hhhh", "jj", "kk", "w", "s", " ", "y", "f", "e", "z", "m", "?", "q", "n"]
+  var tester = Tester { state: App.new(seed), session: ui.Session.new((columns % 64, rows % 16)) }
+  for choice in choices { expect tester.type_keys(keys[choice % keys.size]) succeeds }
+}
+
+test "the map shows her, the roost, the landing and weak wood, until the next key" {
+  forest_rows = screen_after("lllllm").lines()[1..23].join("\n")
+  expect forest_rows.count(each("@", "⌂", "X", "20")) == 1 and forest_rows.contains("~")
+  expect screen_after("lllllm ") == screen_after("lllll")
+}

@@ -28,9 +28,13 @@ fn main() {
   :started(child) = exec.start(program, options) else panic("it didn't start")
   terminal = Exec.stream(child, :input) else panic("it has no terminal")
   var screen = tui.Pane.new(80, 24, 0)
+  wait_for(terminal, edit screen, "Press any key to play.")
+  terminal.add(" ".bytes)
   wait_for(terminal, edit screen, "In her roost.")
   terminal.add("1 ".bytes)
   wait_for(terminal, edit screen, "On the forest floor.")
+  terminal.add("zyzyzy".bytes)
+  wait_for(terminal, edit screen, "Too many hungry nights")
   terminal.add("q".bytes)
 
   // Read to the end, since it can't end while the terminal's buffer is full.
