@@ -1,11 +1,14 @@
 // Replays a jump that has already been made, a frame at a time.
 import ./art
 import ./flight { Flight }
-import ./forest { Forest, Load }
+import ./forest { Forest, Load, Point }
 import ./scene { Pose, resting_pose }
 
 pub const frame_time = 30ms
 const ticks_per_frame = 2
+
+// How many centimeters she may rise above the camera's focus before it follows her.
+const headroom = 160
 
 // The percentage of her weight that's on a branch in each frame as she leaves it, and as she lands.
 const rebound = [100, 55, 15, 0, 12, 22, 12]
@@ -19,12 +22,13 @@ pub fn poses(woods: Forest, takeoff: Load, flown: Flight) -> List<Pose> {
 
   var frames = List<Pose>()
   for tick in 0..flown.arc.size by ticks_per_frame {
+    focus = start.focus.toward(end.focus, tick * tick, flown.arc.size * flown.arc.size)
     ticks_falling = max(tick - flown.crack_tick, 0)
     frames.push(Pose {
       sprite: art.leaping,
       feet: flown.arc[tick],
       load: scaled(takeoff, rebound.get(frames.size) else 0),
-      focus: start.focus.toward(end.focus, tick * tick, flown.arc.size * flown.arc.size),
+      focus: Point { ..focus, y: max(focus.y, flown.arc[tick].y - headroom) },
       debris: flown.snapped,
       debris_drop: ticks_falling * ticks_falling,
     })

@@ -1,7 +1,7 @@
 // Draws the forest around her.
 import extra/tui { Color, Frame }
 import ./art { Sprite }
-import ./forest { Forest, Load, Place, Point, Tree, pace, rung }
+import ./forest { Forest, Load, Place, Point, Sprig, Tree, pace, rung }
 import ./game { Game }
 import ./moves { Move }
 import ./picture { Picture }
@@ -37,7 +37,7 @@ type Scene { canvas: Picture, left: Int, top: Int }
 
 fn Scene.new(columns: Size, rows: Size, focus: Point) -> Scene {
   canvas = Picture.new(columns, rows)
-  top = max(focus.y / pixel + canvas.height * 2 / 5, canvas.height - 4)
+  top = max(focus.y / pixel + canvas.height * 9 / 20, canvas.height - 4)
   Scene { left: focus.x / pixel - canvas.width / 2, top, canvas }
 }
 
@@ -49,8 +49,8 @@ pub fn draw(edit frame: Frame, played: Game, pose: Pose, preview: Move? = none) 
   var scene = Scene.new(frame.columns, frame.rows, pose.focus)
   woods = played.woods
   scene.draw_distance()
-  for tree in woods.trees { scene.draw_tree(tree) }
   scene.draw_floor(woods)
+  for tree in woods.trees { scene.draw_tree(tree) }
   if preview is some(planned) { scene.draw_ghost(played, planned.flight.landing) }
   for id in 0..woods.branches.size {
     if not woods.snapped.has(id) { scene.draw_branch(played, id, pose.load) }
@@ -158,11 +158,17 @@ fn Scene.draw_debris(edit self, woods: Forest, pose: Pose) {
   }
 }
 
+// A sprig hangs below its branch, but lies on top of the floor.
+fn sprig_top(woods: Forest, sprig: Sprig, load: Load) -> Point {
+  point = woods.sprig_position(sprig, load)
+  Point { ..point, y: max(point.y, 3 * pixel) }
+}
+
 // The numbers go on last, so that a neighbor's leaves don't hide them.
 fn Scene.draw_sprigs(edit self, played: Game, load: Load) {
-  for sprig in played.sprigs { @stamp(art.sprig, played.woods.sprig_position(sprig, load)) }
+  for sprig in played.sprigs { @stamp(art.sprig, sprig_top(played.woods, sprig, load)) }
   for sprig in played.sprigs {
-    (x, y) = @project(played.woods.sprig_position(sprig, load))
+    (x, y) = @project(sprig_top(played.woods, sprig, load))
     for at, digit in "{sprig.leaves}".char_list() { @canvas.badge(x + at, y + 2, digit, art.leaf) }
   }
 }
@@ -187,9 +193,20 @@ fn Scene.draw_preview(edit self, played: Game, planned: Move) {
 
   landed = Load { ..played.load(), place: planned.flight.landing }
   (x, y) = @project(played.woods.position(landed.place, landed))
-  if y - 1 < @canvas.height {
-    @canvas.badge(x, y - 1, 'X', color)
-  } else {
-    @canvas.badge(x, @canvas.height - 1, '▼', color)
+  @draw_target(x, y - 1, color)
+}
+
+// If the spot is out of sight, an arrow at the edge points to it.
+fn Scene.draw_target(edit self, x: Int, y: Int, color: Color) {
+  shown_x = max(min(x, @canvas.width - 1), 0)
+  shown_y = max(min(y, @canvas.height - 1), 0)
+  glyph = match ((x - shown_x).sign(), (y - shown_y).sign()) {
+    (_, 1) => '▼'
+    (_, -1) => '▲'
+    (1, _) => '►'
+    (-1, _) => '◄'
+    else => 'X'
   }
+
+  @canvas.badge(shown_x, shown_y, glyph, color)
 }

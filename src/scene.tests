@@ -53,3 +53,11 @@ test "after each jump, her feet are in the cell that had the X" (
     expect frame.text().lines()[(y - 1) / 2].char_list()[x] == 'X'
   }
 }
+
+test "an arrow points to a landing that's out of sight" {
+  (x, y, glyph) = each((1, 1, "X"), (1, 6, "▼"), (1, -1, "▲"), (3, 1, "►"), (-1, 1, "◄"))
+  var scene = Scene.new(3, 3, Point { x: 0, y: 0 }), frame = Frame.new((3, 3))
+  scene.draw_target(x, y, art.gold)
+  scene.canvas.show(edit frame)
+  expect frame.text().trim() == glyph
+}

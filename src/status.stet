@@ -60,6 +60,7 @@ fn destination(played: Game, preview: Move) -> Text {
     :branch(_, _) => "a branch"
   }
 
+  if gain.abs() < 5 { return surface }
   "{surface} {meters(gain.abs())} {if gain > 0 { "up" } else { "down" }}"
 }
 
@@ -111,7 +112,10 @@ fn footing(played: Game) -> Text {
     :branch(id, paces) => {
       thickness = played.woods.branches[id].thickness
       strain = wood.strain_percent(thickness, load.grams, paces)
-      "Branch {thickness} mm, sag {played.woods.sag(played.place, load)} cm, strain {strain}%."
+      sag = played.woods.sag(played.place, load)
+      outward = moves.step(played.woods, load, played.woods.branches[id].side)
+      noise = if outward is some(next) and next.breaks_a_branch() { " It creaks!" } else { "" }
+      "Branch {thickness} mm, sag {sag} cm, strain {strain}%.{noise}"
     }
   }
 }

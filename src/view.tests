@@ -133,3 +133,8 @@ test "the map shows her, the roost, the landing and weak wood, until the next ke
   expect forest_rows.count(each("@", "⌂", "X", "20")) == 1 and forest_rows.contains("~")
   expect screen_after("lllllm ") == screen_after("lllll")
 }
+
+test "a branch creaks at the last pace that bears her" {
+  expect not screen_after("l".repeat(7)).contains("It creaks!")
+  expect screen_after("l".repeat(8)).contains("It creaks!")
+}
