@@ -3,10 +3,13 @@ import extra/tui { Color }
 import ./forest { Side }
 import ./picture { Picture }
 
-pub const bark = Color.rgb(122, 102, 82)
-pub const dark_bark = Color.rgb(86, 70, 58)
+// The greens are strong enough to stay green on a terminal with 256 colors.
+pub const bark = Color.rgb(122, 94, 44)
+pub const dark_bark = Color.rgb(84, 64, 36)
 pub const limb = Color.rgb(168, 142, 108)
-pub const moss = Color.rgb(70, 116, 56)
+pub const moss = Color.rgb(78, 124, 30)
+pub const foliage = Color.rgb(2, 70, 20)
+pub const lit_foliage = Color.rgb(12, 90, 28)
 pub const soil = Color.rgb(50, 38, 28)
 pub const shade = Color.rgb(12, 30, 32)
 pub const straw = Color.rgb(214, 190, 120)

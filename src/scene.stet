@@ -93,7 +93,7 @@ fn Scene.draw_tree(edit self, tree: Tree) {
     crown = (18 * 18 - across * across).isqrt() * 2 / 3 + speckle(across / 3, tree.column, 3)
     for down in -crown..crown / 3 {
       is_lit = speckle(across / 2 + tree.column, down / 2, 24) < 2 - down
-      @canvas.tint(x + across, top + down, if is_lit { :rgb(26, 82, 48) } else { :rgb(18, 64, 40) })
+      @canvas.tint(x + across, top + down, if is_lit { art.lit_foliage } else { art.foliage })
     }
   }
 

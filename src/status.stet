@@ -84,7 +84,7 @@ pub fn advice(played: Game, notice: Notice?) -> List<Run> {
 }
 
 table explanation(reason: Refusal) -> Str {
-  :no_footing       => "There's nothing to step onto. Space jumps."
+  :no_footing       => "There's nothing to step onto. Jump, or climb to where a branch starts."
   :no_trunk         => "There's no trunk that way. To let go, aim a drop (1) and press space."
   :too_tired        => "She's too tired for that. Eat a leaf (e), or sleep (z)."
   :no_warning       => "There's nothing to say yes to."
