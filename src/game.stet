@@ -104,6 +104,9 @@ pub fn Game.act(edit self, action: Action) {
     @pouch.picked + leaves_on(@sprigs) == old @pouch.picked + leaves_on(old @sprigs)
   }
 
+  // No fall, however hard, costs her a leaf.
+  claim if action is not :eat | :sleep { @pouch.eaten() == (old @pouch).eaten() }
+
   claim if action is :climb and succeeds { @energy < old @energy }
   claim if action is :jump and @aim == :drop { @energy == old @energy }
 

@@ -31,6 +31,16 @@ test "walking on and on stops at the warning, and only going ahead breaks the br
   expect played.place == :branch(stout, 9) and played.woods.snapped == [thin]
 }
 
+test "a jump onto weak wood waits as a warning, and then lands where its preview showed" {
+  var played = out_on_the_limb(6)
+  played.act(:aim(:hop))
+  shown = played.preview()
+  played.act(:jump)
+  expect played.warning == shown and played.place == :branch(thin, 6)
+  played.act(:go_ahead)
+  expect played.place == shown.flight.landing and played.woods.snapped == [thin]
+}
+
 test "any other action withdraws a warning, even one that's refused" {
   var played = out_on_the_limb(30)
   expect played.act(:climb) fails :no_trunk
