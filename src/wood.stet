@@ -82,17 +82,6 @@ pub proof fn thinner_never_bends_less(
   claim sag(thick, grams, load_at, at) <= sag(thin, grams, load_at, at)
 
   prove stiffness(thin) <= stiffness(thick)
-  prove every moment: Int {
-    if moment >= 0 { moment / stiffness(thick) <= moment / stiffness(thin) }
-  } by {
-    larger_divisor_gives_less(moment, stiffness(thin), stiffness(thick))
-  }
-}
-
-proof fn larger_divisor_gives_less(amount: Int, small: Int, large: Int) {
-  require 0 < small <= large
-
-  claim if amount >= 0 { amount / large <= amount / small }
 }
 
 // Neither turning back nor shedding weight can break the branch that she's on.
