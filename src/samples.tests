@@ -1,4 +1,4 @@
-// A small forest that the tests share.
+// Small forests that the tests share.
 import ./forest { Branch, Forest, Sprig, Tree }
 
 pub const thin = 0
@@ -22,4 +22,11 @@ pub fn two_trees() -> Forest {
     ],
     home: 0,
   }
+}
+
+// The same, but the lower branch is too weak to catch her if the thin one breaks.
+pub fn two_weak_branches() -> Forest {
+  var woods = two_trees()
+  woods.branches[stout].thickness = 40
+  woods
 }

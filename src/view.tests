@@ -1,15 +1,12 @@
 // A Session runs the view with no terminal.
-import ./forest { Place }
+import ./forest { Forest, Place }
 import ./game { Game }
-import ./samples { across, thin, two_trees }
+import ./samples { across, stout, thin, two_trees, two_weak_branches }
 
 type Tester { state: App, session: ui.Session }
 
-fn Tester.new() -> Tester {
-  Tester {
-    state: App { seed: 0, played: Game.new(two_trees()) },
-    session: ui.Session.new((80, 24)),
-  }
+fn Tester.new(woods: Forest = two_trees()) -> Tester {
+  Tester { state: App { seed: 0, played: Game.new(woods) }, session: ui.Session.new((80, 24)) }
 }
 
 // Returns the text on the screen after these keys are typed.
@@ -41,6 +38,32 @@ test "a key that's held down stops at the warning, and y goes on" {
   expect tester.state.played.woods.snapped.is_empty()
   _ = tester.type_keys("y")
   expect tester.state.played.woods.snapped == [thin]
+}
+
+test "a step and a jump both warn, and count the branches that y then breaks" {
+  (keys, words, count) =
+    each(("lllllllll", "2 branches", 2), ("lll1 ", "1 branch", 1), ("lll5 ", "2 branches", 2))
+  var tester = Tester.new(two_weak_branches())
+  expect tester.type_keys(keys).contains("CREAK! That would break {words} for good. Press y")
+  expect tester.state.played.woods.snapped.is_empty()
+
+  screen = tester.type_keys("y")
+  expect screen.contains("CRACK!") and not screen.contains("CREAK!")
+  expect tester.state.played.woods.snapped.size == count
+}
+
+test "any other action takes the warning off the screen, and then y breaks nothing" {
+  var tester = Tester.new()
+  expect tester.type_keys(each("lllllllll", "llllll2 ")).contains("CREAK!")
+  expect not tester.type_keys(each("w", "s", "2", "h", "k", "j", "f", "e", "zy")).contains("CREAK!")
+  expect tester.type_keys("y").contains("There's nothing to say yes to.")
+  expect tester.state.played.woods.snapped.is_empty()
+}
+
+test "a y that closes the map or answers a dialog doesn't answer a warning too" {
+  var tester = Tester.new()
+  _ = tester.type_keys("lllllllll" + each("m", "?", "z", "q") + "y")
+  expect tester.state.played.woods.snapped.is_empty()
 }
 
 test "she aims with w, s and the digits, and jumps with space" {
