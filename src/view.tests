@@ -1,6 +1,10 @@
 // A Session runs the view with no terminal.
-import ./forest { Forest, Place }
+import extra/tui { Frame }
+import ./flight { Flight }
+import ./forest { Forest, Place, Side }
 import ./game { Game }
+import ./grow
+import ./moves { Move }
 import ./samples { across, stout, thin, two_trees, two_weak_branches }
 
 type Tester { state: App, session: ui.Session }
@@ -18,6 +22,15 @@ fn Tester.type_keys(edit self, keys: Str) -> Text {
 fn screen_after(keys: Str) -> Text {
   var tester = Tester.new()
   tester.type_keys(keys)
+}
+
+// The column and row of the first cell that has the glyph.
+fn cell_of(glyph: Char, screen: Str) -> (Int, Int)? {
+  for row, line in screen.lines() {
+    if line.char_list().find(glyph) is some(column) { return (column, row) }
+  }
+
+  none
 }
 
 test "walking out shows the sag and the strain" {
@@ -87,6 +100,74 @@ test "the preview follows each step, and points down at a landing that's out of 
 test "a jump that would break a branch says so before space is pressed" {
   expect not screen_after("2lllll").contains("BREAKS WOOD")
     and screen_after("2llllll").contains("BREAKS WOOD")
+}
+
+test "while a step's warning waits, the fall is previewed in place of any jump" {
+  keys = "{each(1..=6)}lllllllll"
+
+  // She's in column 40, and the fork is in row 10. She'll land a pace out, and 3.8 m below the
+  // fork.
+  expect cell_of('X', screen_after(keys)) == (42, 19)
+  expect screen_after(keys).contains("Costs 1, to a branch 2.3 m down  BREAKS WOOD")
+}
+
+test "on the map, she ends up in the cell that had the X" {
+  // Both moves end on a branch, and the screen is tall enough to show it sag.
+  (keys, move) = each(("lllll", " "), ("lllllllll", "y"))
+  var tester = Tester.new()
+  tester.session.resize((80, 50))
+  target = cell_of('X', tester.type_keys(keys + "m"))
+  expect target is not none and cell_of('@', tester.type_keys("m" + move + "m")) == target
+}
+
+// This is tall enough to show the floor from any crown.
+const tall_screen = (90, 68)
+
+// Where the X belongs on a tall screen, for a move that's going to end at `landing`.
+fn target_cell(played: Game, landing: Place) -> (Int, Int) {
+  var frame = Frame.new((tall_screen.0, tall_screen.1 - 4))
+  pose = scene.resting_pose(played.woods, played.load())
+  scene.draw(edit frame, played, pose, Move { flight: Flight { landing }, energy: 0 })
+  (column, row) = cell_of('X', frame.text()) else panic("the landing is in sight")
+  (column, row + 1)
+}
+
+// Presses space or y. If that makes a move, it has to be the one that was on the screen.
+fn Tester.move_as_shown(edit self, key: Str) {
+  shown = @type_keys("")
+  before = @state.played
+  _ = @type_keys(key)
+  after = @state.played
+  broken = after.woods.snapped.size - before.woods.snapped.size
+  spent = before.energy - after.energy
+  expect (broken > 0) == (key == "y" and shown.contains("CREAK!"))
+  if broken > 0 {
+    expect shown.contains("CREAK! That would break {broken} branch")
+  }
+
+  if after.place != before.place or spent != 0 {
+    expect shown.contains("Costs {spent},") and shown.contains("BREAKS WOOD") == (broken > 0)
+    expect cell_of('X', shown) == target_cell(before, after.place)
+  }
+}
+
+test "in any play, space and y do just what the screen showed" (
+  seed: Int,
+  legs: [(Side, u8, Jump); 2],
+) {
+  set_time_limit(120s)
+
+  // The wood is thinned, so that warnings are common.
+  var woods = grow.from_seed(seed)
+  for edit branch in woods.branches { branch.thickness -= 10 }
+  var tester = Tester.new(woods)
+  tester.session.resize(tall_screen)
+  for (side, paces, kind) in legs {
+    tester.session.send_keys(
+      "{Int(kind) + 1}" + (if side == :left { "h" } else { "l" }).repeat(paces % 9)
+    )
+    for key in ["y", " ", "y"] { tester.move_as_shown(key) }
+  }
 }
 
 test "a jump is played out, and then the next one is previewed" {
