@@ -54,6 +54,7 @@ pub type Game {
   claim if @warning is some(risky) {
     flight.lands_safely(@woods, risky.flight, weight(@joey, @pouch.carried))
       and risky.energy <= @energy
+      and @joey.ending() is none
   }
 
 fn weight(young: Joey, leaves: Size) -> Int { mother_grams + young.grams() + leaves * leaf_grams }
@@ -88,6 +89,14 @@ pub fn Game.act(edit self, action: Action) {
         @place == (old self).preview().flight.landing
       }
   }
+
+  // A warning is only ever for the move that was just asked for, so any other action withdraws it.
+  claim if @warning is some(risky) {
+    succeeds and risky.breaks_a_branch() and (old self).move_for(action) == risky
+  }
+
+  // She can go ahead if there's a warning, and only then.
+  claim if action is :go_ahead { succeeds == (old @warning is not none) }
 
   // Only going ahead after a warning breaks anything, and it does just what the warning said.
   claim if action is :go_ahead and succeeds and old @warning is some(risky) {
@@ -125,11 +134,22 @@ pub fn Game.act(edit self, action: Action) {
   }
 }
 
+// The move that an action asks for, if it has one. This is only for the claims on `act`.
+fn Game.move_for(self, action: Action) -> Move? {
+  match action {
+    :walk(side) if side == @facing => moves.step(@woods, @load(), side)
+    :climb => moves.climb(@woods, @place)
+    :descend => moves.descend(@woods, @place)
+    :jump => @preview()
+    else => none
+  }
+}
+
 spec fn leaves_on(sprigs: [Sprig]) -> Int { sprigs.sum(sprig => sprig.leaves) }
 
 // She turns on the spot first, so that she can aim either way from anywhere.
 fn Game.walk(edit self, side: Side) {
-  proved require @warning is none
+  proved require @warning is none and @joey.ending() is none
 
   if side == @facing {
     @attempt(moves.step(@woods, @load(), side) else fail Refusal.no_footing)
@@ -141,6 +161,7 @@ fn Game.walk(edit self, side: Side) {
 fn Game.attempt(edit self, take planned: Move) {
   proved require @warning is none
     and flight.lands_safely(@woods, planned.flight, weight(@joey, @pouch.carried))
+  proved require @joey.ending() is none
 
   if planned.energy > @energy { fail Refusal.too_tired }
   if planned.breaks_a_branch() { @warning = planned } else { @make(planned) }

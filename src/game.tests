@@ -41,6 +41,12 @@ test "a jump onto weak wood waits as a warning, and then lands where its preview
   expect played.place == shown.flight.landing and played.woods.snapped == [thin]
 }
 
+test "aiming, turning or sleeping withdraws a warning" {
+  var played = out_on_the_limb(30)
+  played.act(each(Action.aim(:hop), :aim(played.aim), :walk(:left), :sleep))
+  expect played.act(:go_ahead) fails :no_warning
+}
+
 test "any other action withdraws a warning, even one that's refused" {
   var played = out_on_the_limb(30)
   expect played.act(:climb) fails :no_trunk
