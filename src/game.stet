@@ -90,6 +90,17 @@ pub fn Game.act(edit self, action: Action) {
       }
   }
 
+  // Every move is refused just if she can't pay for it, and otherwise it warns or goes as planned.
+  claim if (old @joey).ending() is none and (old self).move_for(action) is some(planned) {
+    if planned.energy > old @energy {
+      fails
+    } else if planned.breaks_a_branch() {
+      succeeds and @warning == planned and @place == old @place and @energy == old @energy
+    } else {
+      succeeds and @place == planned.flight.landing and @energy == old @energy - planned.energy
+    }
+  }
+
   // A warning is only ever for the move that was just asked for, so any other action withdraws it.
   claim if @warning is some(risky) {
     succeeds and risky.breaks_a_branch() and (old self).move_for(action) == risky
@@ -102,6 +113,7 @@ pub fn Game.act(edit self, action: Action) {
   claim if action is :go_ahead and succeeds and old @warning is some(risky) {
     @woods == Forest { ..old @woods, snapped: old @woods.snapped + risky.flight.snapped }
       and @place == risky.flight.landing
+      and @energy == old @energy - risky.energy
   } else {
     @woods == old @woods
   }
@@ -118,6 +130,25 @@ pub fn Game.act(edit self, action: Action) {
 
   claim if action is :climb and succeeds { @energy < old @energy }
   claim if action is :jump and @aim == :drop { @energy == old @energy }
+
+  // Aiming, picking and turning are free, as is anything that's refused, and they don't move her.
+  claim if fails or action is :aim(_) | :pick or (action is :walk(side) and side != old @facing) {
+    @energy == old @energy and @place == old @place
+  }
+
+  // Eating turns one leaf into energy, and is refused just if she has none or would waste some.
+  claim if action is :eat and (old @joey).ending() is none {
+    if old @pouch.carried > 0 and old @energy + 6 <= 150 {
+      succeeds
+        and @pouch.carried == old @pouch.carried - 1
+        and @energy == old @energy + 6
+        and @place == old @place
+    } else {
+      fails
+    }
+  }
+
+  claim if fails { @pouch == old @pouch and @sprigs == old @sprigs }
 
   warned = @warning.take()
   if @joey.ending() is not none { fail Refusal.game_over }

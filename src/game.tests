@@ -15,6 +15,21 @@ test "a jump lands where its preview showed, and costs its energy" {
   expect played.place == :branch(across, 7) and played.energy == full_energy - 5 - 6
 }
 
+test "each jump costs what README.md says, even a spring that ends where it began" {
+  (kind, cost) = each((Jump.drop, 0), (:hop, 3), (:dive, 4), (:leap, 6), (:vault, 9), (:spring, 11))
+  var played = Game { ..Game.new(two_trees()), place: :floor(15), energy: cost }
+  played.act(:aim(kind))
+  played.act(:jump)
+  expect played.energy == 0
+}
+
+test "a move that breaks a branch is paid for when she goes ahead" {
+  (paces, action, cost) = each((8, Action.walk(:right), 1), (6, :jump, 3))
+  var played = out_on_the_limb(paces)
+  for next in [Action.aim(:hop), action, :go_ahead] { played.act(next) }
+  expect played.energy == full_energy - paces - cost
+}
+
 test "turning around is free, and doesn't move her" {
   var played = out_on_the_limb(2)
   played.act(:walk(:left))

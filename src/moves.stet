@@ -14,6 +14,7 @@ pub fn Move.breaks_a_branch(self) -> Bool { not @flight.snapped.is_empty() }
 // Returns none if there's nothing to step onto.
 pub fn step(woods: Forest, load: Load, side: Side) -> Move? {
   claim if result is some(planned) { flight.lands_safely(woods, planned.flight, load.grams) }
+  claim if result is some(planned) { planned.energy == 1 }
 
   next = Load { ..load, place: try place_beside(woods, load.place, side) }
   if next.place is :branch(id, _) and not woods.supports(next) {
@@ -39,6 +40,8 @@ fn place_beside(woods: Forest, place: Place, side: Side) -> Place? {
 
 // Returns none if there's no trunk above her.
 pub fn climb(woods: Forest, place: Place) -> Move? {
+  claim if result is some(planned) { planned.energy == 4 }
+
   (tree, level) = match place {
     :floor(column) => (try woods.tree_at(column), 0)
     :trunk(tree, level) => (tree, level)
@@ -51,10 +54,21 @@ pub fn climb(woods: Forest, place: Place) -> Move? {
 
 // Returns none unless she's on a trunk.
 pub fn descend(woods: Forest, place: Place) -> Move? {
+  claim if result is some(planned) { planned.energy == 1 }
+
   :trunk(tree, level) = place else return none
   Move { flight: Flight { landing: woods.trunk_place(tree, level - 1) }, energy: step_energy }
 }
 
 pub fn jump(woods: Forest, load: Load, kind: Jump, facing: Side) -> Move {
+  claim result.energy == match kind {
+    :drop => 0
+    :hop => 3
+    :dive => 4
+    :leap => 6
+    :vault => 9
+    :spring => 11
+  }
+
   Move { flight: flight.jump(woods, load, kind, facing), energy: kind.energy }
 }
