@@ -61,6 +61,17 @@ pub fn Forest.nearest_bed(self, place: Place) -> Place {
   if place is :branch(id, _) { :trunk(@branches[id].tree, @branches[id].fork) } else { place }
 }
 
+pub spec fn Forest.is_roost(self, place: Place) -> Bool {
+  place is :trunk(tree, level) and tree == @home and @trees.get(tree)?.rungs == level
+}
+
+// From a branch she moves to its fork, and anywhere else she sleeps where she is.
+pub spec fn Forest.is_bed_for(self, place: Place, bed: Place) -> Bool {
+  :branch(id, _) = place else return bed == place
+  branch = @branches.get(id) else return false
+  bed is :trunk(tree, level) and tree == branch.tree and level == branch.fork
+}
+
 // The foot of a trunk is part of the floor.
 pub fn Forest.trunk_place(self, tree: Size, level: Int) -> Place {
   if level == 0 { :floor(@trees[tree].column) } else { :trunk(tree, level) }

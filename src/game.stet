@@ -57,7 +57,11 @@ pub type Game {
       and @joey.ending() is none
   }
 
-fn weight(young: Joey, leaves: Size) -> Int { mother_grams + young.grams() + leaves * leaf_grams }
+fn weight(young: Joey, leaves: Size) -> Int {
+  claim result == 7000 + 400 + 300 * (young.day - 1) + 60 * leaves
+
+  mother_grams + young.grams() + leaves * leaf_grams
+}
 
 pub fn Game.new(take woods: Forest) -> Game {
   Game { place: woods.roost(), sprigs: woods.sprigs, woods }
@@ -148,6 +152,13 @@ pub fn Game.act(edit self, action: Action) {
     }
   }
 
+  // Until the game ends she can always sleep, and nothing else passes a night.
+  claim if action is :sleep and (old @joey).ending() is none {
+    succeeds and is_morning_after(old self, self)
+  } else {
+    @joey == old @joey
+  }
+
   claim if fails { @pouch == old @pouch and @sprigs == old @sprigs }
 
   warned = @warning.take()
@@ -174,6 +185,15 @@ fn Game.move_for(self, action: Action) -> Move? {
     :jump => @preview()
     else => none
   }
+}
+
+spec fn is_morning_after(evening: Game, morning: Game) -> Bool {
+  hearts_lost = if evening.pouch.carried < 6 + evening.joey.day { 1 } else { 0 }
+  evening.woods.is_bed_for(evening.place, morning.place)
+    and morning.energy == (if evening.woods.is_roost(morning.place) { 150 } else { 100 })
+    and morning.pouch.carried == 0
+    and morning.joey.day == evening.joey.day + 1
+    and morning.joey.health == evening.joey.health - hearts_lost
 }
 
 spec fn leaves_on(sprigs: [Sprig]) -> Int { sprigs.sum(sprig => sprig.leaves) }

@@ -132,6 +132,19 @@ test "she only sleeps well in her roost" {
   expect played.energy == 150
 }
 
+test "a branch counts as the roost only if that's its fork, and another tree's top doesn't" {
+  (place, energy) = each(
+    (Place.branch(thin, 3), 150),
+    (:branch(stout, 3), 100),
+    (:branch(across, 3), 100),
+    (:trunk(1, 14), 100),
+    (:floor(10), 100),
+  )
+  var played = Game { ..Game.new(two_trees()), place, energy: 120 }
+  played.act(:sleep)
+  expect played.energy == energy
+}
+
 test "a broken branch stays broken, and grows no more leaves" {
   var played = out_on_the_limb(30)
   for action in [Action.go_ahead, :sleep] { played.act(action) }

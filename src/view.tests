@@ -196,6 +196,18 @@ test "sleeping asks first, and says what the night would bring" {
   expect screen_after("zy").contains("Morning. The joey weighs 0.7 kg, and needs 8 leaves")
 }
 
+test "the night brings what the question said it would" {
+  // She's on the roost's own branch with 2 leaves, or on a lower one with 20.
+  (keys, verdict, energy, hearts) = each(
+    ("lllf", "It would go hungry", 150, "♥♥·"),
+    ("jjjjjjlllllllllf", "That's enough.", 100, "♥♥♥"),
+  )
+  question = screen_after(keys + "z")
+  morning = screen_after(keys + "zy")
+  expect question.contains(verdict) and question.contains("wake with {energy} energy")
+  expect morning.contains(" {energy}   Leaves 0/8   Joey {hearts}")
+}
+
 test "quitting asks first" {
   (keys, quits) = each(("q", false), ("qny", false), ("qy", true), ("?qy", true))
   var tester = Tester.new()
