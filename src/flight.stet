@@ -1,4 +1,5 @@
 // Jumps and falls: the arc that she follows, and what catches her.
+import ./flight_rules { between, comes_down_on, height_at, is_rung_below, trunk_met }
 import ./forest { Forest, Load, Place, Point, Side, pace, rung }
 
 // From the lowest aim to the steepest. Speeds are in centimeters per tick.
@@ -88,8 +89,25 @@ fn nearest_column(point: Point) -> Int { (point.x + pace / 2) / pace }
 // The branches that she comes down on in one tick, highest first. She passes those that she meets
 // from below.
 fn branches_crossed(woods: Forest, load: Load, from: Point, to: Point) -> List<Size> {
+  spec tick = between(from, to)
+  claim every id: Size { result.has(id) == comes_down_on(woods, load, tick, id) }
+
+  claim every later in 0..result.size {
+    every earlier in 0..later {
+      height_at(woods, load, result[earlier], to.x) >= height_at(woods, load, result[later], to.x)
+    }
+  }
+
   var crossed = List<(Size, Int)>()
   for id, branch in woods.branches {
+    invariant every other in 0..id {
+      if comes_down_on(woods, load, tick, other) { crossed.any(pair => pair.0 == other) }
+    }
+
+    invariant every pair in crossed {
+      comes_down_on(woods, load, tick, pair.0) and pair.1 == height_at(woods, load, pair.0, to.x)
+    }
+
     paces = woods.paces_out(id, nearest_column(to))
     if not 1 <= paces <= branch.paces or woods.snapped.has(id) { continue }
 
@@ -104,6 +122,12 @@ fn branches_crossed(woods: Forest, load: Load, from: Point, to: Point) -> List<S
 
 // She grabs a trunk as she enters its column, at the rung below her.
 fn trunk_reached(woods: Forest, from: Point, to: Point) -> Place? {
+  proved require to.y > 0
+  claim match result {
+    some(place) => is_rung_below(woods, between(from, to), place)
+    none => trunk_met(woods, between(from, to)) is none
+  }
+
   if nearest_column(from) == nearest_column(to) { return none }
   tree = try woods.tree_at(nearest_column(to))
   level = to.y / rung

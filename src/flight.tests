@@ -1,3 +1,4 @@
+import ./forest { Branch }
 import ./grow
 import ./samples { across, stout, thin, two_trees }
 
@@ -61,6 +62,33 @@ test "a spring comes back to where it began, or passes up through a branch and l
   woods.branches[stout].fork = 8
   expect jump(woods, Load { place: :branch(stout, 2), grams: 8000 }, :spring, :right).landing
     == :branch(thin, 2)
+}
+
+test "she grabs a trunk at the rung below her" {
+  // These leaps meet it at 45, 91 and 126 cm, and the rungs are 60 cm apart.
+  expect landing(:floor(9), 8000, :leap) == :floor(10)
+  expect landing(:floor(8), 8000, :leap) == :trunk(0, 1)
+  expect landing(:floor(7), 8000, :leap) == :trunk(0, 2)
+}
+
+test "she clears a trunk only if she's a whole rung above its top" {
+  var woods = two_trees()
+  woods.trees[0].rungs = 1
+  expect jump(woods, Load { place: :floor(8), grams: 8000 }, :leap, :right).landing == :trunk(0, 1)
+  expect jump(woods, Load { place: :floor(7), grams: 8000 }, :leap, :right).landing == :floor(14)
+}
+
+test "of two branches that she crosses in one tick, she meets the higher first" {
+  (upper, lower) = each((thin, stout), (stout, thin))
+  var woods = two_trees()
+  woods.branches[upper] = Branch { ..woods.branches[upper], fork: 6, rise: 1, thickness: 60 }
+  woods.branches[lower] = Branch { ..woods.branches[lower], fork: 6, rise: 0, thickness: 80 }
+
+  // They're 5 cm apart, and she passes both in her first tick.
+  (grams, caught) = each((8000, upper), (20_000, lower))
+  load = Load { place: :floor(0), grams }
+  flown = fly(woods, load, Point { x: 600, y: 370 }, Point { x: 0, y: -20 }, [])
+  expect flown.landing == :branch(caught, 5) and flown.snapped.has(upper) == (caught == lower)
 }
 
 test "the forest's edge stops a jump" { expect landing(:floor(39), 8000, :leap) == :floor(40) }

@@ -118,7 +118,21 @@ pub fn Forest.sag(self, place: Place, load: Load) -> Int {
   }
 }
 
+pub spec fn Forest.branch_height(self, id: Int, paces: Int, load: Load) -> Int {
+  opaque
+
+  branch = @branches.get(id) else return 0
+  unbent = branch.fork * rung + branch.rise * paces
+  if load.place is :branch(loaded, load_at) and loaded == id {
+    unbent - wood.deflection(branch.thickness, load.grams, load_at, paces)
+  } else {
+    unbent
+  }
+}
+
 pub fn Forest.position(self, place: Place, load: Load) -> Point {
+  claim if place is :branch(id, paces) { result.y == @branch_height(id, paces, load) }
+
   Point { x: @column(place) * pace, y: @resting_height(place) - @sag(place, load) }
 }
 

@@ -8,8 +8,22 @@ pub type Thickness = Int where 40 <= it <= 90
 const flexibility = 250
 const strength_percent = 30
 
+// The textbook formula for a cantilever with a point load, in exact arithmetic.
+pub spec fn deflection(thickness: Thickness, grams: Int, load_at: Int, at: Int) -> Int {
+  opaque
+
+  shape = if at <= load_at {
+    at * at * (3 * load_at - at)
+  } else {
+    load_at * load_at * (3 * at - load_at)
+  }
+
+  grams * shape * flexibility / (thickness * thickness * thickness * thickness)
+}
+
 // How many centimeters the branch sinks at `at`, with a weight at `load_at`.
 pub fn sag(thickness: Thickness, grams: Size, load_at: Size, at: Size) -> Int {
+  claim result == deflection(thickness, grams, load_at, at)
   claim result >= 0
   claim if grams == 0 or load_at == 0 or at == 0 { result == 0 }
 

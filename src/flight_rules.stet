@@ -1,0 +1,47 @@
+// What should catch her in flight. Only claims use this, and it shares no code with flight.stet.
+import ./forest { Forest, Load, Place, Point, pace, rung }
+
+// Where her feet are at the start of one tick, and at its end.
+pub spec data Tick { from_x: Int, from_y: Int, to_x: Int, to_y: Int }
+
+pub spec fn between(from: Point, to: Point) -> Tick {
+  Tick { from_x: from.x, from_y: from.y, to_x: to.x, to_y: to.y }
+}
+
+spec fn column_at(x: Int) -> Int { (x + pace / 2) / pace }
+
+spec fn paces_at(woods: Forest, id: Int, x: Int) -> Int {
+  branch = woods.branches.get(id) else return 0
+  tree = woods.trees.get(branch.tree) else return 0
+  if branch.side == :right { column_at(x) - tree.column } else { tree.column - column_at(x) }
+}
+
+pub spec fn height_at(woods: Forest, load: Load, id: Int, x: Int) -> Int {
+  woods.branch_height(id, paces_at(woods, id, x), load)
+}
+
+// She goes from on or above a standing branch to below it, somewhere between its fork and its tip.
+pub spec fn comes_down_on(woods: Forest, load: Load, tick: Tick, id: Size) -> Bool {
+  branch = woods.branches.get(id) else return false
+  not woods.snapped.has(id)
+    and 1 <= paces_at(woods, id, tick.to_x) <= branch.paces
+    and tick.from_y >= height_at(woods, load, id, tick.from_x)
+    and tick.to_y < height_at(woods, load, id, tick.to_x)
+}
+
+// The tree whose column she enters, unless she's a rung or more above its top.
+pub spec fn trunk_met(woods: Forest, tick: Tick) -> Int? {
+  if column_at(tick.from_x) == column_at(tick.to_x) { return none }
+  tree = try woods.trees.find_where(tree => tree.column == column_at(tick.to_x))
+  if tick.to_y < (woods.trees[tree].rungs + 1) * rung { tree } else { none }
+}
+
+// The highest rung of that tree that isn't above her. Below the first, it's the floor.
+pub spec fn is_rung_below(woods: Forest, tick: Tick, place: Place) -> Bool {
+  met = trunk_met(woods, tick) else return false
+  match place {
+    :trunk(tree, level) => tree == met and level >= 1 and 0 <= tick.to_y - level * rung < rung
+    :floor(column) => column == column_at(tick.to_x) and tick.to_y < rung
+    :branch(_, _) => false
+  }
+}
