@@ -1,5 +1,8 @@
 // Jumps and falls: the arc that she follows, and what catches her.
-import ./flight_rules { between, comes_down_on, height_at, is_rung_below, trunk_met }
+import ./flight_rules {
+  Course, between, comes_down_on, flies_on, height_at, is_caught, is_next_met, passes_branches,
+  is_rung_below, trunk_met,
+}
 import ./forest { Forest, Load, Place, Point, Side, pace, rung }
 
 // From the lowest aim to the steepest. Speeds are in centimeters per tick.
@@ -50,17 +53,42 @@ pub fn fall(woods: Forest, load: Load, id: Size) -> Flight {
 
 // Branches catch her where they were when she took off, which is where the player saw them.
 fn fly(woods: Forest, load: Load, start: Point, speed: Point, already_snapped: [Size]) -> Flight {
+  spec course = Course { start, speed, last_x: woods.last_column * pace }
   claim lands_safely(woods, result, load.grams)
+
+  // She follows her course until the first tick in which something catches her.
+  claim every n, point in result.arc {
+    point.x == course.tick(n).from_x and point.y == course.tick(n).from_y
+  }
+
+  claim every n in 0..result.arc.size - 1 { flies_on(woods, load, course.tick(n), result.snapped) }
+  claim result.arc.size > 0
+    and is_caught(woods, load, course.tick(result.arc.size - 1), result.snapped, result.landing)
 
   var arc = List<Point>(), snapped = copy already_snapped, crack_tick = 0
   var from = start, upward = speed.y
   loop {
+    invariant upward == speed.y - arc.size
+    invariant from.x == course.tick(arc.size).from_x and from.y == course.tick(arc.size).from_y
+    invariant every n, point in arc {
+      point.x == course.tick(n).from_x and point.y == course.tick(n).from_y
+    }
+
+    invariant every n in 0..arc.size { flies_on(woods, load, course.tick(n), snapped) }
+
+    spec tick = course.tick(arc.size)
     arc.push(from)
 
     // The thicket at each edge of the forest stops her, and she slides down it.
     to = Point { x: (from.x + speed.x).clamp(0, woods.last_column * pace), y: from.y + upward }
     column = nearest_column(to)
-    for id in branches_crossed(woods, load, from, to) {
+    prove tick == between(from, to)
+    crossed = branches_crossed(woods, load, from, to)
+    for at, id in crossed {
+      invariant every n in 0..arc.size - 1 { flies_on(woods, load, course.tick(n), snapped) }
+      invariant every higher in crossed[..at] { snapped.has(higher) }
+
+      prove is_next_met(woods, load, tick, snapped, id)
       if snapped.has(id) { continue }
       place = Place.branch(id, woods.paces_out(id, column))
       if woods.supports(Load { ..load, place }) {
@@ -71,6 +99,7 @@ fn fly(woods: Forest, load: Load, start: Point, speed: Point, already_snapped: [
       snapped.push(id)
     }
 
+    prove passes_branches(woods, load, tick, snapped)
     if to.y <= 0 {
       return Flight { arc, snapped, crack_tick, landing: :floor(column) }
     }

@@ -50,6 +50,22 @@ test "sag alone closes some gaps and opens others" {
   expect closed > 0 and opened > 0
 }
 
+test "each jump has its own height and length, the same in either direction" {
+  (kind, height, paces) =
+    each((Jump.hop, 66, 3), (:dive, 21, 4), (:leap, 136, 7), (:vault, 231, 5), (:spring, 300, 0))
+  facing = each(Side.all)
+  flown = jump(two_trees(), Load { place: :floor(20), grams: 8000 }, kind, facing)
+  expect flown.arc.map(point => point.y).max() == height
+  expect flown.landing == :floor(20 + paces * facing.sign)
+}
+
+test "a jump and a fall start from her feet, on the branch as it has sagged" {
+  load = Load { place: :branch(thin, 8), grams: 8000 }
+  expect jump(two_trees(), load, :leap, :right).arc[0] == Point { x: 720, y: 562 }
+  expect fall(two_trees(), load, thin).arc[..3].map(point => (point.x, point.y))
+    == [(720, 562), (720, 562), (720, 561)]
+}
+
 test "a drop lands on whatever is next below" {
   expect landing(:branch(thin, 5), 8000, :drop) == :branch(stout, 5)
   expect landing(:branch(stout, 5), 8000, :drop) == :floor(15)

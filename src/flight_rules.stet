@@ -17,11 +17,15 @@ spec fn paces_at(woods: Forest, id: Int, x: Int) -> Int {
 }
 
 pub spec fn height_at(woods: Forest, load: Load, id: Int, x: Int) -> Int {
+  opaque
+
   woods.branch_height(id, paces_at(woods, id, x), load)
 }
 
 // She goes from on or above a standing branch to below it, somewhere between its fork and its tip.
 pub spec fn comes_down_on(woods: Forest, load: Load, tick: Tick, id: Size) -> Bool {
+  opaque
+
   branch = woods.branches.get(id) else return false
   not woods.snapped.has(id)
     and 1 <= paces_at(woods, id, tick.to_x) <= branch.paces
@@ -31,6 +35,8 @@ pub spec fn comes_down_on(woods: Forest, load: Load, tick: Tick, id: Size) -> Bo
 
 // The tree whose column she enters, unless she's a rung or more above its top.
 pub spec fn trunk_met(woods: Forest, tick: Tick) -> Int? {
+  opaque
+
   if column_at(tick.from_x) == column_at(tick.to_x) { return none }
   tree = try woods.trees.find_where(tree => tree.column == column_at(tick.to_x))
   if tick.to_y < (woods.trees[tree].rungs + 1) * rung { tree } else { none }
@@ -38,10 +44,62 @@ pub spec fn trunk_met(woods: Forest, tick: Tick) -> Int? {
 
 // The highest rung of that tree that isn't above her. Below the first, it's the floor.
 pub spec fn is_rung_below(woods: Forest, tick: Tick, place: Place) -> Bool {
+  opaque
+
   met = trunk_met(woods, tick) else return false
   match place {
     :trunk(tree, level) => tree == met and level >= 1 and 0 <= tick.to_y - level * rung < rung
     :floor(column) => column == column_at(tick.to_x) and tick.to_y < rung
     :branch(_, _) => false
+  }
+}
+
+// Her path, if nothing were to catch her.
+pub spec data Course { start: Point, speed: Point, last_x: Int }
+
+pub spec fn Course.tick(self, number: Int) -> Tick {
+  from_x = if number <= 0 { @start.x } else { @tick(number - 1).to_x }
+  from_y = if number <= 0 { @start.y } else { @tick(number - 1).to_y }
+  to_x = max(0, min(from_x + @speed.x, @last_x))
+  Tick { from_x, from_y, to_x, to_y: from_y + @speed.y - number }
+}
+
+// Every branch that she comes down on in this tick has given way.
+pub spec fn passes_branches(woods: Forest, load: Load, tick: Tick, snapped: [Size]) -> Bool {
+  every id in 0..woods.branches.size {
+    if comes_down_on(woods, load, tick, id) { snapped.has(id) }
+  }
+}
+
+pub spec fn flies_on(woods: Forest, load: Load, tick: Tick, snapped: [Size]) -> Bool {
+  passes_branches(woods, load, tick, snapped) and tick.to_y > 0 and trunk_met(woods, tick) is none
+}
+
+// The highest branch that holds catches her, or else the floor, or else a trunk.
+pub spec fn is_caught(
+  woods: Forest,
+  load: Load,
+  tick: Tick,
+  snapped: [Size],
+  landing: Place,
+) -> Bool {
+  if landing is :branch(id, paces) {
+    return is_next_met(woods, load, tick, snapped, id) and paces == paces_at(woods, id, tick.to_x)
+  }
+
+  passes_branches(woods, load, tick, snapped)
+    and if tick.to_y <= 0 {
+      landing is :floor(column) and column == column_at(tick.to_x)
+    } else {
+      is_rung_below(woods, tick, landing)
+    }
+}
+
+// She comes down on this branch, and any higher one that she crosses in the tick has given way.
+pub spec fn is_next_met(woods: Forest, load: Load, tick: Tick, snapped: [Size], id: Size) -> Bool {
+  comes_down_on(woods, load, tick, id) and every other in 0..woods.branches.size {
+    if comes_down_on(woods, load, tick, other) and not snapped.has(other) {
+      height_at(woods, load, other, tick.to_x) <= height_at(woods, load, id, tick.to_x)
+    }
   }
 }
