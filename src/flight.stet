@@ -1,7 +1,7 @@
 // Jumps and falls: the arc that she follows, and what catches her.
 import ./flight_rules {
-  Course, between, comes_down_on, flies_on, height_at, is_caught, is_next_met, passes_branches,
-  is_rung_below, trunk_met,
+  Course, between, comes_down_on, flies_on, gives_way, height_at, is_caught, is_next_met,
+  passes_branches, is_rung_below, trunk_met,
 }
 import ./forest { Forest, Load, Place, Point, Side, pace, rung }
 
@@ -34,8 +34,14 @@ pub spec fn lands_safely(woods: Forest, flight: Flight, grams: Int) -> Bool {
     and not (flight.landing is :branch(id, _) and flight.snapped.has(id))
 }
 
+// Nothing breaks that would have borne her at its very tip.
+pub spec fn spares_sound_wood(woods: Forest, snapped: [Size], grams: Int) -> Bool {
+  every id in snapped { not woods.is_sound(id, grams) }
+}
+
 pub fn jump(woods: Forest, load: Load, kind: Jump, facing: Side) -> Flight {
   claim lands_safely(woods, result, load.grams)
+  claim spares_sound_wood(woods, result.snapped, load.grams)
 
   var start = woods.position(load.place, load)
 
@@ -47,6 +53,10 @@ pub fn jump(woods: Forest, load: Load, kind: Jump, facing: Side) -> Flight {
 // The fall after branch `id` gives way under the load.
 pub fn fall(woods: Forest, load: Load, id: Size) -> Flight {
   claim lands_safely(woods, result, load.grams)
+  claim result.snapped.has(id)
+  claim if not woods.is_sound(id, load.grams) {
+    spares_sound_wood(woods, result.snapped, load.grams)
+  }
 
   fly(woods, load, woods.position(load.place, load), Point { x: 0, y: 0 }, [id])
 }
@@ -65,6 +75,18 @@ fn fly(woods: Forest, load: Load, start: Point, speed: Point, already_snapped: [
   claim result.arc.size > 0
     and is_caught(woods, load, course.tick(result.arc.size - 1), result.snapped, result.landing)
 
+  // Only her weight breaks a branch, however far she fell.
+  claim every id in result.snapped {
+    already_snapped.has(id)
+      or any n in 0..result.arc.size { gives_way(woods, load, course.tick(n), result.snapped, id) }
+  }
+
+  claim every id in result.snapped {
+    already_snapped.has(id) or not woods.is_sound(id, load.grams)
+  }
+
+  claim every id in already_snapped { result.snapped.has(id) }
+
   var arc = List<Point>(), snapped = copy already_snapped, crack_tick = 0
   var from = start, upward = speed.y
   loop {
@@ -75,6 +97,16 @@ fn fly(woods: Forest, load: Load, start: Point, speed: Point, already_snapped: [
     }
 
     invariant every n in 0..arc.size { flies_on(woods, load, course.tick(n), snapped) }
+    invariant every broken in snapped {
+      already_snapped.has(broken)
+        or any n in 0..arc.size { gives_way(woods, load, course.tick(n), snapped, broken) }
+    }
+
+    invariant every broken in snapped {
+      already_snapped.has(broken) or not woods.is_sound(broken, load.grams)
+    }
+
+    invariant every broken in already_snapped { snapped.has(broken) }
 
     spec tick = course.tick(arc.size)
     arc.push(from)
@@ -87,6 +119,16 @@ fn fly(woods: Forest, load: Load, start: Point, speed: Point, already_snapped: [
     for at, id in crossed {
       invariant every n in 0..arc.size - 1 { flies_on(woods, load, course.tick(n), snapped) }
       invariant every higher in crossed[..at] { snapped.has(higher) }
+      invariant every broken in snapped {
+        already_snapped.has(broken)
+          or any n in 0..arc.size { gives_way(woods, load, course.tick(n), snapped, broken) }
+      }
+
+      invariant every broken in snapped {
+        already_snapped.has(broken) or not woods.is_sound(broken, load.grams)
+      }
+
+      invariant every broken in already_snapped { snapped.has(broken) }
 
       prove is_next_met(woods, load, tick, snapped, id)
       if snapped.has(id) { continue }
@@ -95,8 +137,10 @@ fn fly(woods: Forest, load: Load, start: Point, speed: Point, already_snapped: [
         return Flight { arc, snapped, crack_tick, landing: place }
       }
 
+      prove not woods.is_sound(id, load.grams)
       if snapped.is_empty() { crack_tick = arc.size }
       snapped.push(id)
+      prove gives_way(woods, load, course.tick(arc.size - 1), snapped, id)
     }
 
     prove passes_branches(woods, load, tick, snapped)

@@ -16,6 +16,14 @@ test "a branch that's too weak gives way, and she falls on past it" {
   expect flown.snapped == [across] and flown.landing == :floor(28)
 }
 
+test "a branch holds at its limit and breaks at a gram more, however far she fell" {
+  var woods = two_trees()
+  woods.branches[thin] = Branch { ..woods.branches[thin], fork: each(9, 21, 1000), thickness: 90 }
+  (grams, caught) = each((30_720, Place.branch(stout, 5)), (30_721, :floor(15)))
+  flown = jump(woods, Load { place: :branch(thin, 5), grams }, :drop, :right)
+  expect flown.landing == caught and flown.snapped.has(stout) == (caught is :floor(_))
+}
+
 // The branches that she can land on with one jump.
 fn branches_in_reach(woods: Forest, load: Load) -> Set<Size> {
   var reached = Set<Size>()

@@ -1,5 +1,6 @@
 // What should catch her in flight. Only claims use this, and it shares no code with flight.stet.
 import ./forest { Forest, Load, Place, Point, pace, rung }
+import ./wood
 
 // Where her feet are at the start of one tick, and at its end.
 pub spec data Tick { from_x: Int, from_y: Int, to_x: Int, to_y: Int }
@@ -102,4 +103,11 @@ pub spec fn is_next_met(woods: Forest, load: Load, tick: Tick, snapped: [Size], 
       height_at(woods, load, other, tick.to_x) <= height_at(woods, load, id, tick.to_x)
     }
   }
+}
+
+// She meets this branch in the tick, at a spot that's too weak for her weight.
+pub spec fn gives_way(woods: Forest, load: Load, tick: Tick, snapped: [Size], id: Size) -> Bool {
+  branch = woods.branches.get(id) else return false
+  is_next_met(woods, load, tick, snapped, id)
+    and not wood.is_strong_enough(branch.thickness, load.grams, paces_at(woods, id, tick.to_x))
 }

@@ -23,12 +23,14 @@ pub table Side | sign: Int {
 // A tree's `column` is in paces from the forest's left edge.
 pub data Tree { column: Int, rungs: Int }
 
+pub type Length = Size where it >= 1
+
 pub data Branch {
   tree: Size,
   // The rung where it leaves the trunk.
   fork: Int,
   side: Side,
-  paces: Size,
+  paces: Length,
   // Centimeters gained in each pace, with no weight on it.
   rise: Int,
   thickness: Thickness,
@@ -140,6 +142,11 @@ pub spec fn Forest.is_safe(self, place: Place, grams: Int) -> Bool {
   :branch(id, paces) = place else return true
   branch = @branches.get(id) else return false
   not @snapped.has(id) and wood.is_strong_enough(branch.thickness, grams, paces)
+}
+
+// The branch would bear this weight all the way out to its tip.
+pub spec fn Forest.is_sound(self, id: Size, grams: Int) -> Bool {
+  @branches.get(id) is some(branch) and wood.is_strong_enough(branch.thickness, grams, branch.paces)
 }
 
 pub fn Forest.supports(self, load: Load) -> Bool {

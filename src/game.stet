@@ -52,7 +52,7 @@ pub type Game {
   // She's never left on a branch that's gone, or that can't bear her.
   claim @woods.is_safe(@place, weight(@joey, @pouch.carried))
   claim if @warning is some(risky) {
-    flight.lands_safely(@woods, risky.flight, weight(@joey, @pouch.carried))
+    risky.is_fair(@woods, weight(@joey, @pouch.carried))
       and risky.energy <= @energy
       and @joey.ending() is none
   }
@@ -120,6 +120,11 @@ pub fn Game.act(edit self, action: Action) {
       and @energy == old @energy - risky.energy
   } else {
     @woods == old @woods
+  }
+
+  // Whatever she does, a branch that would bear her at its tip stays standing.
+  claim every id in @woods.snapped {
+    (old @woods.snapped).has(id) or not @woods.is_sound(id, weight(old @joey, old @pouch.carried))
   }
 
   // Every leaf that's counted as picked came off a sprig, and none leaves a sprig uncounted.
@@ -210,8 +215,7 @@ fn Game.walk(edit self, side: Side) {
 }
 
 fn Game.attempt(edit self, take planned: Move) {
-  proved require @warning is none
-    and flight.lands_safely(@woods, planned.flight, weight(@joey, @pouch.carried))
+  proved require @warning is none and planned.is_fair(@woods, weight(@joey, @pouch.carried))
   proved require @joey.ending() is none
 
   if planned.energy > @energy { fail Refusal.too_tired }
@@ -219,8 +223,7 @@ fn Game.attempt(edit self, take planned: Move) {
 }
 
 fn Game.make(edit self, planned: Move) {
-  proved require @warning is none
-    and flight.lands_safely(@woods, planned.flight, weight(@joey, @pouch.carried))
+  proved require @warning is none and planned.is_fair(@woods, weight(@joey, @pouch.carried))
   proved require planned.energy <= @energy
 
   @energy -= planned.energy

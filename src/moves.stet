@@ -11,9 +11,19 @@ pub data Move { flight: Flight, energy: Size }
 
 pub fn Move.breaks_a_branch(self) -> Bool { not @flight.snapped.is_empty() }
 
+// She ends up on something that bears her, and no sound wood breaks on the way.
+pub spec fn Move.is_fair(self, woods: Forest, grams: Int) -> Bool {
+  flight.lands_safely(woods, @flight, grams)
+    and flight.spares_sound_wood(woods, @flight.snapped, grams)
+}
+
 // Returns none if there's nothing to step onto.
 pub fn step(woods: Forest, load: Load, side: Side) -> Move? {
   claim if result is some(planned) { flight.lands_safely(woods, planned.flight, load.grams) }
+  claim if result is some(planned) and not woods.is_gone(load.place) {
+    flight.spares_sound_wood(woods, planned.flight.snapped, load.grams)
+  }
+
   claim if result is some(planned) { planned.energy == 1 }
 
   next = Load { ..load, place: try place_beside(woods, load.place, side) }
