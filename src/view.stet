@@ -56,6 +56,21 @@ fn show_dialog(state: App) {
 }
 
 fn press(edit state: App, key: Key) {
+  spec before = old state
+  spec is_live = before.played.joey.ending() is none
+
+  // Only y changes the trees, and only if a warning is waiting, with no dialog or map over it.
+  claim if is_live and state.played.woods != before.played.woods {
+    key == :char('y') and before.mode is :playing and before.played.warning is not none
+  }
+
+  // Space moves her only as the preview on the screen said, and so never while she's in the air.
+  claim if key == :char(' ') and state.played.place != before.played.place {
+    before.mode is :playing
+      and before.poses.is_empty()
+      and state.played.place == before.preview().flight.landing
+  }
+
   if state.played.joey.ending() is not none { return press_at_ending(edit state, key) }
 
   // Any key closes a dialog or the map.
