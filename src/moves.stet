@@ -26,6 +26,16 @@ pub fn step(woods: Forest, load: Load, side: Side) -> Move? {
 
   claim if result is some(planned) { planned.energy == 1 }
 
+  // A step breaks her branch just if the next pace wouldn't bear her.
+  claim (result is none) == (place_beside(woods, load.place, side) is none)
+  claim if result is some(planned) and place_beside(woods, load.place, side) is some(place) {
+    if woods.is_safe(place, load.grams) {
+      planned.flight.landing == place and not planned.breaks_a_branch()
+    } else {
+      place is :branch(id, _) and planned.flight.snapped.has(id)
+    }
+  }
+
   next = Load { ..load, place: try place_beside(woods, load.place, side) }
   if next.place is :branch(id, _) and not woods.supports(next) {
     return Move { flight: flight.fall(woods, next, id), energy: step_energy }

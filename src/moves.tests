@@ -33,6 +33,37 @@ test "she climbs a trunk between its foot and its top" {
   expect descend(two_trees(), each(:floor(10), :branch(thin, 1))) is none
 }
 
+test "she steps along any branch a pace at a time, from its fork to its tip and back" (seed: Int) {
+  woods = grow.from_seed(seed)
+  for id, branch in woods.branches {
+    inward = if branch.side == :left { Side.right } else { :left }
+    var inner = Load { place: :trunk(branch.tree, branch.fork), grams: 1 }
+    for paces in 1..=branch.paces {
+      outer = Load { ..inner, place: :branch(id, paces) }
+      expect step(woods, inner, branch.side)?.flight == Flight { landing: outer.place }
+      expect step(woods, outer, inward)?.flight == Flight { landing: inner.place }
+      inner = outer
+    }
+
+    expect step(woods, inner, branch.side) is none
+  }
+}
+
+test "she climbs any trunk a rung at a time, from its foot to its top and back" (seed: Int) {
+  woods = grow.from_seed(seed)
+  for id, tree in woods.trees {
+    var lower = Place.floor(tree.column)
+    for level in 1..=tree.rungs {
+      upper = Place.trunk(id, level)
+      expect climb(woods, lower)?.flight == Flight { landing: upper }
+      expect descend(woods, upper)?.flight == Flight { landing: lower }
+      lower = upper
+    }
+
+    expect climb(woods, lower) is none
+  }
+}
+
 test "drops are free, and from any branch they end on the floor" (seed: Int, choice: u8) {
   woods = grow.from_seed(seed)
   id = choice % woods.branches.size
