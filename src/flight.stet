@@ -39,9 +39,14 @@ pub spec fn spares_sound_wood(woods: Forest, snapped: [Size], grams: Int) -> Boo
   every id in snapped { not woods.is_sound(id, grams) }
 }
 
+spec fn has_no_repeats(ids: [Size]) -> Bool {
+  every id in ids { ids.count_of(id) == 1 }
+}
+
 pub fn jump(woods: Forest, load: Load, kind: Jump, facing: Side) -> Flight {
   claim lands_safely(woods, result, load.grams)
   claim spares_sound_wood(woods, result.snapped, load.grams)
+  claim has_no_repeats(result.snapped)
 
   var start = woods.position(load.place, load)
 
@@ -53,7 +58,7 @@ pub fn jump(woods: Forest, load: Load, kind: Jump, facing: Side) -> Flight {
 // The fall after branch `id` gives way under the load.
 pub fn fall(woods: Forest, load: Load, id: Size) -> Flight {
   claim lands_safely(woods, result, load.grams)
-  claim result.snapped.has(id)
+  claim result.snapped.has(id) and has_no_repeats(result.snapped)
   claim if not woods.is_sound(id, load.grams) {
     spares_sound_wood(woods, result.snapped, load.grams)
   }
@@ -86,6 +91,9 @@ fn fly(woods: Forest, load: Load, start: Point, speed: Point, already_snapped: [
   }
 
   claim every id in already_snapped { result.snapped.has(id) }
+
+  // The warning counts these, so none may be listed twice.
+  claim if has_no_repeats(already_snapped) { has_no_repeats(result.snapped) }
 
   var arc = List<Point>(), snapped = copy already_snapped, crack_tick = 0
   var from = start, upward = speed.y
