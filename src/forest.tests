@@ -15,6 +15,26 @@ test "a branch that has snapped can't be found or stood on" {
   expect broken.branch_at(0, 12, :right) is none and not broken.supports(load)
 }
 
+test "she reaches a pace to either side, and 90 cm up or down" {
+  sideways = each(-2..=2)
+  upward = each(-91, -90, 0, 90, 91)
+
+  // The sprig is a pace out from a fork that's level with her own.
+  var woods = two_trees()
+  woods.trees[1].column = 16 + sideways
+  woods.branches[across].rise = upward
+  sprig = Sprig { place: :branch(across, 1), leaves: 1 }
+  expect woods.is_in_reach(sprig, Load { place: :branch(thin, 5), grams: 0 })
+    == (sideways.abs() <= 1 and upward.abs() <= 90)
+}
+
+test "only a broken branch's sprig falls, and it lies straight below where it grew" {
+  woods = Forest { ..two_trees(), snapped: [thin] }
+  (id, y) = each((thin, 0), (stout, 405))
+  sprig = Sprig { place: :branch(id, 9), leaves: 1 }
+  expect woods.sprig_position(sprig, Load { place: :floor(0), grams: 8000 }) == Point { x: 760, y }
+}
+
 test "sag can lower her to the leaves of another branch" {
   var woods = two_trees()
   woods.branches[stout].fork = 8

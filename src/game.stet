@@ -75,6 +75,16 @@ pub fn Game.preview(self) -> Move { moves.jump(@woods, @load(), @aim, @facing) }
 // The position in `sprigs` of the one that she'd pick. It's the smallest in reach, so that one
 // that's too heavy for her branch doesn't keep her from another.
 pub fn Game.sprig_in_reach(self) -> Size? {
+  claim if result is some(at) {
+    at < @sprigs.size and @woods.is_in_reach(@sprigs[at], @load())
+  }
+
+  claim every sprig in @sprigs {
+    if @woods.is_in_reach(sprig, @load()) {
+      result is some(at) and @sprigs[at].leaves <= sprig.leaves
+    }
+  }
+
   at = try @sprigs.find_min_by(sprig => (not @woods.is_in_reach(sprig, @load()), sprig.leaves))
   if @woods.is_in_reach(@sprigs[at], @load()) { at } else { none }
 }
@@ -145,6 +155,16 @@ pub fn Game.act(edit self, action: Action) {
     @energy == old @energy and @place == old @place
   }
 
+  // She picks all of the sprig that's offered, and is refused just if it would break her branch.
+  claim if action is :pick and (old @joey).ending() is none {
+    if (old self).sprig_in_reach() is some(at)
+        and @woods.is_safe(@place, weight(@joey, old @pouch.carried + (old @sprigs)[at].leaves)) {
+      succeeds and @sprigs == (old @sprigs).without(at)
+    } else {
+      fails
+    }
+  }
+
   // Eating turns one leaf into energy, and is refused just if she has none or would waste some.
   claim if action is :eat and (old @joey).ending() is none {
     if old @pouch.carried > 0 and old @energy + 6 <= 150 {
@@ -159,12 +179,17 @@ pub fn Game.act(edit self, action: Action) {
 
   // Until the game ends she can always sleep, and nothing else passes a night.
   claim if action is :sleep and (old @joey).ending() is none {
-    succeeds and is_morning_after(old self, self)
+    succeeds
+      and is_morning_after(old self, self)
+      and @sprigs == @woods.sprigs.filter(sprig => not @woods.is_gone(sprig.place))
   } else {
     @joey == old @joey
   }
 
   claim if fails { @pouch == old @pouch and @sprigs == old @sprigs }
+  claim if action is not :pick | :sleep { @sprigs == old @sprigs }
+  claim @facing == if succeeds and action is :walk(side) { side } else { old @facing }
+  claim @aim == if succeeds and action is :aim(kind) { kind } else { old @aim }
 
   warned = @warning.take()
   if @joey.ending() is not none { fail Refusal.game_over }
