@@ -1,7 +1,9 @@
+import extra/tui { Style }
 import ./flight { Jump }
 import ./forest { Side }
+import ./game { Action }
 import ./grow
-import ./samples { two_trees }
+import ./samples { across, thin, two_trees }
 
 fn drawn(played: Game, size: (Int, Int) = (80, 20)) -> Frame {
   var frame = Frame.new(size)
@@ -15,10 +17,91 @@ fn has_color(frame: Frame, color: Color) -> Bool {
 
 test "wood is red only if it's standing, and wouldn't bear her" {
   expect has_color(drawn(Game.new(two_trees())), art.danger)
-  expect not has_color(
-    drawn(Game.new(Forest { ..two_trees(), snapped: [samples.thin] })),
-    art.danger,
+  expect not has_color(drawn(Game.new(Forest { ..two_trees(), snapped: [thin] })), art.danger)
+}
+
+// A new game, after each action has been taken that many times.
+fn game_after(runs: [(Action, Int)]) -> Game {
+  var played = Game.new(two_trees())
+  for (action, times) in runs {
+    for _ in 0..times { played.act(action) }
+  }
+
+  played
+}
+
+// The pixels and the characters that are on the screen while she stands and aims.
+type Snapshot { scene: Scene, cells: List<List<(Char, Style)>> }
+
+fn Snapshot.new(played: Game) -> Snapshot {
+  pose = resting_pose(played.woods, played.load())
+  var frame = Frame.new((80, 40))
+  draw(edit frame, played, pose, played.preview())
+  cells = frame.runs()
+    .map(row => row.flat_map(run => run.text.char_list().map(glyph => (glyph, run.style))))
+  Snapshot { scene: Scene.new(80, 40, pose.focus), cells }
+}
+
+fn Snapshot.color_at(self, point: Point) -> Color {
+  (x, y) = @scene.project(point)
+  (glyph, style) = @cells[y / 2][x]
+  if glyph == '█' or glyph == ['▀', '▄'][y % 2] { style.color } else { style.background }
+}
+
+test "wood turns red at the first pace that wouldn't bear her and her leaves" {
+  (picks, first_red) = each((0, 9), (1, 8))
+  played = game_after([(:descend, 6), (:walk(:right), 9), (:pick, picks)])
+  shot = Snapshot.new(played)
+  for paces in 3..=10 {
+    color = shot.color_at(played.woods.position(:branch(thin, paces), played.load()))
+    expect color == if paces < first_red { art.limb } else { art.danger }
+  }
+}
+
+test "her branch is drawn as it sags, and the one that would catch her as it will" {
+  played = game_after([(:walk(:right), 5)])
+  shot = Snapshot.new(played)
+  landed = Load { ..played.load(), place: :branch(across, 7) }
+  expect shot.color_at(played.woods.position(:branch(thin, 8), played.load())) == art.limb
+  expect shot.color_at(played.woods.position(:branch(across, 6), landed)) == art.ghost
+}
+
+test "she's drawn where she stands, facing the way that she'd jump" {
+  played = game_after([(:walk(:right), 8), (:walk(:left), each(0, 1))])
+  feet = played.woods.position(played.place, played.load())
+  eye = Point { x: feet.x + 2 * pixel * played.facing.sign, y: feet.y + 4 * pixel }
+  expect Snapshot.new(played).color_at(eye) == :rgb(28, 16, 12)
+}
+
+test "the dots are on the arc, and follow it to its last stretch" {
+  played = game_after([(:walk(:right), 4)])
+  shot = Snapshot.new(played)
+  on_arc = played.preview().flight.arc
+    .map(point => shot.scene.project(point))
+    .map(((x, y)) => (x, (y - 1) / 2))
+  var dots = List<(Int, Int)>()
+  for row, cells in shot.cells {
+    for column, (glyph, _) in cells {
+      if glyph == '•' { dots.push((column, row)) }
+    }
+  }
+
+  expect dots.all(dot => on_arc.has(dot)) and on_arc.last_items(9).any(cell => dots.has(cell))
+}
+
+test "the X is red just if the jump would break a branch, or she can't pay for it" {
+  // Climbing down and up again takes 5 energy, so she's left with 6 or 5, and a leap takes 6.
+  (climbs, paces, aim, color) = each(
+    (0, 5, Jump.hop, art.gold),
+    (0, 6, Jump.hop, art.danger),
+    (28, 4, Jump.leap, art.gold),
+    (28, 5, Jump.leap, art.danger),
   )
+  var runs = List<(Action, Int)>()
+  for _ in 0..climbs { runs.extend([(:descend, 1), (:climb, 1)]) }
+  shot = Snapshot.new(game_after(runs + [(:walk(:right), paces), (:aim(aim), 1)]))
+  targets = shot.cells.flat_map(row => row.filter(cell => cell.0 == 'X'))
+  expect targets.map(cell => cell.1.background) == [color]
 }
 
 test "a sprig shows its number of leaves until it's picked" {

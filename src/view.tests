@@ -250,6 +250,21 @@ test "the map shows her, the roost, the landing and weak wood, until the next ke
   expect screen_after("lllllm ") == screen_after("lllll")
 }
 
+fn map_of(woods: Forest) -> Text {
+  var tester = Tester.new(woods)
+  tester.type_keys("m").lines()[1..23].join("\n")
+}
+
+test "the map marks a branch that's weak only at its tip, and leaves out one that has broken" {
+  // The thin branch bears her as far as its eighth pace.
+  (paces, is_weak) = each((8, false), (9, true))
+  var woods = two_trees()
+  woods.branches[thin].paces = paces
+  woods.sprigs.clear()
+  expect map_of(woods).contains("~") == is_weak and map_of(woods).contains("─")
+  expect not map_of(Forest { ..woods, snapped: [thin, stout, across] }).contains(each("~", "─"))
+}
+
 test "a branch creaks at the last pace that bears her" {
   expect not screen_after("l".repeat(7)).contains("It creaks!")
   expect screen_after("l".repeat(8)).contains("It creaks!")
