@@ -1,7 +1,7 @@
 // A Session runs the view with no terminal.
 import extra/tui { Frame }
 import ./flight { Flight }
-import ./forest { Forest, Place, Side }
+import ./forest { Forest, Place, Side, pace }
 import ./game { Game }
 import ./grow
 import ./moves { Move }
@@ -179,6 +179,12 @@ test "a jump is played out, and then the next one is previewed" {
   }
 
   expect tester.type_keys("").contains("•") and tester.session.next_timeout() is none
+}
+
+test "going ahead plays out the fall that she was warned of" {
+  var tester = Tester.new()
+  _ = tester.type_keys("llllllllly")
+  expect tester.state.is_animating() and tester.state.poses.all(pose => pose.feet.x == 19 * pace)
 }
 
 test "space doesn't jump while she's in the air, or while a step's fall is previewed" {
