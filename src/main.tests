@@ -19,6 +19,12 @@ test "q quits, and the terminal is put back" {
   expect Stdout.out.contains("Energy")
 }
 
+test "--seed chooses the forest" with Env = FakeEnv { arguments: ["--seed", "7"] } {
+  run_as_written()
+  Stdin.after(1s, "qy")
+  expect main() == 0 and Stdout.out.contains("forest 7 ")
+}
+
 test "Ctrl-C isn't a success" {
   run_as_written()
   Stdin.after(1s, "\x03")

@@ -38,9 +38,16 @@ test "walking out shows the sag and the strain" {
   expect screen.contains("Branch 60 mm, sag 61 cm, strain 69%.") and screen.contains(" 144 ")
 }
 
+test "the arrows do what h, j, k and l do" {
+  (arrow, letter) = each(("\x1b[D", "h"), ("\x1b[B", "j"), ("\x1b[A", "k"), ("\x1b[C", "l"))
+  expect screen_after("jjjjjj{arrow}") == screen_after("jjjjjj{letter}")
+  expect screen_after("jjjjjj{arrow}") != screen_after("jjjjjj")
+}
+
 test "leaves are offered, picked and counted" {
   expect screen_after("lll").contains("Press f to pick 2 leaves.")
   expect screen_after("lllf").contains("Leaves 2/7")
+  expect screen_after("lllf").contains("Weight 7.5 kg")
   expect screen_after("lllff").contains("No leaves are within reach.")
   expect screen_after("lllfllle").contains("Leaves 1/7")
 }
@@ -95,6 +102,12 @@ test "the preview follows each step, and points down at a landing that's out of 
     and screen_after("llll").contains("▼")
   expect screen_after("lllll").contains("Costs 6, to a branch 0.8 m down")
     and screen_after("lllll").contains("X")
+}
+
+test "the preview names the jump, what would catch her, and how far up or down that is" {
+  // She drops to the floor, walks three paces from the trunk and turns back to it.
+  expect screen_after("1 lllh4").contains(" 3  4 leap    5  6  Costs 6, to a trunk 1.2 m up")
+  expect screen_after("1").contains(" 1 drop    2  3  4  5  6  Costs 0, to the floor 7.2 m down")
 }
 
 test "a jump that would break a branch says so before space is pressed" {
@@ -239,6 +252,10 @@ test "three hungry nights lose, and then she can start again" {
     and screen_after("zyzyzyn?").contains("forest 1")
 }
 
+test "a game starts in the forest that its seed grows" (seed: Int) {
+  expect App.new(seed).played.woods == grow.from_seed(seed)
+}
+
 test "no keys and no size of screen make it panic" (
   seed: Int,
   columns: u8,
@@ -274,4 +291,12 @@ test "the map marks a branch that's weak only at its tip, and leaves out one tha
 test "a branch creaks at the last pace that bears her" {
   expect not screen_after("l".repeat(7)).contains("It creaks!")
   expect screen_after("l".repeat(8)).contains("It creaks!")
+}
+
+test "a branch that points left creaks too" {
+  var woods = two_trees()
+  woods.branches[thin].side = :left
+  var tester = Tester.new(woods)
+  expect not tester.type_keys("h".repeat(8)).contains("It creaks!")
+  expect tester.type_keys("h").contains("It creaks!")
 }
