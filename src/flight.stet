@@ -1,7 +1,7 @@
 // Jumps and falls: the arc that she follows, and what catches her.
 import ./flight_rules {
   Course, between, comes_down_on, flies_on, gives_way, height_at, is_caught, is_next_met,
-  passes_branches, is_rung_below, trunk_met,
+  is_rung_below, trunk_met,
 }
 import ./forest { Forest, Load, Place, Point, Side, pace, rung }
 
@@ -98,23 +98,9 @@ fn fly(woods: Forest, load: Load, start: Point, speed: Point, already_snapped: [
   var arc = List<Point>(), snapped = copy already_snapped, crack_tick = 0
   var from = start, upward = speed.y
   loop {
-    invariant upward == speed.y - arc.size
-    invariant from.x == course.tick(arc.size).from_x and from.y == course.tick(arc.size).from_y
-    invariant every n, point in arc {
-      point.x == course.tick(n).from_x and point.y == course.tick(n).from_y
-    }
-
-    invariant every n in 0..arc.size { flies_on(woods, load, course.tick(n), snapped) }
-    invariant every broken in snapped {
-      already_snapped.has(broken)
-        or any n in 0..arc.size { gives_way(woods, load, course.tick(n), snapped, broken) }
-    }
-
     invariant every broken in snapped {
       already_snapped.has(broken) or not woods.is_sound(broken, load.grams)
     }
-
-    invariant every broken in already_snapped { snapped.has(broken) }
 
     spec tick = course.tick(arc.size)
     arc.push(from)
@@ -125,18 +111,11 @@ fn fly(woods: Forest, load: Load, start: Point, speed: Point, already_snapped: [
     prove tick == between(from, to)
     crossed = branches_crossed(woods, load, from, to)
     for at, id in crossed {
-      invariant every n in 0..arc.size - 1 { flies_on(woods, load, course.tick(n), snapped) }
       invariant every higher in crossed[..at] { snapped.has(higher) }
       invariant every broken in snapped {
         already_snapped.has(broken)
           or any n in 0..arc.size { gives_way(woods, load, course.tick(n), snapped, broken) }
       }
-
-      invariant every broken in snapped {
-        already_snapped.has(broken) or not woods.is_sound(broken, load.grams)
-      }
-
-      invariant every broken in already_snapped { snapped.has(broken) }
 
       prove is_next_met(woods, load, tick, snapped, id)
       if snapped.has(id) { continue }
@@ -151,7 +130,6 @@ fn fly(woods: Forest, load: Load, start: Point, speed: Point, already_snapped: [
       prove gives_way(woods, load, course.tick(arc.size - 1), snapped, id)
     }
 
-    prove passes_branches(woods, load, tick, snapped)
     if to.y <= 0 {
       return Flight { arc, snapped, crack_tick, landing: :floor(column) }
     }

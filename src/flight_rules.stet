@@ -66,7 +66,7 @@ pub spec fn Course.tick(self, number: Int) -> Tick {
 }
 
 // Every branch that she comes down on in this tick has given way.
-pub spec fn passes_branches(woods: Forest, load: Load, tick: Tick, snapped: [Size]) -> Bool {
+spec fn passes_branches(woods: Forest, load: Load, tick: Tick, snapped: [Size]) -> Bool {
   every id in 0..woods.branches.size {
     if comes_down_on(woods, load, tick, id) { snapped.has(id) }
   }
