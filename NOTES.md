@@ -4,6 +4,7 @@
 - SPEC.md says that a branch that would break warns her, but not whether she may go on. Here she may, by a key of its own, and the branch is then gone for good.
 - SPEC.md gives no ending. Here the joey leaves the pouch after ten days, and three hungry nights lose the game.
 - SPEC.md doesn't mention saving, so a game lasts for one sitting.
+- SPEC.md doesn't say what a warning tells her. Here it counts the branches that would break, and doesn't pick them out from other red wood.
 
 ## Rules that must always hold
 1. A jump lands exactly where its preview showed.
@@ -13,15 +14,18 @@
 5. She's never left standing on a branch that's gone, or that can't bear her.
 6. Dropping is free, climbing costs energy, and she never spends energy that she doesn't have.
 7. The trees are the same every day, apart from the branches that I broke.
+8. Only her weight breaks a branch, however far she fell.
+9. A move costs what its preview said, even if it breaks a branch.
 
 ## Other rules
 - Nothing happens until a key is pressed, and falls never hurt.
 - She weighs 7 kg and a leaf 60 g. The joey starts at 400 g and needs 7 leaves, and each day adds 300 g and one leaf.
 - The joey eats all that she carries each night, so leaves can't be stored. A heart that it loses doesn't come back.
-- A jump passes through branches from below and lands on them from above. She grabs any trunk that she meets, and the forest's edges stop her.
-- Only her weight breaks a branch, however far she fell. It breaks off at the trunk.
+- A jump passes through branches from below and lands on them from above. The forest's edges stop her.
+- She grabs a trunk only as she reaches it from the side, so a drop or a spring from a trunk ends on the floor. She clears it if she's a whole rung above its top.
+- A branch breaks off at the trunk.
 - She can pick a sprig within a pace sideways and 90 cm up or down, even from another branch. She takes the smallest first, and all of it. It's refused if its weight would break her branch.
 - She won't eat a leaf if some of its energy would be wasted.
 - If she sleeps on a branch, she moves to its fork first, for free. That counts as the roost if the fork is the roost.
-- Any other action withdraws a warning.
+- Any other action withdraws a warning, even one that's refused. Opening and closing the map or a dialog doesn't.
 - Space doesn't jump while she's in the air, or while the fall from a step is previewed. It brings back the jump's preview.

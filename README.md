@@ -25,17 +25,31 @@ Gather the joey's supper before your energy runs out, and then sleep. Do that fo
 The dotted arc is the jump that you're aiming. Its X is where your feet will be, once the branch that catches you has sagged. Red wood won't bear you, and the leaves that you carry count toward your weight. A move that would break a branch stops with a warning. If you then press y, the branch is gone for good, and its leaves lie on the floor until night.
 
 ## What's proved
-- A jump that she has the energy for lands at the place in its preview. If it would break a branch, it waits as a warning first.
+**Moves and warnings**
+- A jump, step or climb that she has the energy for ends at the place in its plan, and costs what the plan said. A jump's plan is its preview. If the move would break a branch, it waits as a warning first.
+- A branch breaks only when the player goes ahead straight after a warning, and she then makes the move that she was warned about, at its cost. Any other action withdraws the warning, even aiming. Nothing else changes the trees.
+- Only the y key breaks a branch, and not while a dialog or the map is open. Space takes her only to the landing that's being previewed, and never while she's in the air.
+
+**Wood**
 - More weight at the same spot never bends a branch less. Nor does a thinner branch, and she never sags less by standing farther out.
-- A branch breaks only when the player goes ahead straight after a warning that named it. Nothing else changes the trees.
+- A branch breaks only if it's too weak for her weight at the spot where she steps or comes down on it, however far she fell.
 - She's never left on a branch that has broken, or that can't bear her.
+
+**What catches her**
+- A flight follows its arc until the first thing that catches her. That's the highest branch that she comes down on that bears her, or else the floor, or else a trunk that she reaches from the side, at the rung below her.
+
+**Leaves, energy and nights**
 - Leaves eaten and leaves carried add up to leaves picked. Each picked leaf came off a sprig, and only eating and the joey's supper use any up.
-- A drop is free, climbing costs energy, and energy never goes below zero.
+- She picks the smallest sprig in reach, unless its weight would break her branch.
+- Moves cost the energy in the table above, and a leaf gives back 6. Turning, aiming, picking and anything that's refused are free. Energy stays between 0 and 150.
+- She wakes with 150 energy in her roost or on a branch that forks from it, and with 100 anywhere else. Each night the joey eats all that she carries, gains 300 g, and loses a heart just if its supper was short.
+
+The proofs stop at the game's state, and say nothing of what's drawn. They cover the calls that return. Overflow and indexes are checked at run time, and it's only tested that every flight ends.
 
 ## What's only tested
-- The screen and the keys, including that a warning is shown, and that the X is drawn in the cell where her feet end up.
-- How far a branch sags, the shape of each arc and what it meets, and that sag both closes and opens gaps.
-- Growing the forest, what happens overnight, and the endings.
+- The screen. Examples and random play check that space and y do what it showed: the X, the cost and the warning. A warning says how many branches would break, and doesn't name them. Examples check the map, red wood, the arc's dots, the animation and the dialogs.
+- Which key asks for which action, beyond what's said above of y and space.
+- Where each jump starts and how fast, which place a step or a climb leads to, and which sprigs are in reach.
+- The numbers for how stiff and how strong wood is, and that sag both closes and opens gaps.
+- Growing the forest, that a broken branch grows no more leaves, and the endings.
 - The difficulty. A simple scripted player wins the first eight forests, and loses most of them if it can only climb and drop. Nothing shows that every forest can be won.
-
-Overflow and indexes are checked at run time.
