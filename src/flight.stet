@@ -34,6 +34,44 @@ pub spec fn lands_safely(woods: Forest, flight: Flight, grams: Int) -> Bool {
     and not (flight.landing is :branch(id, _) and flight.snapped.has(id))
 }
 
+// She follows her course until the first tick in which something catches her.
+spec fn follows(woods: Forest, load: Load, course: Course, flight: Flight) -> Bool {
+  last = flight.arc.size - 1
+  last >= 0
+    and (every n, point in flight.arc {
+      point.x == course.tick(n).from_x and point.y == course.tick(n).from_y
+    })
+    and (every n in 0..last { flies_on(woods, load, course.tick(n), flight.snapped) })
+    and is_caught(woods, load, course.tick(last), flight.snapped, flight.landing)
+}
+
+// Only her weight breaks a branch in flight, however far she fell.
+spec fn breaks_by_weight(
+  woods: Forest,
+  load: Load,
+  course: Course,
+  flight: Flight,
+  already_snapped: [Size],
+) -> Bool {
+  every id in flight.snapped {
+    already_snapped.has(id)
+      or any n in 0..flight.arc.size { gives_way(woods, load, course.tick(n), flight.snapped, id) }
+  }
+}
+
+spec fn obeys_rules(
+  woods: Forest,
+  load: Load,
+  speed: Point,
+  flight: Flight,
+  already_snapped: [Size],
+) -> Bool {
+  start = flight.arc.first() else return false
+  course = Course { start, speed, last_x: woods.last_column * pace }
+  follows(woods, load, course, flight)
+    and breaks_by_weight(woods, load, course, flight, already_snapped)
+}
+
 // Nothing breaks that would have borne her at its very tip.
 pub spec fn spares_sound_wood(woods: Forest, snapped: [Size], grams: Int) -> Bool {
   every id in snapped { not woods.is_sound(id, grams) }
@@ -46,6 +84,13 @@ spec fn has_no_repeats(ids: [Size]) -> Bool {
 pub fn jump(woods: Forest, load: Load, kind: Jump, facing: Side) -> Flight {
   claim lands_safely(woods, result, load.grams)
   claim spares_sound_wood(woods, result.snapped, load.grams)
+  claim obeys_rules(
+    woods,
+    load,
+    Point { x: kind.forward * facing.sign, y: kind.upward },
+    result,
+    [],
+  )
   claim has_no_repeats(result.snapped)
 
   var start = woods.position(load.place, load)
@@ -58,6 +103,7 @@ pub fn jump(woods: Forest, load: Load, kind: Jump, facing: Side) -> Flight {
 // The fall after branch `id` gives way under the load.
 pub fn fall(woods: Forest, load: Load, id: Size) -> Flight {
   claim lands_safely(woods, result, load.grams)
+  claim obeys_rules(woods, load, Point { x: 0, y: 0 }, result, [id])
   claim result.snapped.has(id) and has_no_repeats(result.snapped)
   claim if not woods.is_sound(id, load.grams) {
     spares_sound_wood(woods, result.snapped, load.grams)
@@ -70,22 +116,8 @@ pub fn fall(woods: Forest, load: Load, id: Size) -> Flight {
 fn fly(woods: Forest, load: Load, start: Point, speed: Point, already_snapped: [Size]) -> Flight {
   spec course = Course { start, speed, last_x: woods.last_column * pace }
   claim lands_safely(woods, result, load.grams)
-
-  // She follows her course until the first tick in which something catches her.
-  claim every n, point in result.arc {
-    point.x == course.tick(n).from_x and point.y == course.tick(n).from_y
-  }
-
-  claim every n in 0..result.arc.size - 1 { flies_on(woods, load, course.tick(n), result.snapped) }
-  claim result.arc.size > 0
-    and is_caught(woods, load, course.tick(result.arc.size - 1), result.snapped, result.landing)
-
-  // Only her weight breaks a branch, however far she fell.
-  claim every id in result.snapped {
-    already_snapped.has(id)
-      or any n in 0..result.arc.size { gives_way(woods, load, course.tick(n), result.snapped, id) }
-  }
-
+  claim follows(woods, load, course, result)
+  claim breaks_by_weight(woods, load, course, result, already_snapped)
   claim every id in result.snapped {
     already_snapped.has(id) or not woods.is_sound(id, load.grams)
   }
