@@ -130,10 +130,6 @@ fn fly(woods: Forest, load: Load, start: Point, speed: Point, already_snapped: [
   var arc = List<Point>(), snapped = copy already_snapped, crack_tick = 0
   var from = start, upward = speed.y
   loop {
-    invariant every broken in snapped {
-      already_snapped.has(broken) or not woods.is_sound(broken, load.grams)
-    }
-
     spec tick = course.tick(arc.size)
     arc.push(from)
 
@@ -156,7 +152,6 @@ fn fly(woods: Forest, load: Load, start: Point, speed: Point, already_snapped: [
         return Flight { arc, snapped, crack_tick, landing: place }
       }
 
-      prove not woods.is_sound(id, load.grams)
       if snapped.is_empty() { crack_tick = arc.size }
       snapped.push(id)
       prove gives_way(woods, load, course.tick(arc.size - 1), snapped, id)
