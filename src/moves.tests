@@ -24,6 +24,14 @@ test "a step too far is planned as a fall" {
     and fall.flight.landing == :branch(stout, 9)
 }
 
+test "when a step breaks her branch, a sound one just below catches her" {
+  // On the first day, branch 34 passes 44 cm below her feet, and bears her there.
+  woods = grow.from_seed(6)
+  planned = step(woods, Load { place: :branch(33, 9), grams: 7400 }, :left)
+  expect planned is some(fall) and fall.flight.snapped == [33]
+  expect planned?.flight.landing is some(:branch(34, _))
+}
+
 test "she climbs a trunk between its foot and its top" {
   expect climb(two_trees(), :floor(10))
     == Move { flight: Flight { landing: :trunk(0, 1) }, energy: 4 }
