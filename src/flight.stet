@@ -59,14 +59,14 @@ spec fn breaks_by_weight(
   }
 }
 
-spec fn obeys_rules(
+pub spec fn obeys_rules(
   woods: Forest,
   load: Load,
+  start: Point,
   speed: Point,
   flight: Flight,
   already_snapped: [Size],
 ) -> Bool {
-  start = flight.arc.first() else return false
   course = Course { start, speed, last_x: woods.last_column * pace }
   follows(woods, load, course, flight)
     and breaks_by_weight(woods, load, course, flight, already_snapped)
@@ -82,11 +82,13 @@ spec fn has_no_repeats(ids: [Size]) -> Bool {
 }
 
 pub fn jump(woods: Forest, load: Load, kind: Jump, facing: Side) -> Flight {
+  spec feet = woods.position(load.place, load)
   claim lands_safely(woods, result, load.grams)
   claim spares_sound_wood(woods, result.snapped, load.grams)
   claim obeys_rules(
     woods,
     load,
+    Point { ..feet, y: if kind == :drop { feet.y - 1 } else { feet.y } },
     Point { x: kind.forward * facing.sign, y: kind.upward },
     result,
     [],
@@ -103,7 +105,7 @@ pub fn jump(woods: Forest, load: Load, kind: Jump, facing: Side) -> Flight {
 // The fall after branch `id` gives way under the load.
 pub fn fall(woods: Forest, load: Load, id: Size) -> Flight {
   claim lands_safely(woods, result, load.grams)
-  claim obeys_rules(woods, load, Point { x: 0, y: 0 }, result, [id])
+  claim obeys_rules(woods, load, woods.position(load.place, load), Point { x: 0, y: 0 }, result, [id])
   claim result.snapped.has(id) and has_no_repeats(result.snapped)
   claim if not woods.is_sound(id, load.grams) {
     spares_sound_wood(woods, result.snapped, load.grams)

@@ -1,7 +1,7 @@
 // Plans a move from one place to another. Nothing here changes the game, so a plan is also a
 // preview.
 import ./flight { Flight, Jump }
-import ./forest { Forest, Load, Place, Side }
+import ./forest { Forest, Load, Place, Point, Side }
 
 pub const step_energy = 1
 pub const climb_energy = 4
@@ -34,6 +34,21 @@ pub fn step(woods: Forest, load: Load, side: Side) -> Move? {
     } else {
       place is :branch(id, _) and planned.flight.snapped.has(id)
     }
+  }
+
+  // She then falls from the spot that she stepped on, where the player saw it.
+  claim if result is some(planned)
+      and planned.breaks_a_branch()
+      and place_beside(woods, load.place, side) is some(place)
+      and place is :branch(id, _) {
+    flight.obeys_rules(
+      woods,
+      load,
+      woods.position(place, load),
+      Point { x: 0, y: 0 },
+      planned.flight,
+      [id],
+    )
   }
 
   next = Load { ..load, place: try place_beside(woods, load.place, side) }

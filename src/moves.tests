@@ -1,3 +1,4 @@
+import ./forest
 import ./grow
 import ./samples { stout, thin, two_trees }
 
@@ -30,6 +31,42 @@ test "when a step breaks her branch, a sound one just below catches her" {
   planned = step(woods, Load { place: :branch(33, 9), grams: 7400 }, :left)
   expect planned is some(fall) and fall.flight.snapped == [33]
   expect planned?.flight.landing is some(:branch(34, _))
+}
+
+// The height of the highest thing that would bear her, at this point or straight below it.
+fn height_of_footing(woods: Forest, load: Load, point: Point) -> Int {
+  var highest = 0
+  for id, branch in woods.branches {
+    paces = woods.paces_out(id, point.x / forest.pace)
+    if not 1 <= paces <= branch.paces { continue }
+    place = Place.branch(id, paces)
+    height = woods.position(place, load).y
+    if height <= point.y and woods.supports(Load { ..load, place }) {
+      highest = max(highest, height)
+    }
+  }
+
+  highest
+}
+
+test "no drop or fall takes her past a branch that would bear her" (seed: Int, extra_grams: u16) {
+  // The forks are moved closer together, so that near misses are common.
+  var woods = grow.from_seed(seed)
+  for edit branch in woods.branches { branch.fork = 6 + branch.fork / 3 }
+  for id, branch in woods.branches {
+    for paces in 1..=branch.paces {
+      load = Load { place: :branch(id, paces), grams: 7400 + extra_grams % 4000 }
+      if not woods.supports(load) { break }
+      feet = woods.position(load.place, load)
+      dropped = jump(woods, load, :drop, :right).flight.landing
+      expect woods.position(dropped, load).y
+        == height_of_footing(woods, load, Point { ..feet, y: feet.y - 1 })
+      if step(woods, load, branch.side) is some(fall) and fall.breaks_a_branch() {
+        spot = woods.position(:branch(id, paces + 1), load)
+        expect woods.position(fall.flight.landing, load).y == height_of_footing(woods, load, spot)
+      }
+    }
+  }
 }
 
 test "she climbs a trunk between its foot and its top" {
