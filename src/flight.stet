@@ -102,16 +102,17 @@ pub fn jump(woods: Forest, load: Load, kind: Jump, facing: Side) -> Flight {
   fly(woods, load, start, Point { x: kind.forward * facing.sign, y: kind.upward }, [])
 }
 
-// The fall after branch `id` gives way under the load.
-pub fn fall(woods: Forest, load: Load, id: Size) -> Flight {
+// The fall after she steps to `paces` on branch `id`, which breaks before it can sag any farther.
+pub fn fall(woods: Forest, load: Load, id: Size, paces: Size) -> Flight {
+  spec spot = woods.position(:branch(id, paces), load)
   claim lands_safely(woods, result, load.grams)
-  claim obeys_rules(woods, load, woods.position(load.place, load), Point { x: 0, y: 0 }, result, [id])
+  claim obeys_rules(woods, load, spot, Point { x: 0, y: 0 }, result, [id])
   claim result.snapped.has(id) and has_no_repeats(result.snapped)
   claim if not woods.is_sound(id, load.grams) {
     spares_sound_wood(woods, result.snapped, load.grams)
   }
 
-  fly(woods, load, woods.position(load.place, load), Point { x: 0, y: 0 }, [id])
+  fly(woods, load, woods.position(:branch(id, paces), load), Point { x: 0, y: 0 }, [id])
 }
 
 // Branches catch her where they were when she took off, which is where the player saw them.

@@ -67,11 +67,11 @@ test "each jump has its own height and length, the same in either direction" {
   expect flown.landing == :floor(20 + paces * facing.sign)
 }
 
-test "a jump and a fall start from her feet, on the branch as it has sagged" {
+test "a jump starts from her feet and a fall from the next pace, on the branch as it has sagged" {
   load = Load { place: :branch(thin, 8), grams: 8000 }
   expect jump(two_trees(), load, :leap, :right).arc[0] == Point { x: 720, y: 562 }
-  expect fall(two_trees(), load, thin).arc[..3].map(point => (point.x, point.y))
-    == [(720, 562), (720, 562), (720, 561)]
+  expect fall(two_trees(), load, thin, 9).arc[..3].map(point => (point.x, point.y))
+    == [(760, 533), (760, 533), (760, 532)]
 }
 
 test "a drop lands on whatever is next below" {

@@ -52,8 +52,8 @@ pub fn step(woods: Forest, load: Load, side: Side) -> Move? {
   }
 
   next = Load { ..load, place: try place_beside(woods, load.place, side) }
-  if next.place is :branch(id, _) and not woods.supports(next) {
-    return Move { flight: flight.fall(woods, next, id), energy: step_energy }
+  if next.place is :branch(id, paces) and not woods.supports(next) {
+    return Move { flight: flight.fall(woods, load, id, paces), energy: step_energy }
   }
 
   Move { flight: Flight { landing: next.place }, energy: step_energy }
