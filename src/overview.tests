@@ -1,3 +1,4 @@
+import ./forest { Forest }
 import ./grow
 
 // The map's rows, on a screen of 80 by 24.
@@ -16,4 +17,30 @@ test "a weak tip is marked even if leaves grow on it" {
 
   expect not woods.supports(Load { place: :branch(5, 10), grams: 7400 })
   expect map_of(Game.new(woods)).contains("~")
+}
+
+fn weak_cells(map: Str) -> Set<(Int, Int)> {
+  var cells = Set<(Int, Int)>()
+  for row, line in map.lines() {
+    for column, glyph in line.char_list() {
+      if glyph == '~' { cells.add((column, row)) }
+    }
+  }
+
+  cells
+}
+
+test "nothing that grows hides weak wood or leaves" (seed: Int, thinning: u8) {
+  // Thinner wood stands in for a later day.
+  var woods = grow.from_seed(seed)
+  for edit branch in woods.branches { branch.thickness -= thinning % 10 }
+  map = map_of(Game.new(woods))
+  expect map.chars.filter_map(glyph => glyph.to_digit(10)).sum()
+    == woods.sprigs.sum(sprig => sprig.leaves)
+
+  marked = weak_cells(map)
+  for branch in woods.branches {
+    alone = Forest { ..woods, branches: [branch], sprigs: [] }
+    expect marked.has_all(weak_cells(map_of(Game.new(alone))))
+  }
 }
