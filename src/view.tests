@@ -200,6 +200,12 @@ test "going ahead plays out the fall that she was warned of" {
   expect tester.state.is_animating() and tester.state.poses.all(pose => pose.feet.x == 19 * pace)
 }
 
+test "she doesn't wake in the middle of yesterday's jump" {
+  var tester = Tester.new()
+  expect tester.type_keys("lllll zy").contains("Morning.")
+  expect tester.state.pose() == scene.resting_pose(two_trees(), tester.state.played.load())
+}
+
 test "space doesn't jump while she's in the air, or while a step's fall is previewed" {
   (keys, place) = each(("lllll  ", Place.branch(across, 7)), ("lllllllll ", Place.branch(thin, 8)))
   var tester = Tester.new()
