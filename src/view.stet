@@ -71,6 +71,12 @@ fn press(edit state: App, key: Key) {
       and state.played.place == before.preview().flight.landing
   }
 
+  // A replay never outlives its move, so only the key that makes a move can change the game and
+  // leave one running.
+  claim if state.played != before.played and not state.poses.is_empty() {
+    before.mode is :playing and key is :char(' ') | :char('y')
+  }
+
   if state.played.joey.ending() is not none { return press_at_ending(edit state, key) }
 
   // Any key closes a dialog or the map.
@@ -87,6 +93,12 @@ fn press(edit state: App, key: Key) {
 }
 
 fn press_at_ending(edit state: App, key: Key) {
+  claim if key is :char('r') | :char('n') {
+    state.poses.is_empty()
+  } else {
+    state.played == old state.played
+  }
+
   match key {
     :char('r') => state = App.new(state.seed)
     :char('n') => state = App.new(state.seed +% 1)  // After the last forest comes the first.
