@@ -77,6 +77,9 @@ fn press(edit state: App, key: Key) {
     before.mode is :playing and key is :char(' ') | :char('y')
   }
 
+  // Any key cuts a replay short.
+  was_in_air = state.is_animating()
+  state.poses.clear()
   if state.played.joey.ending() is not none { return press_at_ending(edit state, key) }
 
   // Any key closes a dialog or the map.
@@ -87,7 +90,7 @@ fn press(edit state: App, key: Key) {
     (:bedtime, :char('y')) => state.act(:sleep)
     (:leaving, :char('y')) => ui.quit()
     (:playing | :help, :char('q')) => state.mode = :leaving
-    (:playing, _) => press_in_play(edit state, key)
+    (:playing, _) => press_in_play(edit state, key, was_in_air)
     else => {}
   }
 }
@@ -107,9 +110,8 @@ fn press_at_ending(edit state: App, key: Key) {
   }
 }
 
-fn press_in_play(edit state: App, key: Key) {
-  is_jump_shown = not state.is_animating() and state.preview() == state.played.preview()
-  state.poses.clear()
+fn press_in_play(edit state: App, key: Key, was_in_air: Bool) {
+  is_jump_shown = not was_in_air and state.preview() == state.played.preview()
   action = action_for(key, state.played.aim) else return
 
   // She never makes a jump whose preview isn't on the screen, so then space just brings it back.
