@@ -1,6 +1,8 @@
 import extra/tui { Frame }
-import ./flight
+import ./flight { Jump }
+import ./forest { Side, pace }
 import ./game { Game }
+import ./grow
 import ./scene
 import ./samples { across, stout, thin, two_trees, two_weak_branches }
 
@@ -55,4 +57,52 @@ test "a branch's leaves hang on it until it breaks, and then fall with it" {
   // The screen is so tall that the camera never moves up or down.
   rows = poses(played.woods, takeoff, flown).map(pose => row_of_leaves(played, pose) else 0)
   expect rows[0] == hanging and rows.is_sorted() and rows.last() != hanging
+}
+
+// Each jump from the last pace that bears her on one branch, and the fall from one step more.
+fn flights_from(woods: Forest, id: Size, grams: Size) -> (Load, List<Flight>) {
+  tip = woods.branches[id].paces
+  var takeoff = Load { place: :branch(id, tip), grams }, paces = tip
+  while not woods.supports(takeoff) {
+    paces -= 1
+    takeoff.place = :branch(id, paces)
+  }
+
+  var flights = List<Flight>()
+  for kind in Jump.all {
+    for side in Side.all { flights.push(flight.jump(woods, takeoff, kind, side)) }
+  }
+
+  if paces < tip { flights.push(flight.fall(woods, takeoff, id, paces + 1)) }
+  (takeoff, flights)
+}
+
+fn is_below(woods: Forest, load: Load, id: Size, feet: Point) -> Bool {
+  paces = woods.paces_out(id, (feet.x + pace / 2) / pace)
+  paces >= 0 and feet.y < woods.position(:branch(id, paces), load).y
+}
+
+test "in any replay, a branch falls just if she has come down through it" (seed: Int, choice: u8) {
+  woods = grow.from_seed(seed)
+  own = choice % woods.branches.size
+  (takeoff, flights) = flights_from(woods, own, 10_700)
+  for at, flown in flights {
+    is_step = at == 2 * Jump.all.size
+    frames = poses(woods, takeoff, flown)
+    for id in flown.snapped {
+      var is_broken = is_step and id == own
+      for tick, feet in flown.arc {
+        if tick % ticks_per_frame == 0 {
+          expect (fallen(frames[tick / ticks_per_frame], id) > 0) == (is_broken and tick > 0)
+        }
+
+        if tick > 0
+            and 1 <= woods.paces_out(id, (feet.x + pace / 2) / pace) <= woods.branches[id].paces
+            and is_below(woods, takeoff, id, feet)
+            and not is_below(woods, takeoff, id, flown.arc[tick - 1]) {
+          is_broken = true
+        }
+      }
+    }
+  }
 }
