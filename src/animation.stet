@@ -2,7 +2,7 @@
 import ./art
 import ./flight { Flight }
 import ./forest { Forest, Load, Point }
-import ./scene { Pose, resting_pose }
+import ./scene { Debris, Pose, resting_pose }
 
 pub const frame_time = 30ms
 const ticks_per_frame = 2
@@ -23,14 +23,12 @@ pub fn poses(woods: Forest, takeoff: Load, flown: Flight) -> List<Pose> {
   var frames = List<Pose>()
   for tick in 0..flown.arc.size by ticks_per_frame {
     focus = start.focus.toward(end.focus, tick * tick, flown.arc.size * flown.arc.size)
-    ticks_falling = max(tick - flown.crack_tick, 0)
     frames.push(Pose {
       sprite: art.leaping,
       feet: flown.arc[tick],
       load: scaled(takeoff, rebound.get(frames.size) else 0),
       focus: Point { ..focus, y: max(focus.y, flown.arc[tick].y - headroom) },
-      debris: flown.snapped,
-      debris_drop: ticks_falling * ticks_falling,
+      debris: debris_at(flown, tick),
     })
   }
 
@@ -39,6 +37,16 @@ pub fn poses(woods: Forest, takeoff: Load, flown: Flight) -> List<Pose> {
   }
 
   frames
+}
+
+fn debris_at(flown: Flight, tick: Size) -> List<Debris> {
+  var debris = List<Debris>()
+  for at, id in flown.snapped {
+    ticks_falling = max(tick - flown.crack_ticks[at], 0)
+    debris.push(Debris { id, drop: ticks_falling * ticks_falling })
+  }
+
+  debris
 }
 
 fn scaled(load: Load, percent: Int) -> Load { Load { ..load, grams: load.grams * percent / 100 } }

@@ -19,15 +19,15 @@ test "a branch that she breaks doesn't fall until she has reached it" {
   takeoff = Load { place: :branch(thin, 5), grams: 9000 }
   frames = poses(two_trees(), takeoff, flight.jump(two_trees(), takeoff, :leap, :right))
   tip = two_trees().position(:branch(across, 7), takeoff)
-  first = frames.first_where(pose => pose.debris_drop > 0)
+  first = frames.first_where(pose => fallen(pose, across) > 0)
   expect first is some(pose)
-    and pose.debris == [across]
+    and pose.debris.map(piece => piece.id) == [across]
     and pose.feet.x >= tip.x
     and pose.feet.y < tip.y
 }
 
 fn fallen(pose: Pose, id: Size) -> Int {
-  if pose.debris.has(id) { pose.debris_drop } else { 0 }
+  pose.debris.first_where(piece => piece.id == id)?.drop else 0
 }
 
 test "a second branch that she breaks doesn't fall until she has reached it too" {
@@ -39,11 +39,11 @@ test "a second branch that she breaks doesn't fall until she has reached it too"
   expect frames.any(pose => fallen(pose, stout) > 0)
 }
 
-// The row that has the stout branch's 20 leaves.
-fn row_of_leaves(played: Game, pose: Pose) -> Size? {
+// The row that has the stout branch's 20 leaves. She's moved aside, or she'd cover them.
+fn row_of_leaves(played: Game, pose: Pose) -> Size {
   var frame = Frame.new((80, 60))
-  scene.draw(edit frame, played, pose)
-  frame.text().lines().find_where(line => line.contains("20"))
+  scene.draw(edit frame, played, Pose { ..pose, feet: Point { x: 0, y: 0 } })
+  frame.text().lines().find_where(line => line.contains("20")) else panic("they're in sight")
 }
 
 test "a branch's leaves hang on it until it breaks, and then fall with it" {
@@ -55,7 +55,7 @@ test "a branch's leaves hang on it until it breaks, and then fall with it" {
   played.act(:go_ahead)
 
   // The screen is so tall that the camera never moves up or down.
-  rows = poses(played.woods, takeoff, flown).map(pose => row_of_leaves(played, pose) else 0)
+  rows = poses(played.woods, takeoff, flown).map(pose => row_of_leaves(played, pose))
   expect rows[0] == hanging and rows.is_sorted() and rows.last() != hanging
 }
 

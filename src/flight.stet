@@ -23,8 +23,8 @@ pub data Flight {
   arc: List<Point> = [],
   // The branches that give way under her.
   snapped: List<Size> = [],
-  // The tick at which the first of those breaks.
-  crack_tick: Size = 0,
+  // The tick at which each of those breaks.
+  crack_ticks: List<Size> = [],
   landing: Place,
 }
 
@@ -130,7 +130,8 @@ fn fly(woods: Forest, load: Load, start: Point, speed: Point, already_snapped: [
   // The warning counts these, so none may be listed twice.
   claim if has_no_repeats(already_snapped) { has_no_repeats(result.snapped) }
 
-  var arc = List<Point>(), snapped = copy already_snapped, crack_tick = 0
+  var arc = List<Point>(), snapped = copy already_snapped
+  var crack_ticks: List<Size> = List.filled(already_snapped.size, 0)
   var from = start, upward = speed.y
   loop {
     spec tick = course.tick(arc.size)
@@ -152,20 +153,20 @@ fn fly(woods: Forest, load: Load, start: Point, speed: Point, already_snapped: [
       if snapped.has(id) { continue }
       place = Place.branch(id, woods.paces_out(id, column))
       if woods.supports(Load { ..load, place }) {
-        return Flight { arc, snapped, crack_tick, landing: place }
+        return Flight { arc, snapped, crack_ticks, landing: place }
       }
 
-      if snapped.is_empty() { crack_tick = arc.size }
       snapped.push(id)
+      crack_ticks.push(arc.size)
       prove gives_way(woods, load, course.tick(arc.size - 1), snapped, id)
     }
 
     if to.y <= 0 {
-      return Flight { arc, snapped, crack_tick, landing: :floor(column) }
+      return Flight { arc, snapped, crack_ticks, landing: :floor(column) }
     }
 
     if trunk_reached(woods, from, to) is some(landing) {
-      return Flight { arc, snapped, crack_tick, landing }
+      return Flight { arc, snapped, crack_ticks, landing }
     }
 
     from = to

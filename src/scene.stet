@@ -9,6 +9,9 @@ import ./picture { Picture }
 // A pixel's size in centimeters.
 const pixel = 20
 
+// A branch that breaks in this move, and how many centimeters it has fallen so far.
+pub data Debris { id: Size, drop: Int }
+
 // How she appears in one frame.
 pub data Pose {
   sprite: Sprite,
@@ -17,9 +20,7 @@ pub data Pose {
   load: Load,
   // What the camera looks at.
   focus: Point,
-  // The branches that have just broken, and how many centimeters they've fallen.
-  debris: List<Size> = [],
-  debris_drop: Int = 0,
+  debris: List<Debris> = [],
 }
 
 pub fn resting_pose(woods: Forest, load: Load) -> Pose {
@@ -58,7 +59,7 @@ pub fn draw(edit frame: Frame, played: Game, pose: Pose, preview: Move? = none) 
 
   scene.draw_debris(woods, pose)
   scene.stamp(art.nest, woods.position(woods.roost(), pose.load))
-  scene.draw_sprigs(played, pose.load)
+  scene.draw_sprigs(played, pose)
   (x, y) = scene.project(pose.feet)
   pose.sprite.draw(edit scene.canvas, x, y, played.facing)
   if preview is some(planned) { scene.draw_preview(played, planned) }
@@ -151,24 +152,30 @@ fn Scene.draw_branch(edit self, played: Game, id: Size, load: Load) {
 }
 
 fn Scene.draw_debris(edit self, woods: Forest, pose: Pose) {
-  for id in pose.debris {
-    for (_, (x, y)) in @outline(woods, id, pose.load) {
-      @canvas.plot(x, min(y + pose.debris_drop / pixel, @top - 1), art.danger)
+  for piece in pose.debris {
+    for (_, (x, y)) in @outline(woods, piece.id, pose.load) {
+      @canvas.plot(x, min(y + piece.drop / pixel, @top - 1), art.danger)
     }
   }
 }
 
-// A sprig hangs below its branch, but lies on top of the floor.
-fn sprig_top(woods: Forest, sprig: Sprig, load: Load) -> Point {
-  point = woods.sprig_position(sprig, load)
+// A sprig hangs below its branch, and falls with it, but lies on top of the floor.
+fn sprig_top(woods: Forest, sprig: Sprig, pose: Pose) -> Point {
+  var point = woods.sprig_position(sprig, pose.load)
+  for piece in pose.debris {
+    if sprig.place is :branch(id, _) and id == piece.id {
+      point.y = woods.position(sprig.place, pose.load).y - piece.drop
+    }
+  }
+
   Point { ..point, y: max(point.y, 3 * pixel) }
 }
 
 // The numbers go on last, so that a neighbor's leaves don't hide them.
-fn Scene.draw_sprigs(edit self, played: Game, load: Load) {
-  for sprig in played.sprigs { @stamp(art.sprig, sprig_top(played.woods, sprig, load)) }
+fn Scene.draw_sprigs(edit self, played: Game, pose: Pose) {
+  for sprig in played.sprigs { @stamp(art.sprig, sprig_top(played.woods, sprig, pose)) }
   for sprig in played.sprigs {
-    (x, y) = @project(sprig_top(played.woods, sprig, load))
+    (x, y) = @project(sprig_top(played.woods, sprig, pose))
     for at, digit in "{sprig.leaves}".char_list() { @canvas.badge(x + at, y + 2, digit, art.leaf) }
   }
 }
