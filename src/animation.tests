@@ -15,6 +15,13 @@ test "the replay follows the arc, and then bounces on the branch that catches he
   expect frames.size > in_air and frames[in_air..].all(pose => pose.load.place == flown.landing)
 }
 
+test "when she springs and lands where she was, she isn't seen to fall through her branch" {
+  takeoff = Load { place: :branch(thin, 8), grams: 8000 }
+  for pose in poses(two_trees(), takeoff, flight.jump(two_trees(), takeoff, :spring, :right)) {
+    expect pose.feet.y >= two_trees().position(takeoff.place, pose.load).y
+  }
+}
+
 test "a branch that she breaks doesn't fall until she has reached it" {
   takeoff = Load { place: :branch(thin, 5), grams: 9000 }
   frames = poses(two_trees(), takeoff, flight.jump(two_trees(), takeoff, :leap, :right))
