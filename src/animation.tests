@@ -1,6 +1,6 @@
 import extra/tui { Frame }
 import ./flight { Jump }
-import ./forest { Side, pace }
+import ./forest { Place, Side, pace }
 import ./game { Game }
 import ./grow
 import ./scene
@@ -110,6 +110,28 @@ test "in any replay, a branch falls just if she has come down through it" (seed:
           is_broken = true
         }
       }
+    }
+  }
+}
+
+test "in any replay, the wood that she meets is drawn where she meets it" (seed: Int, choice: u8) {
+  woods = grow.from_seed(seed)
+  (takeoff, flights) = flights_from(woods, choice % woods.branches.size, 8900)
+  for flown in flights {
+    frames = poses(woods, takeoff, flown)
+    in_air = flown.arc.size.ceil_div(ticks_per_frame)
+    for at, id in flown.snapped {
+      tip = Place.branch(id, woods.branches[id].paces)
+      at_crack = frames[min(flown.crack_ticks[at] / ticks_per_frame, in_air - 1)]
+      expect woods.position(tip, at_crack.load) == woods.position(tip, takeoff)
+    }
+
+    // From where it catches her, she only moves toward where she'll come to rest.
+    caught = woods.position(flown.landing, takeoff).y
+    rest = woods.position(flown.landing, Load { ..takeoff, place: flown.landing }).y
+    expect woods.position(flown.landing, frames[in_air - 1].load).y == caught
+    if frames.get(in_air) is some(landed) {
+      expect min(caught, rest) <= landed.feet.y <= max(caught, rest)
     }
   }
 }
