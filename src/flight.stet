@@ -83,6 +83,7 @@ spec fn has_no_repeats(ids: [Size]) -> Bool {
 
 pub fn jump(woods: Forest, load: Load, kind: Jump, facing: Side) -> Flight {
   spec feet = woods.position(load.place, load)
+  claim terminates
   claim lands_safely(woods, result, load.grams)
   claim spares_sound_wood(woods, result.snapped, load.grams)
   claim obeys_rules(
@@ -105,6 +106,7 @@ pub fn jump(woods: Forest, load: Load, kind: Jump, facing: Side) -> Flight {
 // The fall after she steps to `paces` on branch `id`, which breaks before it can sag any farther.
 pub fn fall(woods: Forest, load: Load, id: Size, paces: Size) -> Flight {
   spec spot = woods.position(:branch(id, paces), load)
+  claim terminates
   claim lands_safely(woods, result, load.grams)
   claim obeys_rules(woods, load, spot, Point { x: 0, y: 0 }, result, [id])
   claim result.snapped.has(id) and has_no_repeats(result.snapped)
@@ -118,6 +120,7 @@ pub fn fall(woods: Forest, load: Load, id: Size, paces: Size) -> Flight {
 // Branches catch her where they were when she took off, which is where the player saw them.
 fn fly(woods: Forest, load: Load, start: Point, speed: Point, already_snapped: [Size]) -> Flight {
   spec course = Course { start, speed, last_x: woods.last_column * pace }
+  claim terminates
   claim lands_safely(woods, result, load.grams)
   claim follows(woods, load, course, result)
   claim breaks_by_weight(woods, load, course, result, already_snapped)
@@ -134,6 +137,9 @@ fn fly(woods: Forest, load: Load, start: Point, speed: Point, already_snapped: [
   var crack_ticks: List<Size> = List.filled(already_snapped.size, 0)
   var from = start, upward = speed.y
   loop {
+    // She stops rising, and then nears the floor.
+    decreases (max(upward + 1, 0), max(from.y, 0))
+
     spec tick = course.tick(arc.size)
     arc.push(from)
 
