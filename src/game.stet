@@ -170,6 +170,7 @@ pub fn Game.act(edit self, action: Action) {
     if old @pouch.carried > 0 and old @energy + 6 <= 150 {
       succeeds
         and @pouch.carried == old @pouch.carried - 1
+        and @pouch.eaten_by_mother == old @pouch.eaten_by_mother + 1
         and @energy == old @energy + 6
         and @place == old @place
     } else {
@@ -222,6 +223,7 @@ spec fn is_morning_after(evening: Game, morning: Game) -> Bool {
   evening.woods.is_bed_for(evening.place, morning.place)
     and morning.energy == (if evening.woods.is_roost(morning.place) { 150 } else { 100 })
     and morning.pouch.carried == 0
+    and morning.pouch.eaten_by_joey == evening.pouch.eaten_by_joey + evening.pouch.carried
     and morning.joey.day == evening.joey.day + 1
     and morning.joey.health == evening.joey.health - hearts_lost
 }
