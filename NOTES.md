@@ -5,6 +5,10 @@
 - SPEC.md gives no ending. Here the joey leaves the pouch after ten days, and three hungry nights lose the game.
 - SPEC.md doesn't mention saving, so a game lasts for one sitting.
 - SPEC.md doesn't say what a warning tells her. Here it counts the branches that would break, and doesn't pick them out from other red wood.
+- Should a trunk catch her from above? Here she grabs one only from the side, so a spring from a trunk or her roost costs 11 and ends on the floor, and a vault that just clears a treetop can come down through it. The preview shows both. The alternative is that a spring grabs the trunk higher up, which would make it cheaper than climbing.
+- Should opening the map or a dialog withdraw a warning? Here it doesn't, so a question about sleeping or quitting can ask for y while the warning under it does too. The question gets the y.
+- Should holding space go on jumping? Here every second repeat jumps, which can spend 60 energy in a second. The alternative is to ignore space until she has landed.
+- Must every forest be winnable? Here nothing checks a forest as it's grown.
 
 ## Rules that must always hold
 1. A jump lands exactly where its preview showed.
@@ -23,9 +27,13 @@
 - The joey eats all that she carries each night, so leaves can't be stored. A heart that it loses doesn't come back.
 - A jump passes through branches from below and lands on them from above. The forest's edges stop her.
 - She grabs a trunk only as she reaches it from the side, so a drop or a spring from a trunk ends on the floor. She clears it if she's a whole rung above its top.
-- A branch breaks off at the trunk.
+- Branches don't touch each other, so hers can sag through another, and take her with it.
+- Her own branch catches her where it had sagged to when she took off.
+- A branch breaks off at the trunk. If a step breaks it, she falls from that spot as it was before the step.
 - She can pick a sprig within a pace sideways and 90 cm up or down, even from another branch. She takes the smallest first, and all of it. It's refused if its weight would break her branch.
 - She won't eat a leaf if some of its energy would be wasted.
 - If she sleeps on a branch, she moves to its fork first, for free. That counts as the roost if the fork is the roost.
 - Any other action withdraws a warning, even one that's refused. Opening and closing the map or a dialog doesn't.
+- On the map, a sprig's number hangs lower if it would cover weak wood or another number.
+- Any key cuts the replay of a jump short.
 - Space doesn't jump while she's in the air, or while the fall from a step is previewed. It brings back the jump's preview.

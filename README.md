@@ -36,7 +36,8 @@ The dotted arc is the jump that you're aiming. Its X is where your feet will be,
 - She's never left on a branch that has broken, or that can't bear her.
 
 **What catches her**
-- A flight follows its arc until the first thing that catches her. That's the highest branch that she comes down on that bears her, or else the floor, or else a trunk that she reaches from the side, at the rung below her.
+- A jump starts at her feet, and a fall starts at the spot that gave way under her step.
+- Every flight ends. It follows its arc until the first thing that catches her. That's the highest branch that she comes down on that bears her, or else the floor, or else a trunk that she reaches from the side, at the rung below her.
 
 **Leaves, energy and nights**
 - Leaves eaten and leaves carried add up to leaves picked. Each picked leaf came off a sprig, and only eating and the joey's supper use any up.
@@ -44,12 +45,12 @@ The dotted arc is the jump that you're aiming. Its X is where your feet will be,
 - Moves cost the energy in the table above, and a leaf gives back 6. Turning, aiming, picking and anything that's refused are free. Energy stays between 0 and 150.
 - She wakes with 150 energy in her roost or on a branch that forks from it, and with 100 anywhere else. Each night the joey eats all that she carries, gains 300 g, and loses a heart just if its supper was short.
 
-The proofs stop at the game's state, and say nothing of what's drawn. They cover the calls that return. Overflow and indexes are checked at run time, and it's only tested that every flight ends.
+The proofs stop at the game's state, and say nothing of what's drawn. They cover the calls that return. Overflow and indexes are checked at run time.
 
 ## What's only tested
-- The screen. Examples and random play check that space and y do what it showed: the X, the cost and the warning. A warning says how many branches would break, and doesn't name them. Examples check the map, red wood, the arc's dots, the animation and the dialogs.
+- The screen. Examples and random play check that space and y do what it showed: the X, the cost and the warning. A warning says how many branches would break, and doesn't name them. Random forests check that no wood or number on the map hides weak wood or another number, and that a replay shows each branch where and when she meets it. Examples check red wood, the arc's dots and the dialogs.
 - Which key asks for which action, beyond what's said above of y and space.
-- Where each jump starts and how fast, which place a step or a climb leads to, and which sprigs are in reach.
+- That the jump she makes is the one that she aimed and faced, how far each kind goes, which place a step or a climb leads to, and which sprigs are in reach.
 - The numbers for how stiff and how strong wood is, and that sag both closes and opens gaps.
 - Growing the forest, that a broken branch grows no more leaves, and the endings.
 - The difficulty. A simple scripted player wins the first eight forests, and loses most of them if it can only climb and drop. Nothing shows that every forest can be won.
