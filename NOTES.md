@@ -34,6 +34,6 @@
 - She won't eat a leaf if some of its energy would be wasted.
 - If she sleeps on a branch, she moves to its fork first, for free. That counts as the roost if the fork is the roost.
 - Any other action withdraws a warning, even one that's refused. Opening and closing the map or a dialog doesn't.
-- On the map, a sprig's number hangs lower if it would cover weak wood or another number.
+- On the map, a sprig's number hangs lower if it would cover weak wood or another number. Two that lie on the floor can share a cell, and then only one shows.
 - Any key cuts the replay of a jump short.
 - Space doesn't jump while she's in the air, or while the fall from a step is previewed. It brings back the jump's preview.
