@@ -1,14 +1,10 @@
 # Notes
 
 ## Open questions
-- SPEC.md says that a branch that would break warns her, but not whether she may go on. Here she may, by a key of its own, and the branch is then gone for good.
-- SPEC.md gives no ending. Here the joey leaves the pouch after ten days, and three hungry nights lose the game.
-- SPEC.md doesn't mention saving, so a game lasts for one sitting.
 - SPEC.md doesn't say what a warning tells her. Here it counts the branches that would break, and doesn't pick them out from other red wood.
 - Should a trunk catch her from above? Here she grabs one only from the side, so a spring from a trunk or her roost costs 11 and ends on the floor, and a vault that just clears a treetop can come down through it. The preview shows both. The alternative is that a spring grabs the trunk higher up, which would make it cheaper than climbing.
 - Should opening the map or a dialog withdraw a warning? Here it doesn't, so a question about sleeping or quitting can ask for y while the warning under it does too. The question gets the y.
 - Should holding space go on jumping? Here every second repeat jumps, which can spend 60 energy in a second. The alternative is to ignore space until she has landed.
-- Must every forest be winnable? Here nothing checks a forest as it's grown.
 
 ## Rules that must always hold
 1. A jump lands exactly where its preview showed.

@@ -11,6 +11,8 @@ It's best on a terminal with color, and at least 80 by 24.
 ## How to play
 Gather the joey's supper before your energy runs out, and then sleep. Do that for ten days, and it's grown. Three hungry nights lose the game. The leaves grow back each night, but the joey is heavier and hungrier each morning, so yesterday's route may not bear you. You wake with 150 energy in your roost, at the top of the middle tree, and with 100 anywhere else.
 
+A game lasts for one sitting, and isn't saved. Forests aren't checked for being winnable, so there may be some that can't be won.
+
 | Key | What it does | Energy |
 |-|-|-|
 | ← → or h l | turn, and then step | 1 a step |
