@@ -19,6 +19,24 @@ fn Tester.type_keys(edit self, keys: Str) -> Text {
   @session.render((edit provider) => with ui.View = edit provider { show(edit @state) }).text()
 }
 
+// A new game in a numbered forest, with the help closed.
+fn Tester.in_forest(seed: Int) -> Tester {
+  Tester { state: App.new(seed), session: ui.Session.new((80, 24)) }
+}
+
+// Types each key once the last one's replay has ended, and returns the screen after them all.
+fn Tester.play(edit self, keys: Str) -> Text {
+  for key in keys.chars {
+    _ = @type_keys("{key}")
+    while @state.is_animating() {
+      @session.advance(animation.frame_time)
+      _ = @type_keys("")
+    }
+  }
+
+  @type_keys("")
+}
+
 fn screen_after(keys: Str) -> Text {
   var tester = Tester.new()
   tester.type_keys(keys)
@@ -108,6 +126,24 @@ test "the preview names the jump, what would catch her, and how far up or down t
   // She drops to the floor, walks three paces from the trunk and turns back to it.
   expect screen_after("1 lllh4").contains(" 3  4 leap    5  6  Costs 6, to a trunk 1.2 m up")
   expect screen_after("1").contains(" 1 drop    2  3  4  5  6  Costs 0, to the floor 7.2 m down")
+}
+
+test "a spring from the roost comes back to it" {
+  var tester = Tester.in_forest(7)
+  expect tester.play("6").lines().any(line => line.trim().ends_with("Costs 11, to a trunk"))
+  expect tester.play(" ").contains("In her roost.") and tester.state.played.energy == 139
+}
+
+test "a spring from lower down comes back to its own rung, and a drop still lets go" {
+  var tester = Tester.in_forest(7)
+  expect tester.play("jj6 ").contains("On a trunk, 8.4 m up.") and tester.state.played.energy == 137
+  expect tester.play("1").contains("Costs 0, to the floor 8.4 m down")
+}
+
+test "the roost catches a vault that comes down on it" {
+  var tester = Tester.in_forest(23)
+  expect tester.play("3 h5").contains("Costs 9, to a trunk 0.3 m up")
+  expect tester.play(" ").contains("In her roost.") and tester.state.played.energy == 137
 }
 
 test "a jump that would break a branch says so before space is pressed" {
