@@ -1,7 +1,7 @@
 // Jumps and falls: the arc that she follows, and what catches her.
 import ./flight_rules {
   Course, between, comes_down_on, flies_on, gives_way, height_at, is_caught, is_next_met,
-  is_rung_below, trunk_met,
+  is_rung_below, keeps_out_of_trunks, trunk_met,
 }
 import ./forest { Forest, Load, Place, Point, Side, pace, rung }
 
@@ -95,6 +95,7 @@ pub fn jump(woods: Forest, load: Load, kind: Jump, facing: Side) -> Flight {
     [],
   )
   claim has_no_repeats(result.snapped)
+  claim every point in result.arc { keeps_out_of_trunks(woods, load, feet, point) }
 
   var start = woods.position(load.place, load)
 
@@ -124,6 +125,7 @@ fn fly(woods: Forest, load: Load, start: Point, speed: Point, already_snapped: [
   claim lands_safely(woods, result, load.grams)
   claim follows(woods, load, course, result)
   claim breaks_by_weight(woods, load, course, result, already_snapped)
+  claim every point in result.arc { keeps_out_of_trunks(woods, load, start, point) }
   claim every id in result.snapped {
     already_snapped.has(id) or not woods.is_sound(id, load.grams)
   }

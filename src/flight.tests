@@ -102,6 +102,54 @@ test "she clears a trunk only if she's a whole rung above its top" {
   expect jump(woods, Load { place: :floor(7), grams: 8000 }, :leap, :right).landing == :floor(14)
 }
 
+test "from any rung, a spring comes back to it, and a drop ends on the floor" (
+  seed: Int,
+  facing: Side,
+) {
+  woods = grow.from_seed(seed)
+  for id, tree in woods.trees {
+    foot = Place.floor(tree.column)
+    for level in 0..=tree.rungs {
+      load = Load { place: woods.trunk_place(id, level), grams: 8000 }
+      expect jump(woods, load, :spring, facing).landing == load.place
+      expect jump(woods, load, :drop, facing).landing == foot
+    }
+  }
+}
+
+test "any jump from a branch ends as she meets a trunk, on the nearest rung below her" (
+  seed: Int,
+  facing: Side,
+) {
+  woods = grow.from_seed(seed)
+  for id, branch in woods.branches {
+    // These are the branches from which she can clear a treetop.
+    tree = woods.trees[branch.tree]
+    if branch.fork < tree.rungs - 2 { continue }
+    for paces in 1..=branch.paces {
+      for kind in Jump.all {
+        flown = jump(woods, Load { place: :branch(id, paces), grams: 7400 }, kind, facing)
+        expect flown.arc.all(feet => rung_at(woods, feet) is none)
+        last = flown.arc[flown.arc.size - 1]
+        next = Point {
+          x: last.x + kind.forward * facing.sign,
+          y: last.y + kind.upward - (flown.arc.size - 1),
+        }
+
+        if rung_at(woods, next) is some(place) { expect flown.landing == place }
+        if flown.landing is :trunk(_, _) { expect rung_at(woods, next) == flown.landing }
+      }
+    }
+  }
+}
+
+// The rung that's less than a whole rung below this point.
+fn rung_at(woods: Forest, point: Point) -> Place? {
+  tree = try woods.tree_at((point.x + pace / 2) / pace)
+  level = point.y / rung
+  if 1 <= level <= woods.trees[tree].rungs { :trunk(tree, level) } else { none }
+}
+
 test "of two branches that she crosses in one tick, she meets the higher first" {
   (upper, lower) = each((thin, stout), (stout, thin))
   var woods = two_trees()

@@ -55,6 +55,35 @@ pub spec fn is_rung_below(woods: Forest, tick: Tick, place: Place) -> Bool {
   }
 }
 
+// The rung that catches her from above. It's the top one, unless she took off from this trunk.
+spec fn catching_rung(woods: Forest, load: Load, tree: Int) -> Int {
+  if load.place is :trunk(own, level) and own == tree { return level }
+  woods.trees.get(tree)?.rungs else 0
+}
+
+// The tree in whose column she comes down to less than a whole rung above that one.
+pub spec fn trunk_under(woods: Forest, load: Load, tick: Tick) -> Int? {
+  opaque
+
+  tree = try woods.trees.find_where(tree => tree.column == column_at(tick.to_x))
+  reach = (catching_rung(woods, load, tree) + 1) * rung
+  if tick.to_y < reach <= tick.from_y { tree } else { none }
+}
+
+pub spec fn is_catching_rung(woods: Forest, load: Load, tick: Tick, place: Place) -> Bool {
+  place is :trunk(tree, level)
+    and trunk_under(woods, load, tick) == tree
+    and level == catching_rung(woods, load, tree)
+}
+
+// The only trunk that she's ever inside is one that she took off from, or from the foot of.
+pub spec fn keeps_out_of_trunks(woods: Forest, load: Load, start: Point, feet: Point) -> Bool {
+  tree = woods.trees.find_where(tree => tree.column == column_at(feet.x)) else return true
+  feet.y >= (woods.trees[tree].rungs + 1) * rung
+    or column_at(feet.x) == column_at(start.x)
+    or (load.place is :trunk(own, _) and own == tree)
+}
+
 // Her path, if nothing were to catch her.
 pub spec data Course { start: Point, speed: Point, last_x: Int }
 
@@ -73,10 +102,14 @@ spec fn passes_branches(woods: Forest, load: Load, tick: Tick, snapped: [Size]) 
 }
 
 pub spec fn flies_on(woods: Forest, load: Load, tick: Tick, snapped: [Size]) -> Bool {
-  passes_branches(woods, load, tick, snapped) and tick.to_y > 0 and trunk_met(woods, tick) is none
+  passes_branches(woods, load, tick, snapped)
+    and tick.to_y > 0
+    and trunk_met(woods, tick) is none
+    and trunk_under(woods, load, tick) is none
 }
 
-// The highest branch that holds catches her, or else the floor, or else a trunk.
+// The highest branch that holds catches her, or else the floor, or else a trunk from the side or
+// from above.
 pub spec fn is_caught(
   woods: Forest,
   load: Load,
@@ -91,8 +124,10 @@ pub spec fn is_caught(
   passes_branches(woods, load, tick, snapped)
     and if tick.to_y <= 0 {
       landing is :floor(column) and column == column_at(tick.to_x)
-    } else {
+    } else if trunk_met(woods, tick) is not none {
       is_rung_below(woods, tick, landing)
+    } else {
+      is_catching_rung(woods, load, tick, landing)
     }
 }
 
