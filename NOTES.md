@@ -2,7 +2,6 @@
 
 ## Open questions
 - SPEC.md doesn't say what a warning tells her. Here it counts the branches that would break, and doesn't pick them out from other red wood.
-- Should a trunk catch her from above? Here she grabs one only from the side, so a spring from a trunk or her roost costs 11 and ends on the floor, and a vault that just clears a treetop can come down through it. The preview shows both. The alternative is that a spring grabs the trunk higher up, which would make it cheaper than climbing.
 - Should opening the map or a dialog withdraw a warning? Here it doesn't, so a question about sleeping or quitting can ask for y while the warning under it does too. The question gets the y.
 - Should holding space go on jumping? Here every second repeat jumps, which can spend 60 energy in a second. The alternative is to ignore space until she has landed.
 
@@ -16,13 +15,15 @@
 7. The trees are the same every day, apart from the branches that I broke.
 8. Only her weight breaks a branch, however far she fell.
 9. A move costs what its preview said, even if it breaks a branch.
+10. She grabs any trunk that she meets, unless she's leaving it.
 
 ## Other rules
 - Nothing happens until a key is pressed, and falls never hurt.
 - She weighs 7 kg and a leaf 60 g. The joey starts at 400 g and needs 7 leaves, and each day adds 300 g and one leaf.
 - The joey eats all that she carries each night, so leaves can't be stored. A heart that it loses doesn't come back.
 - A jump passes through branches from below and lands on them from above. The forest's edges stop her.
-- She grabs a trunk only as she reaches it from the side, so a drop or a spring from a trunk ends on the floor. She clears it if she's a whole rung above its top.
+- From the side, she grabs a trunk at the rung below her. She clears it while she's a whole rung above its top, and the top rung catches her as soon as she comes down any nearer.
+- A spring from a rung comes back to that rung, even if she rose above the treetop. One from a trunk's foot comes back to the floor. A drop lets go of a trunk, and ends on the floor.
 - Branches don't touch each other, so hers can sag through another, and take her with it.
 - Her own branch catches her where it had sagged to when she took off.
 - A branch breaks off at the trunk. If a step breaks it, she falls from that spot as it was before the step.

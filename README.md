@@ -39,7 +39,8 @@ The dotted arc is the jump that you're aiming. Its X is where your feet will be,
 
 **What catches her**
 - A jump starts at her feet, and a fall starts at the spot that gave way under her step.
-- Every flight ends. It follows its arc until the first thing that catches her. That's the highest branch that she comes down on that bears her, or else the floor, or else a trunk that she reaches from the side, at the rung below her.
+- Every flight ends. It follows its arc until the first thing that catches her. That's the highest branch that she comes down on that bears her, or else the floor, or else a trunk. From the side she grabs the rung below her. From above she's caught by the top rung, or on the trunk that she took off from, by the rung that she left.
+- No jump's arc passes through a trunk, unless she took off from that trunk or its foot.
 
 **Leaves, energy and nights**
 - Leaves eaten and leaves carried add up to leaves picked. Each picked leaf came off a sprig, and only eating and the joey's supper use any up.
@@ -53,6 +54,7 @@ The proofs stop at the game's state, and say nothing of what's drawn. They cover
 - The screen. Examples and random play check that space and y do what it showed: the X, the cost and the warning. A warning says how many branches would break, and doesn't name them. Random forests check that no wood or number on the map hides weak wood or another number, and that a replay shows each branch where and when she meets it. Examples check red wood, the arc's dots and the dialogs.
 - Which key asks for which action, beyond what's said above of y and space.
 - That the jump she makes is the one that she aimed and faced, how far each kind goes, which place a step or a climb leads to, and which sprigs are in reach.
+- That a spring from any rung ends on that rung, and a drop from one ends on the floor.
 - The numbers for how stiff and how strong wood is, and that sag both closes and opens gaps.
 - Growing the forest, that a broken branch grows no more leaves, and the endings.
 - The difficulty. A simple scripted player wins the first eight forests, and loses most of them if it can only climb and drop. Nothing shows that every forest can be won.

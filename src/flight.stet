@@ -1,7 +1,7 @@
 // Jumps and falls: the arc that she follows, and what catches her.
 import ./flight_rules {
-  Course, between, comes_down_on, flies_on, gives_way, height_at, is_caught, is_next_met,
-  is_rung_below, keeps_out_of_trunks, trunk_met,
+  Course, between, comes_down_on, flies_on, gives_way, height_at, is_catching_rung, is_caught,
+  is_next_met, is_rung_below, keeps_out_of_trunks, trunk_met, trunk_under,
 }
 import ./forest { Forest, Load, Place, Point, Side, pace, rung }
 
@@ -173,7 +173,7 @@ fn fly(woods: Forest, load: Load, start: Point, speed: Point, already_snapped: [
       return Flight { arc, snapped, crack_ticks, landing: :floor(column) }
     }
 
-    if trunk_reached(woods, from, to) is some(landing) {
+    if (trunk_reached(woods, from, to) else rung_reached(woods, load, from, to)) is some(landing) {
       return Flight { arc, snapped, crack_ticks, landing }
     }
 
@@ -230,4 +230,21 @@ fn trunk_reached(woods: Forest, from: Point, to: Point) -> Place? {
   tree = try woods.tree_at(nearest_column(to))
   level = to.y / rung
   if level <= woods.trees[tree].rungs { woods.trunk_place(tree, level) } else { none }
+}
+
+// From above, a trunk's top rung catches her. On the trunk that she took off from it's the rung
+// that she left, so a spring gains no height, and a drop, which starts below it, lets go.
+fn rung_reached(woods: Forest, load: Load, from: Point, to: Point) -> Place? {
+  claim match result {
+    some(place) => is_catching_rung(woods, load, between(from, to), place)
+    none => trunk_under(woods, load, between(from, to)) is none
+  }
+
+  tree = try woods.tree_at(nearest_column(to))
+  level = match load.place {
+    :trunk(own, left) if own == tree => left
+    else => woods.trees[tree].rungs
+  }
+
+  if to.y < (level + 1) * rung <= from.y { :trunk(tree, level) } else { none }
 }
