@@ -28,13 +28,17 @@ fn Tester.in_forest(seed: Int) -> Tester {
 fn Tester.play(edit self, keys: Str) -> Text {
   for key in keys.chars {
     _ = @type_keys("{key}")
-    while @state.is_animating() {
-      @session.advance(animation.frame_time)
-      _ = @type_keys("")
-    }
+    @watch_replay()
   }
 
   @type_keys("")
+}
+
+fn Tester.watch_replay(edit self) {
+  while @state.is_animating() {
+    @session.advance(animation.frame_time)
+    _ = @type_keys("")
+  }
 }
 
 fn screen_after(keys: Str) -> Text {
@@ -228,6 +232,15 @@ test "a jump is played out, and then the next one is previewed" {
   }
 
   expect tester.type_keys("").contains("•") and tester.session.next_timeout() is none
+}
+
+test "three quick spaces make one leap, and its whole replay runs" {
+  var once = Tester.in_forest(7), thrice = Tester.in_forest(7)
+  expect thrice.type_keys("4   ") == once.type_keys("4 ")
+  expect thrice.state.is_animating() and thrice.state.poses == once.state.poses
+  thrice.watch_replay()
+  expect thrice.type_keys("").contains("Branch 62 mm, sag 31 cm")
+  expect thrice.state.played.energy == 144
 }
 
 test "going ahead plays out the fall that she was warned of" {
