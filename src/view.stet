@@ -71,6 +71,14 @@ fn press(edit state: App, key: Key) {
       and state.played.place == before.preview().flight.landing
   }
 
+  // While a replay runs, space changes nothing at all, so it can't lead to a jump later either.
+  claim if key == :char(' ') and not before.poses.is_empty() { state == before }
+
+  // Any other key cuts a replay short, though y starts one if it answers a warning.
+  claim if key != :char(' ') and not state.poses.is_empty() {
+    key == :char('y') and before.played.warning is not none
+  }
+
   // A replay never outlives its move, so only the key that makes a move can change the game and
   // leave one running.
   claim if state.played != before.played and not state.poses.is_empty() {
