@@ -3,7 +3,6 @@
 ## Open questions
 - SPEC.md doesn't say what a warning tells her. Here it counts the branches that would break, and doesn't pick them out from other red wood.
 - Should opening the map or a dialog withdraw a warning? Here it doesn't, so a question about sleeping or quitting can ask for y while the warning under it does too. The question gets the y.
-- Should holding space go on jumping? Here every second repeat jumps, which can spend 60 energy in a second. The alternative is to ignore space until she has landed.
 
 ## Rules that must always hold
 1. A jump lands exactly where its preview showed.
@@ -32,5 +31,4 @@
 - If she sleeps on a branch, she moves to its fork first, for free. That counts as the roost if the fork is the roost.
 - Any other action withdraws a warning, even one that's refused. Opening and closing the map or a dialog doesn't.
 - On the map, a sprig's number hangs lower if it would cover weak wood or another number. Two that lie on the floor can share a cell, and then only one shows.
-- Any key cuts the replay of a jump short.
-- Space doesn't jump while she's in the air, or while the fall from a step is previewed. It brings back the jump's preview.
+- Space doesn't jump while the fall from a step is previewed. It brings back the jump's preview.

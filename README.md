@@ -26,11 +26,13 @@ A game lasts for one sitting, and isn't saved. Forests aren't checked for being 
 
 The dotted arc is the jump that you're aiming. Its X is where your feet will be, once the branch that catches you has sagged. Red wood won't bear you, and the leaves that you carry count toward your weight. A move that would break a branch stops with a warning. If you then press y, the branch is gone for good, and its leaves lie on the floor until night.
 
+Space does nothing while a jump or a fall is being replayed, and any other key cuts the replay short. If space is still held when the replay ends, she jumps again.
+
 ## What's proved
 **Moves and warnings**
 - A jump, step or climb that she has the energy for ends at the place in its plan, and costs what the plan said. A jump's plan is its preview. If the move would break a branch, it waits as a warning first.
 - A branch breaks only when the player goes ahead straight after a warning, and she then makes the move that she was warned about, at its cost. Any other action withdraws the warning, even aiming. Nothing else changes the trees.
-- Only the y key breaks a branch, and not while a dialog or the map is open. Space takes her only to the landing that's being previewed, and never while she's in the air.
+- Only the y key breaks a branch, and not while a dialog or the map is open. Space takes her only to the landing that's being previewed. While a replay runs, space changes nothing, and any other key ends it.
 
 **Wood**
 - More weight at the same spot never bends a branch less. Nor does a thinner branch, and she never sags less by standing farther out.

@@ -85,8 +85,8 @@ fn press(edit state: App, key: Key) {
     before.mode is :playing and key is :char(' ') | :char('y')
   }
 
-  // Any key cuts a replay short.
-  was_in_air = state.is_animating()
+  // Any key but space cuts a replay short.
+  if key == :char(' ') and state.is_animating() { return }
   state.poses.clear()
   if state.played.joey.ending() is not none { return press_at_ending(edit state, key) }
 
@@ -98,7 +98,7 @@ fn press(edit state: App, key: Key) {
     (:bedtime, :char('y')) => state.act(:sleep)
     (:leaving, :char('y')) => ui.quit()
     (:playing | :help, :char('q')) => state.mode = :leaving
-    (:playing, _) => press_in_play(edit state, key, was_in_air)
+    (:playing, _) => press_in_play(edit state, key)
     else => {}
   }
 }
@@ -118,8 +118,8 @@ fn press_at_ending(edit state: App, key: Key) {
   }
 }
 
-fn press_in_play(edit state: App, key: Key, was_in_air: Bool) {
-  is_jump_shown = not was_in_air and state.preview() == state.played.preview()
+fn press_in_play(edit state: App, key: Key) {
+  is_jump_shown = state.preview() == state.played.preview()
   action = action_for(key, state.played.aim) else return
 
   // She never makes a jump whose preview isn't on the screen, so then space just brings it back.

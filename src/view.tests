@@ -243,6 +243,20 @@ test "three quick spaces make one leap, and its whole replay runs" {
   expect thrice.state.played.energy == 144
 }
 
+test "a held space doesn't slow the replay, and jumps again once it has ended" {
+  var tester = Tester.new()
+  _ = tester.type_keys("6 ")
+  for _ in 0..tester.state.poses.size {
+    _ = tester.type_keys(" ")
+    tester.session.advance(animation.frame_time)
+    _ = tester.type_keys("")
+  }
+
+  expect not tester.state.is_animating() and tester.state.played.energy == 150 - 11
+  _ = tester.type_keys(" ")
+  expect tester.state.is_animating() and tester.state.played.energy == 150 - 22
+}
+
 test "going ahead plays out the fall that she was warned of" {
   var tester = Tester.new()
   _ = tester.type_keys("llllllllly")
@@ -256,11 +270,12 @@ test "she doesn't wake in the middle of yesterday's jump" {
 }
 
 test "space doesn't jump while she's in the air, or while a step's fall is previewed" {
-  (keys, place) = each(("lllll  ", Place.branch(across, 7)), ("lllllllll ", Place.branch(thin, 8)))
+  (keys, place, is_in_air) =
+    each(("lllll  ", Place.branch(across, 7), true), ("lllllllll ", Place.branch(thin, 8), false))
   var tester = Tester.new()
   _ = tester.type_keys(keys)
   expect tester.state.played.place == place
-  expect not tester.state.is_animating() and tester.state.played.warning is none
+  expect tester.state.is_animating() == is_in_air and tester.state.played.warning is none
 }
 
 test "sleeping asks first, and says what the night would bring" {
