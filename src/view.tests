@@ -108,6 +108,24 @@ test "a y that closes the map or answers a dialog doesn't answer a warning too" 
   expect tester.state.played.woods.snapped.is_empty()
 }
 
+test "a question about sleeping or quitting withdraws a warning, even if she then plays on" {
+  (keys, question) = each(("z", "y to sleep"), ("q", "y to quit"), ("?q", "y to quit"))
+  var tester = Tester.in_forest(59)
+  expect tester.play("4 l").contains("Press y to do it anyway")
+
+  screen = tester.play(keys)
+  expect screen.contains(question) and not screen.contains("CREAK!")
+  expect screen.count("Press y") == 1 and not tester.play("x").contains("Press y")
+  expect tester.play("y").contains("There's nothing to say yes to.")
+  expect tester.state.played.energy == 144 and tester.state.played.woods.snapped.is_empty()
+}
+
+test "the map and the help leave a warning waiting" {
+  var tester = Tester.in_forest(59)
+  warned = tester.play("4 l")
+  expect warned.contains("CREAK!") and tester.play(each("mx", "?x", "mz", "mq", "?z")) == warned
+}
+
 test "she aims with w, s and the digits, and jumps with space" {
   var tester = Tester.new()
   _ = tester.type_keys(each("ssssswww", "wwwwss", "14", "079") + "lllll ")
