@@ -64,6 +64,17 @@ fn press(edit state: App, key: Key) {
     key == :char('y') and before.mode is :playing and before.played.warning is not none
   }
 
+  // No question opens with a warning waiting under it, since both would ask for y.
+  claim if state.mode is :bedtime | :leaving and state.mode != before.mode {
+    state.played.warning is none
+  }
+
+  // Opening the map or the help, or going back from one, leaves the game and its warning alone.
+  claim if is_live
+      and (state.mode is :map | :help or (before.mode is :map | :help and state.mode is :playing)) {
+    state.played == before.played
+  }
+
   // Space moves her only as the preview on the screen said, and so never while she's in the air.
   claim if key == :char(' ') and state.played.place != before.played.place {
     before.mode is :playing
