@@ -2,7 +2,6 @@
 
 ## Open questions
 - SPEC.md doesn't say what a warning tells her. Here it counts the branches that would break, and doesn't pick them out from other red wood.
-- Should opening the map or a dialog withdraw a warning? Here it doesn't, so a question about sleeping or quitting can ask for y while the warning under it does too. The question gets the y.
 
 ## Rules that must always hold
 1. A jump lands exactly where its preview showed.
@@ -29,6 +28,6 @@
 - She can pick a sprig within a pace sideways and 90 cm up or down, even from another branch. She takes the smallest first, and all of it. It's refused if its weight would break her branch.
 - She won't eat a leaf if some of its energy would be wasted.
 - If she sleeps on a branch, she moves to its fork first, for free. That counts as the roost if the fork is the roost.
-- Any other action withdraws a warning, even one that's refused. Opening and closing the map or a dialog doesn't.
+- Any other action withdraws a warning, even one that's refused. So does opening the question about sleeping or quitting, whatever I then answer. The map and the help leave it waiting.
 - On the map, a sprig's number hangs lower if it would cover weak wood or another number. Two that lie on the floor can share a cell, and then only one shows.
 - Space doesn't jump while the fall from a step is previewed. It brings back the jump's preview.

@@ -32,6 +32,7 @@ Space does nothing while a jump or a fall is being replayed, and any other key c
 **Moves and warnings**
 - A jump, step or climb that she has the energy for ends at the place in its plan, and costs what the plan said. A jump's plan is its preview. If the move would break a branch, it waits as a warning first.
 - A branch breaks only when the player goes ahead straight after a warning, and she then makes the move that she was warned about, at its cost. Any other action withdraws the warning, even aiming. Nothing else changes the trees.
+- Opening the question about sleeping or quitting withdraws a warning. Opening the map or the help, and going back to play, leaves it waiting.
 - Only the y key breaks a branch, and not while a dialog or the map is open. Space takes her only to the landing that's being previewed. While a replay runs, space changes nothing, and any other key ends it.
 
 **Wood**

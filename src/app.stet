@@ -40,6 +40,12 @@ pub fn App.act(edit self, action: Action) {
   }
 }
 
+// A question takes the y key, so a warning can't go on asking for it.
+pub fn App.ask(edit self, question: Mode) {
+  @played.withdraw_warning()
+  @mode = question
+}
+
 pub fn App.is_animating(self) -> Bool { not @poses.is_empty() }
 
 pub fn App.pose(self) -> Pose {

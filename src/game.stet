@@ -91,6 +91,12 @@ pub fn Game.sprig_in_reach(self) -> Size? {
 
 pub fn Game.is_at_roost(self) -> Bool { @woods.nearest_bed(@place) == @woods.roost() }
 
+pub fn Game.withdraw_warning(edit self) {
+  claim self == Game { ..old self, warning: none }
+
+  @warning = none
+}
+
 pub fn Game.act(edit self, action: Action) {
   // A jump that she has the energy for lands where its preview showed, or else waits as a warning.
   claim if action is :jump

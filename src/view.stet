@@ -105,10 +105,10 @@ fn press(edit state: App, key: Key) {
   match (replace(edit state.mode, :playing), key) {
     (:playing, :char('m')) => state.mode = :map
     (:playing, :char('?')) => state.mode = :help
-    (:playing, :char('z')) => state.mode = :bedtime
+    (:playing, :char('z')) => state.ask(:bedtime)
     (:bedtime, :char('y')) => state.act(:sleep)
     (:leaving, :char('y')) => ui.quit()
-    (:playing | :help, :char('q')) => state.mode = :leaving
+    (:playing | :help, :char('q')) => state.ask(:leaving)
     (:playing, _) => press_in_play(edit state, key)
     else => {}
   }
