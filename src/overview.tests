@@ -1,5 +1,6 @@
 import ./forest { Forest }
 import ./grow
+import ./samples { cells_of }
 
 // The map's rows, on a screen of 80 by 24.
 fn map_of(played: Game) -> Text {
@@ -19,17 +20,6 @@ test "a weak tip is marked even if leaves grow on it" {
   expect map_of(Game.new(woods)).contains("~")
 }
 
-fn weak_cells(map: Str) -> Set<(Int, Int)> {
-  var cells = Set<(Int, Int)>()
-  for row, line in map.lines() {
-    for column, glyph in line.char_list() {
-      if glyph == '~' { cells.add((column, row)) }
-    }
-  }
-
-  cells
-}
-
 test "nothing that grows hides weak wood or leaves" (seed: Int, thinning: u8) {
   // Thinner wood stands in for a later day.
   var woods = grow.from_seed(seed)
@@ -38,9 +28,9 @@ test "nothing that grows hides weak wood or leaves" (seed: Int, thinning: u8) {
   expect map.chars.filter_map(glyph => glyph.to_digit(10)).sum()
     == woods.sprigs.sum(sprig => sprig.leaves)
 
-  marked = weak_cells(map)
+  marked = cells_of('~', map)
   for branch in woods.branches {
     alone = Forest { ..woods, branches: [branch], sprigs: [] }
-    expect marked.has_all(weak_cells(map_of(Game.new(alone))))
+    expect marked.has_all(cells_of('~', map_of(Game.new(alone))))
   }
 }

@@ -1,4 +1,4 @@
-// Small forests that the tests share.
+// Small forests and helpers that the tests share.
 import ./forest { Branch, Forest, Sprig, Tree }
 
 pub const thin = 0
@@ -29,4 +29,16 @@ pub fn two_weak_branches() -> Forest {
   var woods = two_trees()
   woods.branches[stout].thickness = 40
   woods
+}
+
+// The column and row of each cell that shows the glyph.
+pub fn cells_of(glyph: Char, screen: Str) -> Set<(Int, Int)> {
+  var cells = Set<(Int, Int)>()
+  for row, line in screen.lines() {
+    for column, shown in line.char_list() {
+      if shown == glyph { cells.add((column, row)) }
+    }
+  }
+
+  cells
 }

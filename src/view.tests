@@ -5,7 +5,7 @@ import ./forest { Forest, Place, Side, pace }
 import ./game { Game }
 import ./grow
 import ./moves { Move }
-import ./samples { across, stout, thin, two_trees, two_weak_branches }
+import ./samples { across, cells_of, stout, thin, two_trees, two_weak_branches }
 
 type Tester { state: App, session: ui.Session }
 
@@ -124,6 +124,30 @@ test "the map and the help leave a warning waiting" {
   var tester = Tester.in_forest(59)
   warned = tester.play("4 l")
   expect warned.contains("CREAK!") and tester.play(each("mx", "?x", "mz", "mq", "?z")) == warned
+}
+
+test "a warning marks the branches that y then breaks, and the map's legend says so" {
+  var tester = Tester.in_forest(59)
+  expect not tester.play("4 m").contains("#") and not tester.play("x").contains("#")
+  expect tester.play("l").contains("#")
+
+  // The three on the right of the roost's tree are marked. Those on its left are only weak.
+  map = tester.play("m")
+  (trunk, _) = cell_of('⌂', map) else panic("the map shows the roost")
+  marks = cells_of('#', map).filter(((_, row)) => row < 23)
+  expect marks.all(((column, _)) => trunk < column <= trunk + 6)
+  expect marks.count(((column, _)) => column == trunk + 1) == 3
+  expect cells_of('~', map).any(((column, _)) => trunk - 6 <= column < trunk)
+  expect map.lines()[23].contains("# would break") and map.contains("Any key goes back.")
+
+  expect tester.play("x").contains("CREAK! That would break 3 branches")
+  expect not tester.play("y").contains("#") and not tester.play("m").contains("#")
+  played = tester.state.played
+  expect played.place is :floor(_) and played.energy == 143
+  expect played.woods.snapped
+      .map(id => played.woods.branches[id])
+      .map(branch => (branch.tree, branch.side))
+    == List.filled(3, (played.woods.home, Side.right))
 }
 
 test "she aims with w, s and the digits, and jumps with space" {
