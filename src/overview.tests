@@ -1,6 +1,7 @@
-import ./forest { Forest }
+import ./flight { Jump }
+import ./forest { Forest, Side }
 import ./grow
-import ./samples { cells_of }
+import ./samples { cells_of, crashes_in }
 
 // The map's rows, on a screen of 80 by 24.
 fn map_of(played: Game) -> Text {
@@ -32,5 +33,37 @@ test "nothing that grows hides weak wood or leaves" (seed: Int, thinning: u8) {
   for branch in woods.branches {
     alone = Forest { ..woods, branches: [branch], sprigs: [] }
     expect marked.has_all(cells_of('~', map_of(Game.new(alone))))
+  }
+}
+
+// The cells that these branches pass through, from fork to tip.
+fn cells_along(played: Game, ids: [Size]) -> Set<(Int, Int)> {
+  woods = played.woods
+  tallest = woods.trees.map(tree => tree.rungs).max() else panic("it has trees")
+  corner = Point { x: woods.last_column * pace, y: (tallest + 2) * rung }
+  frame = Frame.new((80, 22))
+  var cells = Set<(Int, Int)>()
+  for id in ids {
+    for quarter in 0..4 * woods.branches[id].paces {
+      inner = woods.position(:branch(id, quarter / 4), played.load())
+      outer = woods.position(:branch(id, quarter / 4 + 1), played.load())
+      cell = cell_at(frame, corner, inner.toward(outer, quarter % 4 + 1, 4))
+      cells.add((cell.column, cell.row))
+    }
+  }
+
+  cells
+}
+
+test "the map marks all of each branch that y would break, and nothing else" (
+  seed: Int,
+  legs: [(Side, u8, Jump); 4],
+) {
+  for crash in crashes_in(seed, legs) {
+    map = map_of(crash.before)
+    var in_sight = cells_along(crash.before, crash.broken())
+    for glyph in "┃⌂X@".chars { in_sight = in_sight.difference(cells_of(glyph, map)) }
+    expect cells_of('#', map) == in_sight
+    expect not map_of(crash.after).contains("#")
   }
 }

@@ -1,5 +1,8 @@
 // Small forests and helpers that the tests share.
-import ./forest { Branch, Forest, Sprig, Tree }
+import ./flight { Jump }
+import ./forest { Branch, Forest, Side, Sprig, Tree }
+import ./game { Action, Game }
+import ./grow
 
 pub const thin = 0
 pub const stout = 1
@@ -29,6 +32,30 @@ pub fn two_weak_branches() -> Forest {
   var woods = two_trees()
   woods.branches[stout].thickness = 40
   woods
+}
+
+// A game with a warning waiting, and the same game once she has gone ahead.
+pub data Crash { before: Game, after: Game }
+
+pub fn Crash.broken(self) -> [Size] { @after.woods.snapped[@before.woods.snapped.size..] }
+
+// She walks and then jumps in each leg, and goes ahead at every warning. The wood is thinned, so
+// that warnings are common.
+pub fn crashes_in(seed: Int, legs: [(Side, u8, Jump)]) -> List<Crash> {
+  var woods = grow.from_seed(seed)
+  for edit branch in woods.branches { branch.thickness -= 10 }
+  var played = Game.new(woods), crashes = List<Crash>()
+  for (side, paces, kind) in legs {
+    for action in List.filled(paces % 9, Action.walk(side)) + [:aim(kind), :jump] {
+      played.act(action) catch _ { continue }
+      if played.warning is none { continue }
+      before = played
+      played.act(:go_ahead)
+      crashes.push(Crash { before, after: played })
+    }
+  }
+
+  crashes
 }
 
 // The column and row of each cell that shows the glyph.

@@ -3,7 +3,7 @@ import ./flight { Jump }
 import ./forest { Side }
 import ./game { Action }
 import ./grow
-import ./samples { across, thin, two_trees }
+import ./samples { across, cells_of, crashes_in, thin, two_trees }
 
 fn drawn(played: Game, size: (Int, Int) = (80, 20)) -> Frame {
   var frame = Frame.new(size)
@@ -102,6 +102,32 @@ test "the X is red just if the jump would break a branch, or she can't pay for i
   shot = Snapshot.new(game_after(runs + [(:walk(:right), paces), (:aim(aim), 1)]))
   targets = shot.cells.flat_map(row => row.filter(cell => cell.0 == 'X'))
   expect targets.map(cell => cell.1.background) == [color]
+}
+
+const wide_view = (120, 50)
+
+// The view around her, with her moved out of it so that she covers nothing.
+fn view_without_her(played: Game) -> Text {
+  var frame = Frame.new(wide_view)
+  pose = resting_pose(played.woods, played.load())
+  draw(edit frame, played, Pose { ..pose, feet: Point { x: 0, y: -1000 } })
+  frame.text()
+}
+
+test "the view marks all of each branch that y would break, and nothing else" (
+  seed: Int,
+  legs: [(Side, u8, Jump); 2],
+) {
+  for crash in crashes_in(seed, legs) {
+    played = crash.before
+    scene = Scene.new(wide_view.0, wide_view.1, resting_pose(played.woods, played.load()).focus)
+    along = crash.broken()
+      .flat_map(id => scene.outline(played.woods, id, played.load()))
+      .map(((_, (x, y))) => (x, y.floor_div(2)))
+      .filter(((column, row)) => 0 <= column < wide_view.0 and 0 <= row < wide_view.1)
+    expect cells_of('#', view_without_her(played)) == Set.of(along)
+    expect not drawn(crash.after).text().contains("#")
+  }
 }
 
 test "a sprig shows its number of leaves until it's picked" {
