@@ -1,7 +1,7 @@
 # Notes
 
 ## Open questions
-- SPEC.md doesn't say what a warning tells her. Here it counts the branches that would break, and doesn't pick them out from other red wood.
+There are none.
 
 ## Rules that must always hold
 1. A jump lands exactly where its preview showed.
@@ -14,6 +14,7 @@
 8. Only her weight breaks a branch, however far she fell.
 9. A move costs what its preview said, even if it breaks a branch.
 10. She grabs any trunk that she meets, unless she's leaving it.
+11. The branches that a warning marks are exactly those that y would break.
 
 ## Other rules
 - Nothing happens until a key is pressed, and falls never hurt.
@@ -29,5 +30,6 @@
 - She won't eat a leaf if some of its energy would be wasted.
 - If she sleeps on a branch, she moves to its fork first, for free. That counts as the roost if the fork is the roost.
 - Any other action withdraws a warning, even one that's refused. So does opening the question about sleeping or quitting, whatever I then answer. The map and the help leave it waiting.
-- On the map, a sprig's number hangs lower if it would cover weak wood or another number. Two that lie on the floor can share a cell, and then only one shows.
+- A warning's marks go in front of other wood and leaves. She and the X go in front of the marks, and so do trunks on the map.
+- A sprig's number hangs lower if it would cover a mark, or on the map, weak wood or another number. Two that lie on the floor can share a cell, and then only one shows.
 - Space doesn't jump while the fall from a step is previewed. It brings back the jump's preview.

@@ -24,7 +24,7 @@ A game lasts for one sitting, and isn't saved. Forests aren't checked for being 
 | z | feed the joey, and sleep | |
 | m, ?, q | map, help, quit | |
 
-The dotted arc is the jump that you're aiming. Its X is where your feet will be, once the branch that catches you has sagged. Red wood won't bear you, and the leaves that you carry count toward your weight. A move that would break a branch stops with a warning. If you then press y, the branch is gone for good, and its leaves lie on the floor until night.
+The dotted arc is the jump that you're aiming. Its X is where your feet will be, once the branch that catches you has sagged. Red wood won't bear you, and the leaves that you carry count toward your weight. A move that would break a branch stops with a warning, and each branch that it would break is marked ### from fork to tip, on the map too. If you then press y, the branch is gone for good, and its leaves lie on the floor until night.
 
 Space does nothing while a jump or a fall is being replayed, and any other key cuts the replay short. If space is still held when the replay ends, she jumps again.
 
@@ -32,6 +32,7 @@ Space does nothing while a jump or a fall is being replayed, and any other key c
 **Moves and warnings**
 - A jump, step or climb that she has the energy for ends at the place in its plan, and costs what the plan said. A jump's plan is its preview. If the move would break a branch, it waits as a warning first.
 - A branch breaks only when the player goes ahead straight after a warning, and she then makes the move that she was warned about, at its cost. Any other action withdraws the warning, even aiming. Nothing else changes the trees.
+- The list of branches that the screen is given to mark is exactly what going ahead breaks, and is empty unless a warning waits. Drawing the marks is only tested.
 - Opening the question about sleeping or quitting withdraws a warning. Opening the map or the help, and going back to play, leaves it waiting.
 - Only the y key breaks a branch, and not while a dialog or the map is open. Space takes her only to the landing that's being previewed. While a replay runs, space changes nothing, and any other key ends it.
 
@@ -54,7 +55,7 @@ Space does nothing while a jump or a fall is being replayed, and any other key c
 The proofs stop at the game's state, and say nothing of what's drawn. They cover the calls that return. Overflow and indexes are checked at run time.
 
 ## What's only tested
-- The screen. Examples and random play check that space and y do what it showed: the X, the cost and the warning. A warning says how many branches would break, and doesn't name them. Random forests check that no wood or number on the map hides weak wood or another number, and that a replay shows each branch where and when she meets it. Examples check red wood, the arc's dots and the dialogs.
+- The screen. Examples and random play check that space and y do what it showed: the X, the cost and the warning. Random forests check that both views mark just the branches that y then breaks, that no wood or number on the map hides weak wood or another number, and that a replay shows each branch where and when she meets it. Examples check red wood, the arc's dots and the dialogs.
 - Which key asks for which action, beyond what's said above of y and space.
 - That the jump she makes is the one that she aimed and faced, how far each kind goes, which place a step or a climb leads to, and which sprigs are in reach.
 - That a spring from any rung ends on that rung, and a drop from one ends on the floor.

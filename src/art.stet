@@ -17,6 +17,10 @@ pub const leaf = Color.rgb(140, 226, 84)
 pub const gold = Color.rgb(255, 220, 96)
 pub const ghost = Color.rgb(92, 98, 64)
 pub const danger = Color.rgb(255, 84, 104)
+pub const doomed = Color.rgb(255, 128, 255)
+
+// Marks a branch that y would break, so that it stands out without color too.
+pub const doomed_glyph = '#'
 
 // Each letter in a sprite's rows is a pixel.
 table ink(letter: u8) -> Color? {

@@ -91,6 +91,13 @@ pub fn Game.sprig_in_reach(self) -> Size? {
 
 pub fn Game.is_at_roost(self) -> Bool { @woods.nearest_bed(@place) == @woods.roost() }
 
+// The branches that going ahead would break. There are none unless a warning is waiting.
+pub fn Game.doomed_branches(self) -> List<Size> {
+  claim if @warning is none { result.is_empty() }
+
+  if @warning is some(risky) { risky.flight.snapped } else { [] }
+}
+
 pub fn Game.withdraw_warning(edit self) {
   claim self == Game { ..old self, warning: none }
 
@@ -136,6 +143,11 @@ pub fn Game.act(edit self, action: Action) {
       and @energy == old @energy - risky.energy
   } else {
     @woods == old @woods
+  }
+
+  // The branches that it breaks are exactly those that the screen was given to mark.
+  claim if action is :go_ahead {
+    @woods.snapped == old @woods.snapped + (old self).doomed_branches()
   }
 
   // Whatever she does, a branch that would bear her at its tip stays standing.

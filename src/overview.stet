@@ -1,10 +1,17 @@
 // A map of the whole forest, for planning a route.
 import extra/tui { Color, Frame, Style }
 import ./art
-import ./forest { Load, Place, Point, pace, rung }
+import ./forest { Forest, Load, Place, Point, pace, rung }
 import ./game { Game }
 
-pub const legend = "@ you   ⌂ roost   X landing   1-4 leaves   ~ too weak   Any key goes back."
+// A warning's mark comes first, so that a narrow screen doesn't cut it off.
+pub fn legend(played: Game) -> Text {
+  if played.warning is none {
+    "@ you   ⌂ roost   X landing   1-4 leaves   ~ too weak   Any key goes back."
+  } else {
+    "{art.doomed_glyph} would break  @ you  ⌂ roost  X landing  1-4 leaves  ~ weak  Any key goes back."
+  }
+}
 
 data Cell { column: Int, row: Int }
 
@@ -24,6 +31,22 @@ fn put_at(edit frame: Frame, corner: Point, point: Point, text: Str, color: Colo
   put(edit frame, cell_at(frame, corner, point), text, color)
 }
 
+// The cells along a branch, from the trunk outward, each with the pace that it leads to.
+fn outline(frame: Frame, corner: Point, woods: Forest, id: Size, load: Load) -> List<(Size, Cell)> {
+  var cells = List<(Size, Cell)>()
+  for paces in 1..=woods.branches[id].paces {
+    inner = woods.position(:branch(id, paces - 1), load)
+    outer = woods.position(:branch(id, paces), load)
+
+    // On a wide screen, a pace covers several cells.
+    for part in 1..=4 {
+      cells.push((paces, cell_at(frame, corner, inner.toward(outer, part, 4))))
+    }
+  }
+
+  cells
+}
+
 pub fn draw(edit frame: Frame, played: Game, landing: Place) {
   woods = played.woods
   load = played.load()
@@ -35,25 +58,24 @@ pub fn draw(edit frame: Frame, played: Game, landing: Place) {
     frame.put(0, row, glyph.repeat(frame.columns), Style { color: art.moss, background: art.shade })
   }
 
-  // The cells that show weak wood or a number, which other wood and leaves mustn't cover.
+  // The cells that show weak wood, a mark or a number, which sound wood and leaves mustn't cover.
   var taken = Set<Cell>()
-  for id, branch in woods.branches {
+  for id in 0..woods.branches.size {
     if woods.snapped.has(id) { continue }
-    for paces in 1..=branch.paces {
-      inner = woods.position(:branch(id, paces - 1), load)
-      outer = woods.position(:branch(id, paces), load)
-      is_safe = woods.supports(Load { ..load, place: :branch(id, paces) })
-
-      // On a wide screen, a pace covers several cells.
-      for part in 1..=4 {
-        cell = cell_at(frame, corner, inner.toward(outer, part, 4))
-        if not is_safe {
-          put(edit frame, cell, "~", art.danger)
-          taken.add(cell)
-        } else if not taken.has(cell) {
-          put(edit frame, cell, "─", art.limb)
-        }
+    for (paces, cell) in outline(frame, corner, woods, id, load) {
+      if not woods.supports(Load { ..load, place: :branch(id, paces) }) {
+        put(edit frame, cell, "~", art.danger)
+        taken.add(cell)
+      } else if not taken.has(cell) {
+        put(edit frame, cell, "─", art.limb)
       }
+    }
+  }
+
+  for id in played.doomed_branches() {
+    for (_, cell) in outline(frame, corner, woods, id, load) {
+      put(edit frame, cell, "{art.doomed_glyph}", art.doomed)
+      taken.add(cell)
     }
   }
 

@@ -33,8 +33,8 @@ pub fn resting_pose(woods: Forest, load: Load) -> Pose {
 }
 
 // A picture of part of the forest. `left` and `top` are its edges, in pixels from the forest's
-// origin.
-type Scene { canvas: Picture, left: Int, top: Int }
+// origin. `labeled` has the cells that no number may cover, even those that are out of sight.
+type Scene { canvas: Picture, left: Int, top: Int, labeled: Set<(Int, Int)> = Set() }
 
 fn Scene.new(columns: Size, rows: Size, focus: Point) -> Scene {
   canvas = Picture.new(columns, rows)
@@ -53,13 +53,18 @@ pub fn draw(edit frame: Frame, played: Game, pose: Pose, preview: Move? = none) 
   scene.draw_floor(woods)
   for tree in woods.trees { scene.draw_tree(tree) }
   if preview is some(planned) { scene.draw_ghost(played, planned.flight.landing) }
+  doomed = played.doomed_branches()
   for id in 0..woods.branches.size {
-    if not woods.snapped.has(id) { scene.draw_branch(played, id, pose.load) }
+    if not woods.snapped.has(id) and not doomed.has(id) { scene.draw_branch(played, id, pose.load) }
   }
 
   scene.draw_debris(woods, pose)
   scene.stamp(art.nest, woods.position(woods.roost(), pose.load))
-  scene.draw_sprigs(played, pose)
+  for sprig in played.sprigs { scene.stamp(art.sprig, sprig_top(woods, sprig, pose)) }
+
+  // Marks and numbers go on after all the wood and leaves, which would hide them.
+  for id in doomed { scene.draw_doomed(woods, id, pose.load) }
+  scene.draw_numbers(played, pose)
   (x, y) = scene.project(pose.feet)
   pose.sprite.draw(edit scene.canvas, x, y, played.facing)
   if preview is some(planned) { scene.draw_preview(played, planned) }
@@ -69,6 +74,13 @@ pub fn draw(edit frame: Frame, played: Game, pose: Pose, preview: Move? = none) 
 fn Scene.stamp(edit self, sprite: Sprite, point: Point) {
   (x, y) = @project(point)
   sprite.draw(edit @canvas, x, y)
+}
+
+fn cell_at(x: Int, y: Int) -> (Int, Int) { (x, y.floor_div(2)) }
+
+fn Scene.draw_label(edit self, x: Int, y: Int, glyph: Char, color: Color) {
+  @canvas.badge(x, y, glyph, color)
+  @labeled.add(cell_at(x, y))
 }
 
 // A number below `limit` that looks random, but is always the same for the same spot.
@@ -151,6 +163,10 @@ fn Scene.draw_branch(edit self, played: Game, id: Size, load: Load) {
   }
 }
 
+fn Scene.draw_doomed(edit self, woods: Forest, id: Size, load: Load) {
+  for (_, (x, y)) in @outline(woods, id, load) { @draw_label(x, y, art.doomed_glyph, art.doomed) }
+}
+
 fn Scene.draw_debris(edit self, woods: Forest, pose: Pose) {
   for piece in pose.debris {
     for (_, (x, y)) in @outline(woods, piece.id, pose.load) {
@@ -171,12 +187,13 @@ fn sprig_top(woods: Forest, sprig: Sprig, pose: Pose) -> Point {
   Point { ..point, y: max(point.y, 3 * pixel) }
 }
 
-// The numbers go on last, so that a neighbor's leaves don't hide them.
-fn Scene.draw_sprigs(edit self, played: Game, pose: Pose) {
-  for sprig in played.sprigs { @stamp(art.sprig, sprig_top(played.woods, sprig, pose)) }
+// A number hangs lower if it would cover a mark.
+fn Scene.draw_numbers(edit self, played: Game, pose: Pose) {
   for sprig in played.sprigs {
-    (x, y) = @project(sprig_top(played.woods, sprig, pose))
-    for at, digit in "{sprig.leaves}".char_list() { @canvas.badge(x + at, y + 2, digit, art.leaf) }
+    (x, top) = @project(sprig_top(played.woods, sprig, pose))
+    var y = top + 2
+    while @labeled.has(cell_at(x, y)) { y += 2 }
+    for at, digit in "{sprig.leaves}".char_list() { @canvas.badge(x + at, y, digit, art.leaf) }
   }
 }
 

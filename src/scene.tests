@@ -130,6 +130,11 @@ test "the view marks all of each branch that y would break, and nothing else" (
   }
 }
 
+test "only a branch that y would break has the mark's color" {
+  expect has_color(drawn(game_after([(:walk(:right), 9)])), art.doomed)
+  expect not has_color(drawn(game_after([(:walk(:right), 8)])), art.doomed)
+}
+
 test "a sprig shows its number of leaves until it's picked" {
   var played = Game.new(two_trees())
   expect drawn(played).text().count("2") == 3
