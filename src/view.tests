@@ -150,6 +150,13 @@ test "a warning marks the branches that y then breaks, and the map's legend says
     == List.filled(3, (played.woods.home, Side.right))
 }
 
+test "at 40 columns, a warning gives the count and the key" {
+  var tester = Tester.in_forest(59)
+  tester.session.resize((40, 24))
+  line = tester.play("4 l").lines()[22]
+  expect line.contains("3 branches") and line.contains("Press y")
+}
+
 test "she aims with w, s and the digits, and jumps with space" {
   var tester = Tester.new()
   _ = tester.type_keys(each("ssssswww", "wwwwss", "14", "079") + "lllll ")
