@@ -157,6 +157,17 @@ test "at 40 columns, a warning gives the count and the key" {
   expect line.contains("3 branches") and line.contains("Press y")
 }
 
+test "a warning is whole on any screen that's 40 columns or wider" {
+  (keys, count) = each(("lll1 ", "1 branch"), ("lll5 ", "2 branches"))
+  var tester = Tester.new(two_weak_branches())
+  _ = tester.type_keys(keys)
+  for columns in 40..=80 {
+    tester.session.resize((columns, 8))
+    line = tester.type_keys("").lines()[6].trim()
+    expect line.contains(count) and line.contains("Press y") and line.ends_with(".")
+  }
+}
+
 test "she aims with w, s and the digits, and jumps with space" {
   var tester = Tester.new()
   _ = tester.type_keys(each("ssssswww", "wwwwss", "14", "079") + "lllll ")
