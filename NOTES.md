@@ -30,6 +30,7 @@ There are none.
 - She won't eat a leaf if some of its energy would be wasted.
 - If she sleeps on a branch, she moves to its fork first, for free. That counts as the roost if the fork is the roost.
 - Any other action withdraws a warning, even one that's refused. So does opening the question about sleeping or quitting, whatever I then answer. The map and the help leave it waiting.
+- Where a warning wouldn't fit on its line, a shorter one gives just the count and the y key. That fits in 40 columns.
 - A warning's marks go in front of other wood and leaves. She and the X go in front of the marks, and so do trunks on the map.
 - A sprig's number hangs lower if it would cover a mark, or on the map, weak wood or another number. Two that lie on the floor can share a cell, and then only one shows.
 - Space doesn't jump while the fall from a step is previewed. It brings back the jump's preview.

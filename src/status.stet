@@ -65,10 +65,12 @@ fn destination(played: Game, preview: Move) -> Text {
 }
 
 // The most pressing thing that the player should know.
-pub fn advice(played: Game, notice: Notice?) -> List<Run> {
+pub fn advice(played: Game, notice: Notice?, columns: Size) -> List<Run> {
   if played.warning is some(risky) {
     branches = risky.flight.snapped.size.with_noun("branch", "branches")
-    return [colored(:red, "CREAK! That would break {branches} for good. Press y to do it anyway.")]
+    full = "CREAK! That would break {branches} for good. Press y to do it anyway."
+    brief = "CREAK! Press y to break {branches}."
+    return [colored(:red, if full.size <= columns { full } else { brief })]
   }
 
   young = played.joey

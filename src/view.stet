@@ -35,7 +35,10 @@ fn show_game(state: App) {
   arc = if state.is_animating() { none } else { some(preview) }
   ui.canvas((edit frame) => scene.draw(edit frame, played, state.pose(), arc))
   ui.styled_text(status.aim(played, preview), wraps: false)
-  ui.styled_text(status.advice(played, state.notice), wraps: false)
+  ui.with_size(height: :fixed(1), (columns, _) => {
+    ui.styled_text(status.advice(played, state.notice, columns), wraps: false)
+  })
+
   ui.label(
     "←→↑↓ move  w/s aim  space jump  f pick  e eat  z sleep  m map  ? help  q quit",
     style: ui.theme().muted,
