@@ -430,3 +430,10 @@ test "a branch that points left creaks too" {
   expect not tester.type_keys("h".repeat(8)).contains("It creaks!")
   expect tester.type_keys("h").contains("It creaks!")
 }
+
+test "two sprigs that fall on one spot show one above the other, in the view and on the map" {
+  (keys, spot) = each(("h3 hy", (44, 18)), ("h3 hym", (34, 22)))
+  var tester = Tester.in_forest(20)
+  screen = tester.play(keys)
+  expect cells_of('1', screen).has(spot) and cells_of('2', screen).has((spot.0, spot.1 - 1))
+}
