@@ -1,7 +1,7 @@
 import ./flight { Jump }
 import ./forest { Forest, Side }
 import ./grow
-import ./samples { cells_of, crashes_in }
+import ./samples { after_breaking, cells_of, crashes_in, leaves_shown }
 
 // The map's rows, on a screen of 80 by 24.
 fn map_of(played: Game) -> Text {
@@ -26,14 +26,19 @@ test "nothing that grows hides weak wood or leaves" (seed: Int, thinning: u8) {
   var woods = grow.from_seed(seed)
   for edit branch in woods.branches { branch.thickness -= thinning % 10 }
   map = map_of(Game.new(woods))
-  expect map.chars.filter_map(glyph => glyph.to_digit(10)).sum()
-    == woods.sprigs.sum(sprig => sprig.leaves)
+  expect leaves_shown(map) == woods.sprigs.sum(sprig => sprig.leaves)
 
   marked = cells_of('~', map)
   for branch in woods.branches {
     alone = Forest { ..woods, branches: [branch], sprigs: [] }
     expect marked.has_all(cells_of('~', map_of(Game.new(alone))))
   }
+}
+
+test "the map shows every sprig's number, whichever have fallen" (seed: Int, broken: u64) {
+  played = after_breaking(seed, each(broken, ~broken))
+  map = map_of(played)
+  expect leaves_shown(map) == played.sprigs.sum(sprig => sprig.leaves)
 }
 
 // The cells that these branches pass through, from fork to tip.

@@ -34,6 +34,20 @@ pub fn two_weak_branches() -> Forest {
   woods
 }
 
+// A game in which each branch has broken today if its bit in `broken` is set.
+pub fn after_breaking(seed: Int, broken: u64) -> Game {
+  var woods = grow.from_seed(seed)
+  for id in 0..woods.branches.size {
+    if ((broken >> id) & 1) == 1 { woods.snapped.push(id) }
+  }
+
+  Game.new(woods)
+}
+
+pub fn leaves_shown(screen: Str) -> Int {
+  screen.chars.filter_map(glyph => glyph.to_digit(10)).sum()
+}
+
 // A game with a warning waiting, and the same game once she has gone ahead.
 pub data Crash { before: Game, after: Game }
 

@@ -3,7 +3,7 @@ import ./flight { Jump }
 import ./forest { Side }
 import ./game { Action }
 import ./grow
-import ./samples { across, cells_of, crashes_in, thin, two_trees }
+import ./samples { across, after_breaking, cells_of, crashes_in, leaves_shown, thin, two_trees }
 
 fn drawn(played: Game, size: (Int, Int) = (80, 20)) -> Frame {
   var frame = Frame.new(size)
@@ -107,8 +107,8 @@ test "the X is red just if the jump would break a branch, or she can't pay for i
 const wide_view = (120, 50)
 
 // The view around her, with her moved out of it so that she covers nothing.
-fn view_without_her(played: Game) -> Text {
-  var frame = Frame.new(wide_view)
+fn view_without_her(played: Game, size: (Int, Int)) -> Text {
+  var frame = Frame.new(size)
   pose = resting_pose(played.woods, played.load())
   draw(edit frame, played, Pose { ..pose, feet: Point { x: 0, y: -1000 } })
   frame.text()
@@ -125,7 +125,7 @@ test "the view marks all of each branch that y would break, and nothing else" (
       .flat_map(id => scene.outline(played.woods, id, played.load()))
       .map(((_, (x, y))) => (x, y.floor_div(2)))
       .filter(((column, row)) => 0 <= column < wide_view.0 and 0 <= row < wide_view.1)
-    expect cells_of('#', view_without_her(played)) == Set.of(along)
+    expect cells_of('#', view_without_her(played, wide_view)) == Set.of(along)
     expect not drawn(crash.after).text().contains("#")
   }
 }
@@ -141,6 +141,15 @@ test "a sprig shows its number of leaves until it's picked" {
   for _ in 0..3 { played.act(:walk(:right)) }
   played.act(:pick)
   expect drawn(played).text().count("2") == 2
+}
+
+// This shows any forest whole, from its roost.
+const whole_view = (310, 64)
+
+test "the view shows every sprig's number, whichever have fallen" (seed: Int, broken: u64) {
+  played = after_breaking(seed, each(broken, ~broken))
+  expect leaves_shown(view_without_her(played, whole_view))
+    == played.sprigs.sum(sprig => sprig.leaves)
 }
 
 test "it can be drawn at any size" {
