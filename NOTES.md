@@ -32,5 +32,5 @@ There are none.
 - Any other action withdraws a warning, even one that's refused. So does opening the question about sleeping or quitting, whatever I then answer. The map and the help leave it waiting.
 - Where a warning wouldn't fit on its line, a shorter one gives just the count and the y key. That fits in 40 columns.
 - A warning's marks go in front of other wood and leaves. She and the X go in front of the marks, and so do trunks on the map.
-- A sprig's number hangs lower if it would cover a mark, or on the map, weak wood or another number. Two that lie on the floor can share a cell, and then only one shows.
+- A sprig's number hangs lower if it would cover a mark, another number or, on the map, weak wood. A fallen sprig's goes in the next free cell above instead. Neither changes where she can pick it from. She and the X still go in front of numbers.
 - Space doesn't jump while the fall from a step is previewed. It brings back the jump's preview.

@@ -187,13 +187,17 @@ fn sprig_top(woods: Forest, sprig: Sprig, pose: Pose) -> Point {
   Point { ..point, y: max(point.y, 3 * pixel) }
 }
 
-// A number hangs lower if it would cover a mark.
+// A number that would cover a mark or another number hangs lower, or if it has fallen, goes on top.
 fn Scene.draw_numbers(edit self, played: Game, pose: Pose) {
-  for sprig in played.sprigs {
-    (x, top) = @project(sprig_top(played.woods, sprig, pose))
+  woods = played.woods
+  for sprig in played.sprigs.sorted_by(sprig => woods.is_gone(sprig.place)) {
+    (x, top) = @project(sprig_top(woods, sprig, pose))
     var y = top + 2
-    while @labeled.has(cell_at(x, y)) { y += 2 }
-    for at, digit in "{sprig.leaves}".char_list() { @canvas.badge(x + at, y, digit, art.leaf) }
+    while @labeled.has(cell_at(x, y)) {
+      y += if woods.is_gone(sprig.place) { -2 } else { 2 }
+    }
+
+    for at, digit in "{sprig.leaves}".char_list() { @draw_label(x + at, y, digit, art.leaf) }
   }
 }
 

@@ -152,6 +152,14 @@ test "the view shows every sprig's number, whichever have fallen" (seed: Int, br
     == played.sprigs.sum(sprig => sprig.leaves)
 }
 
+test "of two sprigs that hang in one spot, the second's number goes below the first's" {
+  var woods = two_trees()
+  woods.sprigs = [1, 3].map(leaves => Sprig { place: :branch(thin, 6), leaves })
+  view = drawn(Game.new(woods)).text()
+  [(column, row)] = cells_of('1', view).keys() else panic("the 1 shows once")
+  expect cells_of('3', view).keys() == [(column, row + 1)]
+}
+
 test "it can be drawn at any size" {
   expect drawn(Game.new(two_trees()), (each(0, 1, 300), each(0, 1, 90))) succeeds
 }
