@@ -15,6 +15,7 @@ There are none.
 9. A move costs what its preview said, even if it breaks a branch.
 10. She grabs any trunk that she meets, unless she's leaving it.
 11. The branches that a warning marks are exactly those that y would break.
+12. The screen says that supper is enough just when sleeping would cost no heart.
 
 ## Other rules
 - Nothing happens until a key is pressed, and falls never hurt.

@@ -56,6 +56,7 @@ The proofs stop at the game's state, and say nothing of what's drawn. They cover
 
 ## What's only tested
 - The screen. Examples and random play check that space and y do what it showed: the X, the cost and the warning. Random forests check that both views mark just the branches that y then breaks, that no number hides another in either, that no sound wood or number hides weak wood on the map, and that a replay shows each branch where and when she meets it. Examples check red wood, the arc's dots and the dialogs.
+- That the count of leaves is green, and the question at bedtime says "That's enough", just when sleeping would cost no heart. That's tried on every day, with 0 to 20 leaves.
 - Which key asks for which action, beyond what's said above of y and space.
 - That the jump she makes is the one that she aimed and faced, how far each kind goes, which place a step or a climb leads to, and which sprigs are in reach.
 - That a spring from any rung ends on that rung, and a drop from one ends on the floor.

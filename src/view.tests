@@ -1,11 +1,12 @@
 // A Session runs the view with no terminal.
-import extra/tui { Frame }
+import extra/tui { Color, Frame }
 import ./flight { Flight }
-import ./forest { Forest, Place, Side, pace }
+import ./forest { Forest, Place, Side, Sprig, pace }
 import ./game { Game }
 import ./grow
 import ./moves { Move }
 import ./samples { across, cells_of, stout, thin, two_trees, two_weak_branches }
+import ./joey
 
 type Tester { state: App, session: ui.Session }
 
@@ -13,10 +14,14 @@ fn Tester.new(woods: Forest = two_trees()) -> Tester {
   Tester { state: App { seed: 0, played: Game.new(woods) }, session: ui.Session.new((80, 24)) }
 }
 
+fn Tester.render(edit self) -> Frame {
+  @session.render((edit provider) => with ui.View = edit provider { show(edit @state) })
+}
+
 // Returns the text on the screen after these keys are typed.
 fn Tester.type_keys(edit self, keys: Str) -> Text {
   @session.send_keys(keys)
-  @session.render((edit provider) => with ui.View = edit provider { show(edit @state) }).text()
+  @render().text()
 }
 
 // A new game in a numbered forest, with the help closed.
@@ -355,6 +360,43 @@ test "the night brings what the question said it would" {
   morning = screen_after(keys + "zy")
   expect question.contains(verdict) and question.contains("wake with {energy} energy")
   expect morning.contains(" {energy}   Leaves 0/8   Joey {hearts}")
+}
+
+// The color of the count of leaves in the top line.
+fn Tester.color_of_count(edit self, count: Str) -> Color? {
+  @render().runs()[0].first_where(run => run.text == count)?.style.color
+}
+
+test "six leaves of seven aren't enough, and seven are" {
+  (seed, keys, count, color, verdict) = each(
+    (27, "2 lflh1 f", "6/7", Color.yellow, "It would go hungry, and lose a heart."),
+    (7, "2 lf2 f", "7/7", Color.green, "That's enough."),
+  )
+  var tester = Tester.in_forest(seed)
+  expect tester.play(keys).contains("Leaves {count}") and tester.color_of_count(count) == color
+  expect tester.play("z").contains(verdict)
+}
+
+test "on any day, the screen says that supper is enough just if sleeping then costs no heart" {
+  day = each(1..=joey.last_day)
+  for leaves in 0..=20 {
+    // Both sprigs are in her roost. She picks both each day, but on this one only the smaller.
+    var woods = two_trees()
+    woods.sprigs = [leaves, 20].map(count => Sprig { place: woods.roost(), leaves: count })
+    var tester = Tester.new(woods)
+    for _ in 1..day {
+      for action in [Action.pick, :pick, :sleep] { tester.state.act(action) }
+    }
+
+    tester.state.act(:pick)
+    color = tester.color_of_count("{leaves}/{6 + day}")
+    question = tester.type_keys("z")
+    is_fed = tester.type_keys("y").contains("Joey ♥♥♥")
+    expect is_fed == (tester.state.played.joey.health == joey.full_health)
+    expect color == if is_fed { Color.green } else { :yellow }
+    expect question.contains("That's enough.") == is_fed
+    expect question.contains("It would go hungry, and lose a heart.") == not is_fed
+  }
 }
 
 test "quitting asks first" {
