@@ -44,7 +44,7 @@ Space does nothing while a jump or a fall is being replayed, and any other key c
 **What catches her**
 - A jump starts at her feet, and a fall starts at the spot that gave way under her step.
 - Every flight ends. It follows its arc until the first thing that catches her. That's the highest branch that she comes down on that bears her, or else the floor, or else a trunk. From the side she grabs the rung below her. From above she's caught by the top rung, or on the trunk that she took off from, by the rung that she left.
-- No jump's arc passes through a trunk, unless she took off from that trunk or its foot.
+- At no point of a jump's arc is she inside a trunk, unless she took off in that trunk's column.
 
 **Leaves, energy and nights**
 - Leaves eaten and leaves carried add up to leaves picked. Each picked leaf came off a sprig, and only eating and the joey's supper use any up.
@@ -55,7 +55,7 @@ Space does nothing while a jump or a fall is being replayed, and any other key c
 The proofs stop at the game's state, and say nothing of what's drawn. They cover the calls that return. Overflow and indexes are checked at run time.
 
 ## What's only tested
-- The screen. Examples and random play check that space and y do what it showed: the X, the cost and the warning. Random forests check that both views mark just the branches that y then breaks, that no number hides another in either, that no sound wood or number hides weak wood on the map, and that a replay shows each branch where and when she meets it. Examples check red wood, the arc's dots and the dialogs.
+- The screen. Examples and random play check that space and y do what it showed: the X, the cost and the warning. Random forests check that both views mark just the branches that y then breaks, that no number hides another in either, that no sound wood or number hides weak wood on the map, and that a replay shows each branch where and when she meets it. Examples check red wood, the arc's dots, the dialogs, and that a warning fits in 40 columns.
 - That the count of leaves is green, and the question at bedtime says "That's enough", just when sleeping would cost no heart. That's tried on every day, with 0 to 20 leaves.
 - Which key asks for which action, beyond what's said above of y and space.
 - That the jump she makes is the one that she aimed and faced, how far each kind goes, which place a step or a climb leads to, and which sprigs are in reach.

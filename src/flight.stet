@@ -157,6 +157,7 @@ fn fly(woods: Forest, load: Load, start: Point, speed: Point, already_snapped: [
           or any n in 0..arc.size { gives_way(woods, load, course.tick(n), snapped, broken) }
       }
 
+      // They're in order of height, so every higher one has already given way.
       prove is_next_met(woods, load, tick, snapped, id)
       if snapped.has(id) { continue }
       place = Place.branch(id, woods.paces_out(id, column))
