@@ -16,11 +16,15 @@ There are none.
 10. She grabs any trunk that she meets, unless she's leaving it.
 11. The branches that a warning marks are exactly those that y would break.
 12. The screen says that supper is enough just when sleeping would cost no heart.
+13. A picked sprig is back on exactly the morning that its bud showed, and never sooner, unless its branch has broken.
+14. She wakes with exactly the leaves that the question at bedtime said she'd keep.
 
 ## Other rules
 - Nothing happens until a key is pressed, and falls never hurt.
 - She weighs 7 kg and a leaf 60 g. The joey starts at 400 g and needs 7 leaves, and each day adds 300 g and one leaf.
-- The joey eats all that she carries each night, so leaves can't be stored. A heart that it loses doesn't come back.
+- On a night when she has enough, she keeps the leaves beyond the joey's supper, up to five, and it eats the rest. On a hungry night it eats them all. A heart that it loses doesn't come back.
+- Kept leaves are like any others that she carries, and never spoil. The last night is like any other, and both endings say how many are left over.
+- After a hungry night, the morning's line says that the joey lost a heart, unless the game has ended. Once it has, the top line gives the last day that was played.
 - A jump passes through branches from below and lands on them from above. The forest's edges stop her.
 - From the side, she grabs a trunk at the rung below her. She clears it while she's a whole rung above its top, and the top rung catches her as soon as she comes down any nearer.
 - A spring from a rung comes back to that rung, even if she rose above the treetop. One from a trunk's foot comes back to the floor. A drop lets go of a trunk, and ends on the floor.
@@ -28,10 +32,15 @@ There are none.
 - Her own branch catches her where it had sagged to when she took off.
 - A branch breaks off at the trunk. If a step breaks it, she falls from that spot as it was before the step.
 - She can pick a sprig within a pace sideways and 90 cm up or down, even from another branch. She takes the smallest first, and all of it. It's refused if its weight would break her branch.
+- Picking a hanging sprig leaves a bud, which is that sprig again after three nights, at its first size. Every night counts. A bud weighs nothing, can't be picked and never keeps her from a sprig.
+- A broken branch's buds are gone for good as soon as I press y, even before the replay shows it break. Picking a fallen sprig leaves no bud.
+- With a bud in reach and no sprig, the screen gives the bud's leaves and nights. Of several it gives the soonest, and of those the smallest.
+- Playing a forest again, or the next one, starts with every sprig grown and no leaves kept.
 - She won't eat a leaf if some of its energy would be wasted.
 - If she sleeps on a branch, she moves to its fork first, for free. That counts as the roost if the fork is the roost.
 - Any other action withdraws a warning, even one that's refused. So does opening the question about sleeping or quitting, whatever I then answer. The map and the help leave it waiting.
 - Where a warning wouldn't fit on its line, a shorter one gives just the count and the y key. That fits in 40 columns.
 - A warning's marks go in front of other wood and leaves. She and the X go in front of the marks, and so do trunks on the map.
 - A sprig's number hangs lower if it would cover a mark, another number or, on the map, weak wood. A fallen sprig's goes in the next free cell above instead. Neither changes where she can pick it from. She and the X still go in front of numbers.
+- A bud's mark is `.` with three nights to wait, `o` with two and `O` with one, even if the game will end first. It hangs where its sprig's number would, and by the same rules, but it gives way to every number.
 - Space doesn't jump while the fall from a step is previewed. It brings back the jump's preview.
