@@ -33,10 +33,13 @@ pub fn help(seed: Int) {
 pub fn bedtime(played: Game) {
   carried = played.pouch.carried
   needed = played.joey.appetite()
-  verdict = if carried >= needed {
+  kept = played.spare_leaves()
+  verdict: Text = if carried < needed {
+    "It would go hungry, and lose a heart."
+  } else if kept == 0 {
     "That's enough."
   } else {
-    "It would go hungry, and lose a heart."
+    "That's enough. She'll keep {kept}."
   }
 
   bed = if played.is_at_roost() {
@@ -65,6 +68,7 @@ pub fn ending(played: Game, outcome: Ending, seed: Int) {
     {story}
 
     Leaves picked: {leaves.picked}. She ate {leaves.eaten_by_mother}, and the joey ate {leaves.eaten_by_joey}.
+    Left over: {leaves.carried}.
     """
   box(title, body, "r  forest {seed} again     n  the next forest     q  quit")
 }

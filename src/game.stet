@@ -91,6 +91,9 @@ pub fn Game.sprig_in_reach(self) -> Size? {
 
 pub fn Game.is_at_roost(self) -> Bool { @woods.nearest_bed(@place) == @woods.roost() }
 
+// The leaves that she'd keep if she slept now.
+pub fn Game.spare_leaves(self) -> Size { @joey.spares(@pouch.carried) }
+
 // The branches that going ahead would break. There are none unless a warning is waiting.
 pub fn Game.doomed_branches(self) -> List<Size> {
   claim if @warning is none { result.is_empty() }
@@ -205,6 +208,12 @@ pub fn Game.act(edit self, action: Action) {
     @joey == old @joey
   }
 
+  // She wakes with just the leaves that the question at bedtime was given to promise.
+  claim if action is :sleep and succeeds { @pouch.carried == (old self).spare_leaves() }
+
+  // The joey never goes hungry on a night when she keeps a leaf.
+  claim if @joey.health < old @joey.health { @pouch.carried == 0 }
+
   claim if fails { @pouch == old @pouch and @sprigs == old @sprigs }
   claim if action is not :pick | :sleep { @sprigs == old @sprigs }
   claim @facing == if succeeds and action is :walk(side) { side } else { old @facing }
@@ -237,11 +246,13 @@ fn Game.move_for(self, action: Action) -> Move? {
 }
 
 spec fn is_morning_after(evening: Game, morning: Game) -> Bool {
-  hearts_lost = if evening.pouch.carried < 6 + evening.joey.day { 1 } else { 0 }
+  beyond_supper = evening.pouch.carried - (6 + evening.joey.day)
+  hearts_lost = if beyond_supper < 0 { 1 } else { 0 }
+  kept = max(0, min(beyond_supper, 5))
   evening.woods.is_bed_for(evening.place, morning.place)
     and morning.energy == (if evening.woods.is_roost(morning.place) { 150 } else { 100 })
-    and morning.pouch.carried == 0
-    and morning.pouch.eaten_by_joey == evening.pouch.eaten_by_joey + evening.pouch.carried
+    and morning.pouch.carried == kept
+    and morning.pouch.eaten_by_joey == evening.pouch.eaten_by_joey + evening.pouch.carried - kept
     and morning.joey.day == evening.joey.day + 1
     and morning.joey.health == evening.joey.health - hearts_lost
 }
@@ -301,7 +312,8 @@ fn Game.sleep(edit self) {
 
   @energy = if @is_at_roost() { full_energy } else { restless_energy }
   @place = @woods.nearest_bed(@place)
-  @joey.pass_night(@pouch.carried)
-  @pouch.feed_joey()
+  supper = @pouch.carried - @spare_leaves()
+  @joey.pass_night(supper)
+  @pouch.feed_joey(supper)
   @sprigs = @woods.sprigs.filter(sprig => not @woods.is_gone(sprig.place))
 }

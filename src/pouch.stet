@@ -29,17 +29,18 @@ pub fn Pouch.feed_mother(edit self) {
   @eaten_by_mother += 1
 }
 
-// The joey eats all that there is.
-pub fn Pouch.feed_joey(edit self) {
-  @eaten_by_joey += @carried
-  @carried = 0
+pub fn Pouch.feed_joey(edit self, leaves: Size) {
+  proved require leaves <= @carried
+
+  @carried -= leaves
+  @eaten_by_joey += leaves
 }
 
 test "each leaf is carried until one of them eats it" {
   var pouch = Pouch.new()
   pouch.add(5)
   pouch.feed_mother()
-  pouch.feed_joey()
+  pouch.feed_joey(3)
   pouch.add(2)
-  expect pouch == Pouch { picked: 7, carried: 2, eaten_by_mother: 1, eaten_by_joey: 4 }
+  expect pouch == Pouch { picked: 7, carried: 3, eaten_by_mother: 1, eaten_by_joey: 3 }
 }

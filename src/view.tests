@@ -352,14 +352,14 @@ test "sleeping asks first, and says what the night would bring" {
 
 test "the night brings what the question said it would" {
   // She's on the roost's own branch with 2 leaves, or on a lower one with 20.
-  (keys, verdict, energy, hearts) = each(
-    ("lllf", "It would go hungry", 150, "♥♥·"),
-    ("jjjjjjlllllllllf", "That's enough.", 100, "♥♥♥"),
+  (keys, verdict, energy, kept, hearts) = each(
+    ("lllf", "It would go hungry", 150, 0, "♥♥·"),
+    ("jjjjjjlllllllllf", "That's enough. She'll keep 5.", 100, 5, "♥♥♥"),
   )
   question = screen_after(keys + "z")
   morning = screen_after(keys + "zy")
   expect question.contains(verdict) and question.contains("wake with {energy} energy")
-  expect morning.contains(" {energy}   Leaves 0/8   Joey {hearts}")
+  expect morning.contains(" {energy}   Leaves {kept}/8   Joey {hearts}")
 }
 
 // The color of the count of leaves in the top line.
@@ -377,18 +377,25 @@ test "six leaves of seven aren't enough, and seven are" {
   expect tester.play("z").contains(verdict)
 }
 
+// A game on this day, in which she's in her roost with these leaves, and no night has been hungry.
+fn Tester.on_day(day: Int, leaves: Size) -> Tester {
+  // Her roost is full of single leaves, and until that day she picks just enough for supper.
+  var woods = two_trees()
+  woods.sprigs = List.filled(130, Sprig { place: woods.roost(), leaves: 1 })
+  var tester = Tester.new(woods)
+  for earlier in 1..day {
+    for _ in 0..6 + earlier { tester.state.act(:pick) }
+    tester.state.act(:sleep)
+  }
+
+  for _ in 0..leaves { tester.state.act(:pick) }
+  tester
+}
+
 test "on any day, the screen says that supper is enough just if sleeping then costs no heart" {
   day = each(1..=joey.last_day)
   for leaves in 0..=20 {
-    // Both sprigs are in her roost. She picks both each day, but on this one only the smaller.
-    var woods = two_trees()
-    woods.sprigs = [leaves, 20].map(count => Sprig { place: woods.roost(), leaves: count })
-    var tester = Tester.new(woods)
-    for _ in 1..day {
-      for action in [Action.pick, :pick, :sleep] { tester.state.act(action) }
-    }
-
-    tester.state.act(:pick)
+    var tester = Tester.on_day(day, leaves)
     color = tester.color_of_count("{leaves}/{6 + day}")
     question = tester.type_keys("z")
     is_fed = tester.type_keys("y").contains("Joey ♥♥♥")
@@ -397,6 +404,57 @@ test "on any day, the screen says that supper is enough just if sleeping then co
     expect question.contains("That's enough.") == is_fed
     expect question.contains("It would go hungry, and lose a heart.") == not is_fed
   }
+}
+
+test "on any day, she wakes with just the leaves that the question said she'd keep" {
+  day = each(1..=joey.last_day)
+  for (beyond_supper, kept) in [(-1, 0), (0, 0), (1, 1), (4, 4), (5, 5), (6, 5), (9, 5)] {
+    var tester = Tester.on_day(day, 6 + day + beyond_supper)
+    question = tester.type_keys("z")
+    expect if kept == 0 {
+      not question.contains("keep")
+    } else {
+      question.contains("That's enough. She'll keep {kept}.")
+    }
+
+    morning = tester.type_keys("y")
+    expect morning.contains("Leaves {kept}/") and tester.state.played.pouch.carried == kept
+    expect morning.contains("Left over: {kept}.") == (day == joey.last_day)
+  }
+}
+
+test "she keeps what's beyond supper, and it weighs on her in the morning" {
+  var tester = Tester.in_forest(9)
+  expect tester.play("2 lfllh1 fl2 f").contains("Leaves 10/7")
+  expect tester.play("z").contains("That's enough. She'll keep 3.")
+  morning = tester.play("y")
+  expect morning.contains("Leaves 3/8") and morning.contains("Weight 7.9 kg")
+}
+
+test "she keeps five at most, and on a hungry night the joey eats those too" {
+  var tester = Tester.in_forest(9)
+  expect tester.play("2 lfllh1 fl2 fl4 ll3 f").contains("Leaves 14/7")
+  expect tester.play("z").contains("She'll keep 5.")
+  expect tester.play("y").contains("Leaves 5/8")
+  expect tester.play("zy").contains("Leaves 0/9   Joey ♥♥·")
+}
+
+test "kept leaves can break a branch, and she can eat them to lighten up" {
+  var tester = Tester.in_forest(21)
+  morning = tester.play("h3 1 f2 f4 h3 fzy")
+  expect morning.contains("Leaves 5/8") and morning.contains("Weight 8.0 kg")
+  expect tester.play("3 1 h").contains("CREAK! That would break 1 branch for good.")
+
+  place = tester.state.played.place
+  screen = tester.play("eeeh")
+  expect not screen.contains("CREAK!") and screen.contains(" 113   Leaves 2/8")
+  expect tester.state.played.place != place and tester.state.played.woods.snapped.is_empty()
+}
+
+test "kept leaves count toward the next supper" {
+  var tester = Tester.on_day(1, 12)
+  expect tester.type_keys("zyfffz").contains("needs 8 leaves, and she has 8.")
+  expect tester.type_keys("y").contains("Leaves 0/9   Joey ♥♥♥")
 }
 
 test "quitting asks first" {
@@ -415,7 +473,8 @@ test "ten good suppers win, and the leaves add up" {
   // She walks out on the stout branch, picks its sprig and eats one. She wakes at its fork.
   screen = screen_after("jjjjjj" + "lllllllllfezy".repeat(10))
   expect screen.contains("The joey is grown!")
-  expect screen.contains("Leaves picked: 200. She ate 10, and the joey ate 190.")
+  expect screen.contains("Leaves picked: 200. She ate 10, and the joey ate 185.")
+  expect screen.contains("Left over: 5.")
 }
 
 test "three hungry nights lose, and then she can start again" {
