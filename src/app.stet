@@ -8,7 +8,7 @@ import ./scene { Pose }
 pub type Mode = playing | map | help | bedtime | leaving
 
 // What came of the last action, where the picture doesn't say.
-pub type Notice = refused(Refusal) | morning | crash
+pub type Notice = refused(Refusal) | morning | hungry_morning | crash
 
 pub data App {
   seed: Int,
@@ -24,12 +24,14 @@ pub fn App.new(seed: Int) -> App { App { seed, played: Game.new(grow.from_seed(s
 pub fn App.act(edit self, action: Action) {
   takeoff = @played.load()
   planned = @preview()
+  hearts = @played.joey.health
   @played.act(action) catch reason {
     @notice = :refused(reason)
     return
   }
 
   @notice = match action {
+    :sleep if @played.joey.health < hearts => :hungry_morning
     :sleep => :morning
     :go_ahead => :crash
     else => none

@@ -15,8 +15,11 @@ pub fn summary(played: Game) -> List<Run> {
   young = played.joey
   bars = (played.energy * 10).ceil_div(full_energy)
   has_supper = played.pouch.carried >= young.appetite()
+
+  // The game ends on the morning after the last day that was played.
+  day = if young.ending() is none { young.day } else { young.day - 1 }
   [
-    plain("Day {min(young.day, joey.last_day)}/{joey.last_day}   Energy "),
+    plain("Day {day}/{joey.last_day}   Energy "),
     colored(if bars > 2 { :green } else { :red }, "{"■".repeat(bars)}{"·".repeat(10 - bars)}"),
     plain(" {"{played.energy}".pad_end(3)}   Leaves "),
     colored(if has_supper { :green } else { :yellow }, "{played.pouch.carried}/{young.appetite()}"),
@@ -77,8 +80,10 @@ pub fn advice(played: Game, notice: Notice?, columns: Size) -> List<Run> {
   news: Text = match notice {
     none => return [plain(footing(played)), prompt(played)]
     some(:refused(reason)) => explanation(reason)
-    some(:morning) if young.ending() is not none => ""
+    some(:morning | :hungry_morning) if young.ending() is not none => ""
     some(:morning) => "Morning. The joey weighs {kilograms(young.grams())}, and needs {young.appetite()} leaves by tonight."
+    some(:hungry_morning) =>
+      "The joey went hungry, and lost a heart. It needs {young.appetite()} leaves by tonight."
     some(:crash) => "CRACK! Any leaves that it had are on the floor until tonight."
   }
 

@@ -330,7 +330,7 @@ test "going ahead plays out the fall that she was warned of" {
 
 test "she doesn't wake in the middle of yesterday's jump" {
   var tester = Tester.new()
-  expect tester.type_keys("lllll zy").contains("Morning.")
+  expect tester.type_keys("lllll zy").contains("by tonight.")
   expect tester.state.pose() == scene.resting_pose(two_trees(), tester.state.played.load())
 }
 
@@ -347,7 +347,17 @@ test "sleeping asks first, and says what the night would bring" {
   expect screen_after("z").contains("It would go hungry")
     and screen_after("z").contains("with 150 energy")
   expect screen_after("jz").contains("with 100 energy") and screen_after("zz").contains("Day 1/10")
-  expect screen_after("zy").contains("Morning. The joey weighs 0.7 kg, and needs 8 leaves")
+}
+
+test "the morning's line says if the joey went hungry in that night" {
+  fed = "jjjjjjlllllllllfzy"
+  (keys, line) = each(
+    (fed, "Morning. The joey weighs 0.7 kg, and needs 8 leaves by tonight."),
+    ("zy", "The joey went hungry, and lost a heart. It needs 8 leaves by tonight."),
+    ("zy" + fed, "Morning. The joey weighs 1.0 kg, and needs 9 leaves by tonight."),
+    ("zyzyzy", ""),
+  )
+  expect screen_after(keys).lines()[22].trim() == line
 }
 
 test "the night brings what the question said it would" {
@@ -436,7 +446,9 @@ test "she keeps five at most, and on a hungry night the joey eats those too" {
   expect tester.play("2 lfllh1 fl2 fl4 ll3 f").contains("Leaves 14/7")
   expect tester.play("z").contains("She'll keep 5.")
   expect tester.play("y").contains("Leaves 5/8")
-  expect tester.play("zy").contains("Leaves 0/9   Joey ♥♥·")
+  morning = tester.play("zy")
+  expect morning.contains("Leaves 0/9   Joey ♥♥·")
+  expect morning.contains("The joey went hungry, and lost a heart. It needs 9 leaves by tonight.")
 }
 
 test "kept leaves can break a branch, and she can eat them to lighten up" {
@@ -481,6 +493,27 @@ test "three hungry nights lose, and then she can start again" {
   expect screen_after("zyzyzy").contains("Too many hungry nights")
   expect screen_after("zyzyzyr?").contains("forest 0")
     and screen_after("zyzyzyn?").contains("forest 1")
+}
+
+test "a lost game gives the last day that was played, and what was left over" {
+  var tester = Tester.in_forest(27)
+  expect tester.play("2 lflh1 fzyzy").contains("Day 3/10")
+  screen = tester.play("zy")
+  expect screen.contains("Too many hungry nights") and screen.contains("Day 3/10")
+  (_, some(below)) = screen.cut_text("Leaves picked: 6. She ate 0, and the joey ate 6.")
+    else panic("it gives the leaves")
+  expect below.lines()[1].contains("Left over: 0.")
+}
+
+test "a game that's won or lost with hungry nights at its end gives the last day too" {
+  (first_hungry, title, top) = each(
+    (7, "Too many hungry nights", "Day 9/10"),
+    (8, "Too many hungry nights", "Day 10/10"),
+    (9, "The joey is grown!", "Day 10/10"),
+  )
+  var tester = Tester.on_day(first_hungry, 0)
+  screen = tester.type_keys("zyzyzy")
+  expect screen.contains(title) and screen.starts_with(top) and not screen.contains("by tonight")
 }
 
 test "a game starts in the forest that its seed grows" (seed: Int) {
