@@ -4,6 +4,7 @@ import ./forest { Load, Place, Side }
 import ./game { Action, Game, leaf_grams }
 import ./grow
 import ./moves { Move }
+import ./samples { fed_until }
 
 data Leg { from: Place, facing: Side, aim: Jump = :drop, action: Action }
 
@@ -66,7 +67,7 @@ fn perform(edit played: Game, action: Action, edit actions: List<Action>) {
 fn can_pick_at(played: Game, place: Place) -> Bool {
   load = Load { ..played.load(), place }
   sprig =
-    played.sprigs.first_where(sprig => played.woods.is_in_reach(sprig, load)) else return false
+    played.sprigs().first_where(sprig => played.woods.is_in_reach(sprig, load)) else return false
   played.woods.supports(Load { place, grams: load.grams + sprig.leaves * leaf_grams })
 }
 
@@ -106,12 +107,13 @@ test "a player who only climbs and drops seldom does" {
   expect seeds.count(seed => raises_the_joey(seed, [:drop])) <= 2
 }
 
+// The route's sprigs are all there on the ninth day, so only the joey's weight can spoil it.
 fn old_route_still_works(seed: Int) -> Bool {
-  var played = Game.new(grow.from_seed(seed)), routes = List<List<Action>>()
-  for _ in 0..8 { routes.push(play_day(edit played, Jump.all)) }
+  var played = Game.new(grow.from_seed(seed))
+  route = play_day(edit played, Jump.all)
+  played = fed_until(9, grow.from_seed(seed))
   expect played.place == played.woods.roost()
-  if played.facing != :right { played.act(:walk(:right)) }
-  for action in routes[0] {
+  for action in route {
     played.act(action) catch _ { return false }
     if played.warning is not none { return false }
   }

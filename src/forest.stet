@@ -48,7 +48,7 @@ pub data Forest {
   last_column: Int,
   trees: List<Tree>,
   branches: List<Branch>,
-  // What grows each night, where its branch still stands.
+  // Every sprig, as it is on the first morning.
   sprigs: List<Sprig>,
   // The tree in whose crown she roosts.
   home: Size,

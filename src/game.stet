@@ -4,6 +4,7 @@ import ./forest { Forest, Load, Place, Side, Sprig }
 import ./joey { Joey }
 import ./moves { Move }
 import ./pouch { Pouch }
+import ./shoot { Shoot, nights_to_grow }
 
 // She wakes with full energy in her roost, and with less anywhere else.
 pub const full_energy = 150
@@ -43,8 +44,8 @@ pub type Game {
   pub readonly energy: Int = full_energy,
   pub readonly joey: Joey = Joey.new(),
   pub readonly pouch: Pouch = Pouch.new(),
-  // The sprigs that are still to be picked today.
-  pub readonly sprigs: List<Sprig>,
+  // How far each sprig has grown, in the forest's order. A broken branch's stay here until night.
+  pub readonly shoots: List<Shoot>,
   // The move that was just held back, because it would break a branch.
   pub readonly warning: Move? = none,
 }
@@ -64,7 +65,19 @@ fn weight(young: Joey, leaves: Size) -> Int {
 }
 
 pub fn Game.new(take woods: Forest) -> Game {
-  Game { place: woods.roost(), sprigs: woods.sprigs, woods }
+  claim result.sprigs() == woods.sprigs and result.buds().is_empty() and result.pouch.carried == 0
+
+  Game { place: woods.roost(), shoots: woods.sprigs.map(sprig => Shoot { sprig }), woods }
+}
+
+// The sprigs that are there to be picked, whether they hang or have fallen.
+pub fn Game.sprigs(self) -> List<Sprig> {
+  @shoots.filter(shoot => not shoot.is_bud()).map(shoot => shoot.sprig)
+}
+
+// There's no bud on a broken branch, so a fallen sprig leaves none either.
+pub fn Game.buds(self) -> List<Shoot> {
+  @shoots.filter(shoot => shoot.is_bud() and not @woods.is_gone(shoot.sprig.place))
 }
 
 pub fn Game.load(self) -> Load { Load { place: @place, grams: weight(@joey, @pouch.carried) } }
@@ -72,21 +85,26 @@ pub fn Game.load(self) -> Load { Load { place: @place, grams: weight(@joey, @pou
 // The jump that she's aiming now.
 pub fn Game.preview(self) -> Move { moves.jump(@woods, @load(), @aim, @facing) }
 
-// The position in `sprigs` of the one that she'd pick. It's the smallest in reach, so that one
+// The position in `shoots` of the sprig that she'd pick. It's the smallest in reach, so that one
 // that's too heavy for her branch doesn't keep her from another.
 pub fn Game.sprig_in_reach(self) -> Size? {
   claim if result is some(at) {
-    at < @sprigs.size and @woods.is_in_reach(@sprigs[at], @load())
+    at < @shoots.size and @shoots[at].nights == 0 and @woods.is_in_reach(@shoots[at].sprig, @load())
   }
 
-  claim every sprig in @sprigs {
+  // No bud keeps her from a sprig.
+  claim every sprig in @sprigs() {
     if @woods.is_in_reach(sprig, @load()) {
-      result is some(at) and @sprigs[at].leaves <= sprig.leaves
+      result is some(at) and @shoots[at].sprig.leaves <= sprig.leaves
     }
   }
 
-  at = try @sprigs.find_min_by(sprig => (not @woods.is_in_reach(sprig, @load()), sprig.leaves))
-  if @woods.is_in_reach(@sprigs[at], @load()) { at } else { none }
+  at = try @shoots.find_min_by(shoot => (not @can_pick(shoot), shoot.sprig.leaves))
+  if @can_pick(@shoots[at]) { at } else { none }
+}
+
+fn Game.can_pick(self, shoot: Shoot) -> Bool {
+  not shoot.is_bud() and @woods.is_in_reach(shoot.sprig, @load())
 }
 
 pub fn Game.is_at_roost(self) -> Bool { @woods.nearest_bed(@place) == @woods.roost() }
@@ -162,7 +180,7 @@ pub fn Game.act(edit self, action: Action) {
   claim if action is :sleep {
     @pouch.picked == old @pouch.picked
   } else {
-    @pouch.picked + leaves_on(@sprigs) == old @pouch.picked + leaves_on(old @sprigs)
+    @pouch.picked + leaves_on(@shoots) == old @pouch.picked + leaves_on(old @shoots)
   }
 
   // No fall, however hard, costs her a leaf.
@@ -179,8 +197,11 @@ pub fn Game.act(edit self, action: Action) {
   // She picks all of the sprig that's offered, and is refused just if it would break her branch.
   claim if action is :pick and (old @joey).ending() is none {
     if (old self).sprig_in_reach() is some(at)
-        and @woods.is_safe(@place, weight(@joey, old @pouch.carried + (old @sprigs)[at].leaves)) {
-      succeeds and @sprigs == (old @sprigs).without(at)
+        and @woods.is_safe(
+          @place,
+          weight(@joey, old @pouch.carried + (old @shoots)[at].sprig.leaves),
+        ) {
+      succeeds and is_picked(old @shoots, @shoots, at)
     } else {
       fails
     }
@@ -203,7 +224,9 @@ pub fn Game.act(edit self, action: Action) {
   claim if action is :sleep and (old @joey).ending() is none {
     succeeds
       and is_morning_after(old self, self)
-      and @sprigs == @woods.sprigs.filter(sprig => not @woods.is_gone(sprig.place))
+      and @shoots == (old @shoots)
+        .filter(shoot => not @woods.is_gone(shoot.sprig.place))
+        .map(shoot => shoot.next_morning())
   } else {
     @joey == old @joey
   }
@@ -214,8 +237,8 @@ pub fn Game.act(edit self, action: Action) {
   // The joey never goes hungry on a night when she keeps a leaf.
   claim if @joey.health < old @joey.health { @pouch.carried == 0 }
 
-  claim if fails { @pouch == old @pouch and @sprigs == old @sprigs }
-  claim if action is not :pick | :sleep { @sprigs == old @sprigs }
+  claim if fails { @pouch == old @pouch and @shoots == old @shoots }
+  claim if action is not :pick | :sleep { @shoots == old @shoots }
   claim @facing == if succeeds and action is :walk(side) { side } else { old @facing }
   claim @aim == if succeeds and action is :aim(kind) { kind } else { old @aim }
 
@@ -257,7 +280,17 @@ spec fn is_morning_after(evening: Game, morning: Game) -> Bool {
     and morning.joey.health == evening.joey.health - hearts_lost
 }
 
-spec fn leaves_on(sprigs: [Sprig]) -> Int { sprigs.sum(sprig => sprig.leaves) }
+// The one at `at` has three nights to wait, and no other has changed.
+spec fn is_picked(before: [Shoot], after: [Shoot], at: Int) -> Bool {
+  after.size == before.size and every other, shoot in before {
+    after[other].sprig == shoot.sprig
+      and after[other].nights == if other == at { 3 } else { shoot.nights }
+  }
+}
+
+spec fn leaves_on(shoots: [Shoot]) -> Int {
+  shoots.sum(shoot => if shoot.nights == 0 { shoot.sprig.leaves } else { 0 })
+}
 
 // She turns on the spot first, so that she can aim either way from anywhere.
 fn Game.walk(edit self, side: Side) {
@@ -291,10 +324,10 @@ fn Game.pick(edit self) {
   proved require @warning is none
 
   at = @sprig_in_reach() else fail Refusal.nothing_in_reach
-  leaves = @sprigs[at].leaves
+  leaves = @shoots[at].sprig.leaves
   laden = Load { place: @place, grams: weight(@joey, @pouch.carried + leaves) }
   if not @woods.supports(laden) { fail Refusal.too_heavy }
-  _ = @sprigs.remove(at)
+  @shoots[at].nights = nights_to_grow
   @pouch.add(leaves)
 }
 
@@ -315,5 +348,7 @@ fn Game.sleep(edit self) {
   supper = @pouch.carried - @spare_leaves()
   @joey.pass_night(supper)
   @pouch.feed_joey(supper)
-  @sprigs = @woods.sprigs.filter(sprig => not @woods.is_gone(sprig.place))
+  @shoots = @shoots
+    .filter(shoot => not @woods.is_gone(shoot.sprig.place))
+    .map(shoot => shoot.next_morning())
 }

@@ -90,12 +90,12 @@ test "she picks a sprig from a pace away, and only once" {
 test "she won't pick leaves whose weight would break her branch" {
   var played = out_on_the_limb(30)
   expect played.act(:pick) fails :too_heavy
-  expect played.pouch.picked == 0 and played.sprigs == two_trees().sprigs
+  expect played.pouch.picked == 0 and played.sprigs() == two_trees().sprigs
 }
 
 test "a sprig that's too heavy doesn't keep her from a smaller one" {
   var played = out_on_the_limb(8)
-  played.sprigs.push(Sprig { place: :branch(thin, 7), leaves: 1 })
+  played.shoots.push(Shoot { sprig: Sprig { place: :branch(thin, 7), leaves: 1 } })
   played.act(:pick)
   expect played.pouch.carried == 1
 }
@@ -116,12 +116,12 @@ test "a leaf restores energy, and none is eaten in vain" {
   expect played.energy == full_energy and played.pouch.carried == 1 and played.pouch.eaten() == 1
 }
 
-test "overnight the joey eats and grows, the leaves grow back, and she leaves the limb" {
+test "overnight the joey eats and grows, a picked sprig stays a bud, and she leaves the limb" {
   var played = out_on_the_limb(4)
   played.act(:pick)
   played.act(:sleep)
   expect played.joey.day == 2 and played.pouch.eaten_by_joey == 2 and played.load().grams == 7700
-  expect played.sprigs == two_trees().sprigs and played.place == :trunk(0, 12)
+  expect played.sprigs() == two_trees().sprigs[1..] and played.place == :trunk(0, 12)
 }
 
 test "she only sleeps well in her roost" {
@@ -149,7 +149,108 @@ test "a broken branch stays broken, and grows no more leaves" {
   var played = out_on_the_limb(30)
   for action in [Action.go_ahead, :sleep] { played.act(action) }
   expect played.woods.snapped == [thin]
-  expect played.sprigs == [Sprig { place: :branch(stout, 10), leaves: 20 }]
+  expect played.sprigs() == [Sprig { place: :branch(stout, 10), leaves: 20 }]
+}
+
+// A new game, with sprigs of these sizes in her roost.
+fn with_sprigs_at_hand(sizes: [Size]) -> Game {
+  var woods = two_trees()
+  woods.sprigs = sizes.map(leaves => Sprig { place: woods.roost(), leaves })
+  Game.new(woods)
+}
+
+test "a sprig that's picked on day 1 is a bud until day 4, and then is back in its old order" {
+  var played = with_sprigs_at_hand([30, 20, 40])
+  first = played.sprigs()
+  played.act(:pick)
+  for nights in [3, 2, 1] {
+    expect played.buds() == [Shoot { sprig: first[1], nights }]
+    expect played.sprigs() == [first[0], first[2]]
+    played.act(:sleep)
+  }
+
+  expect played.joey.day == 4 and played.sprigs() == first and played.buds().is_empty()
+}
+
+test "a bud can't be picked, and doesn't keep her from a larger sprig or from its twin" {
+  var played = with_sprigs_at_hand([1, 1, 4])
+  for carried in [1, 2, 6] {
+    played.act(:pick)
+    expect played.pouch.carried == carried
+  }
+
+  expect played.act(:pick) fails :nothing_in_reach
+}
+
+test "a branch's buds go when it breaks, and a fallen sprig leaves none" {
+  var played = out_on_the_limb(3)
+  played.act(:pick)
+  for _ in 0..6 { played.act(:walk(:right)) }
+  expect played.buds().size == 1
+  played.act(:go_ahead)
+  expect played.buds().is_empty() and played.sprigs() == two_trees().sprigs[1..]
+  for action in [Action.aim(:drop), :jump, :pick] { played.act(action) }
+  expect played.pouch.carried == 14
+  for _ in 0..3 {
+    expect played.buds().is_empty()
+    played.act(:sleep)
+    expect played.sprigs() == two_trees().sprigs[2..]
+  }
+}
+
+// A plain model of what grows, which goes by the day on which each thing happened. A grown forest
+// has at most one sprig on a branch, so the keys are the sprigs themselves.
+type Diary { picked_on: Map<Sprig, Int> = Map(), fell_on: Map<Sprig, Int> = Map() }
+
+fn Diary.nights_to_wait(self, sprig: Sprig, day: Int) -> Int {
+  if @picked_on.get(sprig) is some(picked) { max(picked + 3 - day, 0) } else { 0 }
+}
+
+fn Diary.check(edit self, played: Game) {
+  day = played.joey.day
+  var sprigs = List<Sprig>(), buds = List<Shoot>()
+  for sprig in played.woods.sprigs {
+    if played.woods.is_gone(sprig.place) { _ = @fell_on.get_or_insert(sprig, day) }
+    nights = @nights_to_wait(sprig, day)
+    if @fell_on.get(sprig) is some(fell) {
+      if fell == day and nights == 0 { sprigs.push(sprig) }
+    } else if nights == 0 {
+      sprigs.push(sprig)
+    } else {
+      buds.push(Shoot { sprig, nights })
+    }
+  }
+
+  expect played.sprigs() == sprigs and played.buds() == buds
+}
+
+test "in any game, the sprigs and buds are those that a diary of her picking gives" (
+  seed: Int,
+  days: [[(u8, Bool); 6]; 10],
+) {
+  var played = Game.new(grow.from_seed(seed)), diary = Diary {}
+  for visits in days {
+    // She's put by a sprig's place, which may be on the floor, and first may break its branch.
+    for (choice, breaks) in visits {
+      sprig = played.woods.sprigs[choice % played.woods.sprigs.size]
+      :branch(id, _) = sprig.place else panic("it grows on a branch")
+      played.place = :floor(played.woods.column(sprig.place))
+      if breaks and choice % 5 == 0 { played.woods.snapped.push_unique(id) }
+      diary.check(played)
+
+      // Her own branch is made strong, so that she can stand at its tip.
+      played.woods.branches[id].thickness = 90
+      if not played.woods.is_gone(sprig.place) { played.place = sprig.place }
+      at = played.sprig_in_reach() else continue
+      diary.picked_on[played.shoots[at].sprig] = played.joey.day
+      played.act(:pick)
+      diary.check(played)
+    }
+
+    played.act(:sleep)
+    diary.check(played)
+    if played.joey.ending() is not none { return }
+  }
 }
 
 test "nothing more happens once the game is over" (action: Action) {

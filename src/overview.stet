@@ -87,7 +87,7 @@ pub fn draw(edit frame: Frame, played: Game, landing: Place) {
 
   // A number hangs lower if its cell is taken. From the floor it goes up instead, so fallen sprigs
   // come last, where they can't push one that still hangs out of its place.
-  for sprig in played.sprigs.sorted_by(sprig => woods.is_gone(sprig.place)) {
+  for sprig in played.sprigs().sorted_by(sprig => woods.is_gone(sprig.place)) {
     var cell = cell_at(frame, corner, woods.sprig_position(sprig, load))
     while taken.has(cell) and cell.row < frame.rows - 1 { cell.row += 1 }
     while taken.has(cell) { cell.row -= 1 }

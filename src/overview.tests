@@ -38,7 +38,7 @@ test "nothing that grows hides weak wood or leaves" (seed: Int, thinning: u8) {
 test "the map shows every sprig's number, whichever have fallen" (seed: Int, broken: u64) {
   played = after_breaking(seed, each(broken, ~broken))
   map = map_of(played)
-  expect leaves_shown(map) == played.sprigs.sum(sprig => sprig.leaves)
+  expect leaves_shown(map) == played.sprigs().sum(sprig => sprig.leaves)
 }
 
 // The cells that these branches pass through, from fork to tip.

@@ -44,6 +44,19 @@ pub fn after_breaking(seed: Int, broken: u64) -> Game {
   Game.new(woods)
 }
 
+// A game on this day's morning, with no leaves kept and no heart lost. Her roost is full of single
+// leaves, and she has only picked enough of those for each supper.
+pub fn fed_until(day: Int, take woods: Forest) -> Game {
+  woods.sprigs.append(List.filled(60, Sprig { place: woods.roost(), leaves: 1 }))
+  var played = Game.new(woods)
+  for earlier in 1..day {
+    for _ in 0..6 + earlier { played.act(:pick) }
+    played.act(:sleep)
+  }
+
+  played
+}
+
 pub fn leaves_shown(screen: Str) -> Int {
   screen.chars.filter_map(glyph => glyph.to_digit(10)).sum()
 }

@@ -60,7 +60,7 @@ pub fn draw(edit frame: Frame, played: Game, pose: Pose, preview: Move? = none) 
 
   scene.draw_debris(woods, pose)
   scene.stamp(art.nest, woods.position(woods.roost(), pose.load))
-  for sprig in played.sprigs { scene.stamp(art.sprig, sprig_top(woods, sprig, pose)) }
+  for sprig in played.sprigs() { scene.stamp(art.sprig, sprig_top(woods, sprig, pose)) }
 
   // Marks and numbers go on after all the wood and leaves, which would hide them.
   for id in doomed { scene.draw_doomed(woods, id, pose.load) }
@@ -190,7 +190,7 @@ fn sprig_top(woods: Forest, sprig: Sprig, pose: Pose) -> Point {
 // A number that would cover a mark or another number hangs lower, or if it has fallen, goes on top.
 fn Scene.draw_numbers(edit self, played: Game, pose: Pose) {
   woods = played.woods
-  for sprig in played.sprigs.sorted_by(sprig => woods.is_gone(sprig.place)) {
+  for sprig in played.sprigs().sorted_by(sprig => woods.is_gone(sprig.place)) {
     (x, top) = @project(sprig_top(woods, sprig, pose))
     var y = top + 2
     while @labeled.has(cell_at(x, y)) {

@@ -149,7 +149,7 @@ const whole_view = (310, 64)
 test "the view shows every sprig's number, whichever have fallen" (seed: Int, broken: u64) {
   played = after_breaking(seed, each(broken, ~broken))
   expect leaves_shown(view_without_her(played, whole_view))
-    == played.sprigs.sum(sprig => sprig.leaves)
+    == played.sprigs().sum(sprig => sprig.leaves)
 }
 
 test "of two sprigs that hang in one spot, the second's number goes below the first's" {

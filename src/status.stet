@@ -129,5 +129,5 @@ fn footing(played: Game) -> Text {
 
 fn prompt(played: Game) -> Run {
   at = played.sprig_in_reach() else return plain("")
-  colored(:green, "  Press f to pick {played.sprigs[at].leaves.with_noun("leaf", "leaves")}.")
+  colored(:green, "  Press f to pick {played.shoots[at].sprig.leaves.with_noun("leaf", "leaves")}.")
 }

@@ -5,7 +5,7 @@ import ./forest { Forest, Place, Side, Sprig, pace }
 import ./game { Game }
 import ./grow
 import ./moves { Move }
-import ./samples { across, cells_of, stout, thin, two_trees, two_weak_branches }
+import ./samples { across, cells_of, fed_until, stout, thin, two_trees, two_weak_branches }
 import ./joey
 
 type Tester { state: App, session: ui.Session }
@@ -389,15 +389,8 @@ test "six leaves of seven aren't enough, and seven are" {
 
 // A game on this day, in which she's in her roost with these leaves, and no night has been hungry.
 fn Tester.on_day(day: Int, leaves: Size) -> Tester {
-  // Her roost is full of single leaves, and until that day she picks just enough for supper.
-  var woods = two_trees()
-  woods.sprigs = List.filled(130, Sprig { place: woods.roost(), leaves: 1 })
-  var tester = Tester.new(woods)
-  for earlier in 1..day {
-    for _ in 0..6 + earlier { tester.state.act(:pick) }
-    tester.state.act(:sleep)
-  }
-
+  var tester = Tester.new()
+  tester.state.played = fed_until(day, two_trees())
   for _ in 0..leaves { tester.state.act(:pick) }
   tester
 }
@@ -482,8 +475,12 @@ test "the key that closes the help does nothing else" {
 }
 
 test "ten good suppers win, and the leaves add up" {
-  // She walks out on the stout branch, picks its sprig and eats one. She wakes at its fork.
-  screen = screen_after("jjjjjj" + "lllllllllfezy".repeat(10))
+  // The stout branch has three sprigs, so one is back each day. She walks out, picks it and eats
+  // one leaf. She wakes at its fork.
+  var woods = two_trees()
+  woods.sprigs = List.filled(3, Sprig { place: :branch(stout, 10), leaves: 20 })
+  var tester = Tester.new(woods)
+  screen = tester.type_keys("jjjjjj" + "lllllllllfezy".repeat(10))
   expect screen.contains("The joey is grown!")
   expect screen.contains("Leaves picked: 200. She ate 10, and the joey ate 185.")
   expect screen.contains("Left over: 5.")
