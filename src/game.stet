@@ -107,6 +107,21 @@ fn Game.can_pick(self, shoot: Shoot) -> Bool {
   not shoot.is_bud() and @woods.is_in_reach(shoot.sprig, @load())
 }
 
+// Of the buds in reach, the one that's back soonest, and of those the smallest.
+pub fn Game.bud_in_reach(self) -> Shoot? {
+  claim if result is some(bud) { @buds().has(bud) and @woods.is_in_reach(bud.sprig, @load()) }
+  claim every other in @buds() {
+    if @woods.is_in_reach(other.sprig, @load()) {
+      result is some(bud)
+        and bud.nights <= other.nights
+        and (bud.nights < other.nights or bud.sprig.leaves <= other.sprig.leaves)
+    }
+  }
+
+  near = @buds().filter(bud => @woods.is_in_reach(bud.sprig, @load()))
+  near.min_by(bud => (bud.nights, bud.sprig.leaves))
+}
+
 pub fn Game.is_at_roost(self) -> Bool { @woods.nearest_bed(@place) == @woods.roost() }
 
 // The leaves that she'd keep if she slept now.

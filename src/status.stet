@@ -2,7 +2,7 @@
 import extra/tui { Color, Run, Style }
 import ./app { Notice }
 import ./flight { Jump }
-import ./forest { Load, Side }
+import ./forest { Load, Side, Sprig }
 import ./game { Game, Refusal, full_energy }
 import ./joey { full_health }
 import ./moves { Move }
@@ -127,7 +127,13 @@ fn footing(played: Game) -> Text {
   }
 }
 
+fn leaves_of(sprig: Sprig) -> Text { sprig.leaves.with_noun("leaf", "leaves") }
+
 fn prompt(played: Game) -> Run {
-  at = played.sprig_in_reach() else return plain("")
-  colored(:green, "  Press f to pick {played.shoots[at].sprig.leaves.with_noun("leaf", "leaves")}.")
+  if played.sprig_in_reach() is some(at) {
+    return colored(:green, "  Press f to pick {leaves_of(played.shoots[at].sprig)}.")
+  }
+
+  bud = played.bud_in_reach() else return plain("")
+  colored(:cyan, "  Bud: {leaves_of(bud.sprig)} in {bud.nights.with_noun("night", "nights")}.")
 }

@@ -568,3 +568,29 @@ test "two sprigs that fall on one spot show one above the other, in the view and
   screen = tester.play(keys)
   expect cells_of('1', screen).has(spot) and cells_of('2', screen).has((spot.0, spot.1 - 1))
 }
+
+test "with a bud in reach and no sprig, the line gives the soonest bud, and then the smallest" {
+  // She picks the 1 and the 2 on the first day, and the others on the second.
+  var woods = two_trees()
+  woods.sprigs = [30, 2, 1, 20].map(leaves => Sprig { place: :branch(thin, 2), leaves })
+  var tester = Tester.new(woods)
+  for (keys, prompt) in [
+    ("lff", "Press f to pick 20 leaves."),
+    ("zylff", "Bud: 1 leaf in 2 nights."),
+    ("zyl", "Bud: 1 leaf in 1 night."),
+    ("zyl", "Press f to pick 1 leaf."),
+    ("ff", "Bud: 20 leaves in 1 night."),
+  ] {
+    line = tester.type_keys(keys).lines()[22].trim()
+    expect line.cut_text("%.  ").1 == prompt
+  }
+
+  expect not tester.type_keys("lll").contains("Bud")
+}
+
+test "a picked sprig's bud is in reach, but f is refused" {
+  var tester = Tester.in_forest(7)
+  screen = tester.play("2 lf")
+  expect screen.contains("Leaves 3/7") and screen.contains("It creaks!  Bud: 3 leaves in 3 nights.")
+  expect tester.play("f").contains("No leaves are within reach.")
+}
