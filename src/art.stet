@@ -2,6 +2,7 @@
 import extra/tui { Color }
 import ./forest { Side }
 import ./picture { Picture }
+import ./shoot { Shoot }
 
 // The greens are strong enough to stay green on a terminal with 256 colors.
 pub const bark = Color.rgb(122, 94, 44)
@@ -14,6 +15,7 @@ pub const soil = Color.rgb(50, 38, 28)
 pub const shade = Color.rgb(12, 30, 32)
 pub const straw = Color.rgb(214, 190, 120)
 pub const leaf = Color.rgb(140, 226, 84)
+pub const bud = Color.rgb(140, 200, 255)
 pub const gold = Color.rgb(255, 220, 96)
 pub const ghost = Color.rgb(92, 98, 64)
 pub const danger = Color.rgb(255, 84, 104)
@@ -21,6 +23,9 @@ pub const doomed = Color.rgb(255, 128, 255)
 
 // Marks a branch that y would break, so that it stands out without color too.
 pub const doomed_glyph = '#'
+
+// A bud swells as its nights pass.
+pub fn bud_glyph(young: Shoot) -> Char { ['O', 'o', '.'][young.nights - 1] }
 
 // Each letter in a sprite's rows is a pixel.
 table ink(letter: u8) -> Color? {

@@ -96,3 +96,46 @@ pub fn cells_of(glyph: Char, screen: Str) -> Set<(Int, Int)> {
 
   cells
 }
+
+// The same play in three forests. Some sprigs have no leaves, and so no weight. In `budded` they
+// come first and she picked them, in `grown` they come last and she didn't, and `bare` has none.
+pub data Triplet { budded: Game, grown: Game, bare: Game, mark: Char }
+
+// The thin branch is crowded with sprigs. She walks out to pick, sleeps up to two nights, and walks
+// out again, perhaps as far as a warning.
+pub fn Triplet.new(empty: [u8], full: [u8], nights: u8, paces: u8) -> Triplet {
+  zeros = empty.map(at => Sprig { place: :branch(thin, at % 9 + 1), leaves: 0 })
+  others = full.map(at => Sprig { place: :branch(thin, at % 9 + 1), leaves: at % 4 + 1 })
+  Triplet {
+    budded: walk_twice(zeros + others, true, nights % 3, paces % 12),
+    grown: walk_twice(others + zeros, false, nights % 3, paces % 12),
+    bare: walk_twice(others, false, nights % 3, paces % 12),
+    mark: ['.', 'o', 'O'][nights % 3],
+  }
+}
+
+fn walk_twice(sprigs: [Sprig], picks: Bool, nights: Int, paces: Int) -> Game {
+  var played = Game.new(Forest { ..two_trees(), sprigs: copy sprigs })
+  for _ in 0..8 {
+    played.act(:walk(:right))
+    while picks and played.sprig_in_reach() is some(at) and played.shoots[at].sprig.leaves == 0 {
+      played.act(:pick)
+    }
+  }
+
+  for _ in 0..9 { played.act(:walk(:left)) }
+  for _ in 0..nights { played.act(:sleep) }
+  for _ in 0..paces { played.act(:walk(:right)) }
+  played
+}
+
+// Each bud has to be where its number would hang, and all else has to be as if it weren't there.
+pub fn Triplet.check(self, view: fn(Game) -> Text) {
+  (budded, bare) = (view(@budded), view(@bare))
+  marks = cells_of(@mark, budded)
+  expect marks == cells_of('0', view(@grown))
+  for glyph in "1234#~".chars { expect cells_of(glyph, budded) == cells_of(glyph, bare) }
+  for glyph in "▀▄█─┃".chars {
+    expect cells_of(glyph, budded) == cells_of(glyph, bare).difference(marks)
+  }
+}

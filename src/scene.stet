@@ -33,7 +33,8 @@ pub fn resting_pose(woods: Forest, load: Load) -> Pose {
 }
 
 // A picture of part of the forest. `left` and `top` are its edges, in pixels from the forest's
-// origin. `labeled` has the cells that no number may cover, even those that are out of sight.
+// origin. `labeled` has the cells that no number or bud may cover, even those that are out of
+// sight.
 type Scene { canvas: Picture, left: Int, top: Int, labeled: Set<(Int, Int)> = Set() }
 
 fn Scene.new(columns: Size, rows: Size, focus: Point) -> Scene {
@@ -64,7 +65,7 @@ pub fn draw(edit frame: Frame, played: Game, pose: Pose, preview: Move? = none) 
 
   // Marks and numbers go on after all the wood and leaves, which would hide them.
   for id in doomed { scene.draw_doomed(woods, id, pose.load) }
-  scene.draw_numbers(played, pose)
+  scene.draw_numbers_and_buds(played, pose)
   (x, y) = scene.project(pose.feet)
   pose.sprite.draw(edit scene.canvas, x, y, played.facing)
   if preview is some(planned) { scene.draw_preview(played, planned) }
@@ -187,18 +188,29 @@ fn sprig_top(woods: Forest, sprig: Sprig, pose: Pose) -> Point {
   Point { ..point, y: max(point.y, 3 * pixel) }
 }
 
-// A number that would cover a mark or another number hangs lower, or if it has fallen, goes on top.
-fn Scene.draw_numbers(edit self, played: Game, pose: Pose) {
+// Buds come last, so that they can't push a number out of its place.
+fn Scene.draw_numbers_and_buds(edit self, played: Game, pose: Pose) {
   woods = played.woods
   for sprig in played.sprigs().sorted_by(sprig => woods.is_gone(sprig.place)) {
-    (x, top) = @project(sprig_top(woods, sprig, pose))
-    var y = top + 2
-    while @labeled.has(cell_at(x, y)) {
-      y += if woods.is_gone(sprig.place) { -2 } else { 2 }
-    }
-
+    (x, y) = @label_spot(woods, sprig, pose)
     for at, digit in "{sprig.leaves}".char_list() { @draw_label(x + at, y, digit, art.leaf) }
   }
+
+  for bud in played.buds() {
+    (x, y) = @label_spot(woods, bud.sprig, pose)
+    @draw_label(x, y, art.bud_glyph(bud), art.bud)
+  }
+}
+
+// A label that would cover another hangs lower, or if its sprig has fallen, goes on top.
+fn Scene.label_spot(self, woods: Forest, sprig: Sprig, pose: Pose) -> (Int, Int) {
+  (x, top) = @project(sprig_top(woods, sprig, pose))
+  var y = top + 2
+  while @labeled.has(cell_at(x, y)) {
+    y += if woods.is_gone(sprig.place) { -2 } else { 2 }
+  }
+
+  (x, y)
 }
 
 // Another branch that she'd land on, as it will bend under her.

@@ -3,7 +3,9 @@ import ./flight { Jump }
 import ./forest { Side }
 import ./game { Action }
 import ./grow
-import ./samples { across, after_breaking, cells_of, crashes_in, leaves_shown, thin, two_trees }
+import ./samples {
+  Triplet, across, after_breaking, cells_of, crashes_in, leaves_shown, thin, two_trees,
+}
 
 fn drawn(played: Game, size: (Int, Int) = (80, 20)) -> Frame {
   var frame = Frame.new(size)
@@ -158,6 +160,33 @@ test "of two sprigs that hang in one spot, the second's number goes below the fi
   view = drawn(Game.new(woods)).text()
   [(column, row)] = cells_of('1', view).keys() else panic("the 1 shows once")
   expect cells_of('3', view).keys() == [(column, row + 1)]
+}
+
+test "a bud hangs where its number would, with no leaves, and hides or moves no number or mark" (
+  empty: [u8; 3],
+  full: [u8; 5],
+  nights: u8,
+  paces: u8,
+) {
+  Triplet.new(empty, full, nights, paces).check(played => view_without_her(played, (80, 30)))
+}
+
+test "a bud has a color of its own" {
+  expect not has_color(drawn(game_after([(:walk(:right), 3)])), art.bud)
+  expect has_color(drawn(game_after([(:walk(:right), 3), (:pick, 1), (:sleep, 1)])), art.bud)
+}
+
+test "a bud sinks as its branch is bent in a replay" {
+  played = game_after([(:walk(:right), 3), (:pick, 1), (:sleep, 1)])
+  pose = resting_pose(played.woods, played.load())
+  var rows = List<Int>()
+  for grams in [0, 8000, 16_000] {
+    var frame = Frame.new((80, 30))
+    draw(edit frame, played, Pose { ..pose, load: Load { place: :branch(thin, 8), grams } })
+    rows.extend(cells_of('o', frame.text()).keys().map(((_, row)) => row))
+  }
+
+  expect rows.size == 3 and rows[0] < rows[1] < rows[2]
 }
 
 test "it can be drawn at any size" {
