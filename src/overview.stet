@@ -4,6 +4,8 @@ import ./art
 import ./forest { Forest, Load, Place, Point, pace, rung }
 import ./game { Game }
 
+pub const bud_legend = ". bud, 3 nights to wait   o bud, 2 nights   O bud, 1 night"
+
 // A warning's mark comes first, so that a narrow screen doesn't cut it off.
 pub fn legend(played: Game) -> Text {
   if played.warning is none {
@@ -29,6 +31,15 @@ fn put(edit frame: Frame, cell: Cell, text: Str, color: Color) {
 
 fn put_at(edit frame: Frame, corner: Point, point: Point, text: Str, color: Color) {
   put(edit frame, cell_at(frame, corner, point), text, color)
+}
+
+// A label hangs lower if its cell is taken. From the floor it goes up instead.
+fn put_label(edit frame: Frame, edit taken: Set<Cell>, wanted: Cell, text: Str, color: Color) {
+  var cell = wanted
+  while taken.has(cell) and cell.row < frame.rows - 1 { cell.row += 1 }
+  while taken.has(cell) { cell.row -= 1 }
+  put(edit frame, cell, text, color)
+  taken.add(cell)
 }
 
 // The cells along a branch, from the trunk outward, each with the pace that it leads to.
@@ -85,14 +96,16 @@ pub fn draw(edit frame: Frame, played: Game, landing: Place) {
     }
   }
 
-  // A number hangs lower if its cell is taken. From the floor it goes up instead, so fallen sprigs
-  // come last, where they can't push one that still hangs out of its place.
+  // Fallen sprigs come after those that still hang, so they can't push one out of its place.
   for sprig in played.sprigs().sorted_by(sprig => woods.is_gone(sprig.place)) {
-    var cell = cell_at(frame, corner, woods.sprig_position(sprig, load))
-    while taken.has(cell) and cell.row < frame.rows - 1 { cell.row += 1 }
-    while taken.has(cell) { cell.row -= 1 }
-    put(edit frame, cell, "{sprig.leaves}", art.leaf)
-    taken.add(cell)
+    cell = cell_at(frame, corner, woods.sprig_position(sprig, load))
+    put_label(edit frame, edit taken, cell, "{sprig.leaves}", art.leaf)
+  }
+
+  // Buds give way to them all.
+  for bud in played.buds() {
+    cell = cell_at(frame, corner, woods.position(bud.sprig.place, load))
+    put_label(edit frame, edit taken, cell, "{art.bud_glyph(bud)}", art.bud)
   }
 
   put_at(edit frame, corner, woods.position(woods.roost(), load), "⌂", art.straw)

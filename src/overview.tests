@@ -1,11 +1,11 @@
 import ./flight { Jump }
 import ./forest { Forest, Side }
 import ./grow
-import ./samples { after_breaking, cells_of, crashes_in, leaves_shown }
+import ./samples { Triplet, after_breaking, cells_of, crashes_in, leaves_shown }
 
 // The map's rows, on a screen of 80 by 24.
 fn map_of(played: Game) -> Text {
-  var frame = Frame.new((80, 22))
+  var frame = Frame.new((80, 21))
   draw(edit frame, played, :floor(0))
   frame.text()
 }
@@ -46,7 +46,7 @@ fn cells_along(played: Game, ids: [Size]) -> Set<(Int, Int)> {
   woods = played.woods
   tallest = woods.trees.map(tree => tree.rungs).max() else panic("it has trees")
   corner = Point { x: woods.last_column * pace, y: (tallest + 2) * rung }
-  frame = Frame.new((80, 22))
+  frame = Frame.new((80, 21))
   var cells = Set<(Int, Int)>()
   for id in ids {
     for quarter in 0..4 * woods.branches[id].paces {
@@ -71,4 +71,13 @@ test "the map marks all of each branch that y would break, and nothing else" (
     expect cells_of('#', map) == in_sight
     expect not map_of(crash.after).contains("#")
   }
+}
+
+test "a bud is where its number would be, and hides or moves no number, mark or weak wood" (
+  empty: [u8; 3],
+  full: [u8; 5],
+  nights: u8,
+  paces: u8,
+) {
+  Triplet.new(empty, full, nights, paces).check(map_of)
 }

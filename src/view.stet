@@ -29,6 +29,7 @@ fn show_game(state: App) {
   ui.styled_text(status.summary(played), wraps: false)
   if state.mode is :map {
     ui.canvas((edit frame) => overview.draw(edit frame, played, preview.flight.landing))
+    ui.label(overview.bud_legend)
     return ui.label(overview.legend(played))
   }
 

@@ -529,14 +529,14 @@ test "no keys and no size of screen make it panic" (
 }
 
 test "the map shows her, the roost, the landing and weak wood, until the next key" {
-  forest_rows = screen_after("lllllm").lines()[1..23].join("\n")
+  forest_rows = screen_after("lllllm").lines()[1..22].join("\n")
   expect forest_rows.count(each("@", "⌂", "X", "20")) == 1 and forest_rows.contains("~")
   expect screen_after("lllllm ") == screen_after("lllll")
 }
 
 fn map_of(woods: Forest) -> Text {
   var tester = Tester.new(woods)
-  tester.type_keys("m").lines()[1..23].join("\n")
+  tester.type_keys("m").lines()[1..22].join("\n")
 }
 
 test "the map marks a branch that's weak only at its tip, and leaves out one that has broken" {
@@ -563,7 +563,7 @@ test "a branch that points left creaks too" {
 }
 
 test "two sprigs that fall on one spot show one above the other, in the view and on the map" {
-  (keys, spot) = each(("h3 hy", (44, 18)), ("h3 hym", (34, 22)))
+  (keys, spot) = each(("h3 hy", (44, 18)), ("h3 hym", (34, 21)))
   var tester = Tester.in_forest(20)
   screen = tester.play(keys)
   expect cells_of('1', screen).has(spot) and cells_of('2', screen).has((spot.0, spot.1 - 1))
@@ -593,4 +593,83 @@ test "a picked sprig's bud is in reach, but f is refused" {
   screen = tester.play("2 lf")
   expect screen.contains("Leaves 3/7") and screen.contains("It creaks!  Bud: 3 leaves in 3 nights.")
   expect tester.play("f").contains("No leaves are within reach.")
+}
+
+// Just the forest, from a screen that shows it or its map.
+fn picture_in(screen: Str) -> Text {
+  lines = screen.lines()
+  lines[1..if screen.contains("Any key goes back.") { 22 } else { 21 }].join("\n")
+}
+
+// The numbers and the buds' marks in that picture, in order of their characters.
+fn labels_in(screen: Str) -> Text {
+  labels = picture_in(screen).chars.filter(glyph => glyph is '0'..='9' | '.' | 'o' | 'O')
+  labels.sorted().map(glyph => "{glyph}").join("")
+}
+
+test "both views show a dot where the 3 hung" {
+  (open, close) = each(("", ""), ("m", "x"))
+  var tester = Tester.in_forest(7)
+  before = picture_in(tester.play("2 l" + open))
+  after = picture_in(tester.play(close + "f" + open))
+  gone = cells_of('3', before).difference(cells_of('3', after))
+  expect gone.size == 1 and cells_of('.', after) == gone
+}
+
+test "the map shows two buds swell, and on the fourth day they're sprigs again" {
+  var tester = Tester.in_forest(7)
+  all = labels_in(tester.play("m"))
+  question = tester.play("x2 lf2 fz")
+  expect question.contains("That's enough.") and not question.contains("keep")
+
+  rest = labels_in(tester.play("ym")).strip_suffix("oo") else panic("two buds have two nights left")
+  expect all.size == 24 and rest.size == 22
+  expect rest.count("3") == all.count("3") - 1 and rest.count("4") == all.count("4") - 1
+  expect labels_in(tester.play("xzym")) == "{rest}OO"
+  map = tester.play("xzym")
+  expect labels_in(map) == all and map.contains("Day 4/10") and map.contains("Joey ♥··")
+  expect tester.play("xh3 hh").contains("Press f to pick 4 leaves.")
+}
+
+test "a bud goes with its branch, and only the sprig falls" {
+  var tester = Tester.in_forest(79)
+  expect tester.play("h3 fh").contains("CREAK! That would break 2 branches")
+  expect labels_in(tester.play("m")).count(".") == 1
+  _ = tester.play("xy")
+  played = tester.state.played
+  expect played.sprigs()
+      .filter(sprig => played.woods.is_gone(sprig.place))
+      .map(sprig => sprig.leaves)
+    == [3]
+  expect tester.play("f").contains("Leaves 7/7")
+  for keys in ["", "m", "xzy", "m"] {
+    expect labels_in(tester.play(keys)).chars.all(glyph => glyph.is_digit())
+  }
+}
+
+test "a bud shows its nights even if the game will end first, and a new game has none" {
+  var tester = Tester.in_forest(7)
+  expect tester.play("2 lf2 fzyzyzyh3 hhf").contains("Bud: 4 leaves in 3 nights.")
+  lost = tester.play("zy")
+  expect lost.contains("Too many hungry nights") and lost.contains("Day 4/10")
+
+  map = tester.play("rm")
+  expect map.contains("Day 1/10") and map.contains("Leaves 0/7")
+  expect labels_in(map).size == 24 and labels_in(map).chars.all(glyph => glyph.is_digit())
+}
+
+test "a bud that's left on the last day shows three nights, and no spare leaf reaches a new game" {
+  (key, seed) = each(("r", 0), ("n", 1))
+  var tester = Tester.on_day(joey.last_day, 20)
+  expect labels_in(tester.play("m")).contains(".")
+  expect tester.play("xzy").contains("Left over: 4.")
+  expect tester.play(key).contains("Leaves 0/7") and tester.state.played == App.new(seed).played
+}
+
+test "the map's legend explains the buds, and is whole at 80 columns, with a warning or without" {
+  (keys, start) = each(("m", "@ you"), ("4 lm", "# would break"))
+  var tester = Tester.in_forest(59)
+  lines = tester.play(keys).lines().map(line => "{line.trim()}")
+  expect lines[22] == ". bud, 3 nights to wait   o bud, 2 nights   O bud, 1 night"
+  expect lines[23].starts_with(start) and lines[23].ends_with("Any key goes back.")
 }
