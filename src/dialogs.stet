@@ -2,8 +2,9 @@
 import extra/term_ui as ui
 import extra/tui { Style }
 import ./game { Game, full_energy, leaf_energy, restless_energy }
-import ./joey { Ending, full_health, last_day }
+import ./joey { Ending, full_health, last_day, most_spare }
 import ./moves { climb_energy, step_energy }
+import ./shoot { nights_to_grow }
 
 fn box(title: Str, body: Str, keys: Str) {
   ui.dialog(title, title, width: :fixed(70), gap: 1, () => {
@@ -17,6 +18,8 @@ pub fn help(seed: Int) {
     Gather your joey's supper, then sleep, for {last_day} days. It's heavier and hungrier each day, and {full_health} hungry nights lose the game.
 
     Branches sag as you walk out, and red wood won't bear you. Leaves weigh something too. You sleep best back in your roost.
+
+    A picked sprig leaves a bud, and grows back in {nights_to_grow} nights. The bud shows as . then o then O. Of the leaves beyond supper, you keep up to {most_spare} spare ones for the next day.
 
     ← →       turn, then step ({step_energy} energy)
     ↑ ↓       climb a trunk ({climb_energy} energy up, {step_energy} down)

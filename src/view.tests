@@ -474,6 +474,24 @@ test "the key that closes the help does nothing else" {
     and screen_after("? ") == screen_after("")
 }
 
+test "the help explains buds and spare leaves, and is whole at 80 by 24" {
+  screen = screen_after("?")
+  for words in [
+    "╭ Out on a Limb",
+    "leaves a bud",
+    ". then o then O",
+    "in 3 nights",
+    "5 spare ones",
+    "see the whole forest",
+    "Press any key to play.",
+    "╰",
+  ] {
+    expect screen.contains(words)
+  }
+
+  expect not screen.contains("…")
+}
+
 test "ten good suppers win, and the leaves add up" {
   // The stout branch has three sprigs, so one is back each day. She walks out, picks it and eats
   // one leaf. She wakes at its fork.
