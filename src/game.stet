@@ -4,7 +4,7 @@ import ./forest { Forest, Load, Place, Side, Sprig }
 import ./joey { Joey }
 import ./moves { Move }
 import ./pouch { Pouch }
-import ./shoot { Shoot, nights_to_grow }
+import ./shoot { Shoot, nights_to_grow, overnight }
 
 // She wakes with full energy in her roost, and with less anywhere else.
 pub const full_energy = 150
@@ -72,11 +72,19 @@ pub fn Game.new(take woods: Forest) -> Game {
 
 // The sprigs that are there to be picked, whether they hang or have fallen.
 pub fn Game.sprigs(self) -> List<Sprig> {
+  claim every shoot in @shoots { shoot.nights > 0 or result.has(shoot.sprig) }
+  claim every sprig in result { @shoots.has(Shoot { sprig, nights: 0 }) }
+
   @shoots.filter(shoot => not shoot.is_bud()).map(shoot => shoot.sprig)
 }
 
 // There's no bud on a broken branch, so a fallen sprig leaves none either.
 pub fn Game.buds(self) -> List<Shoot> {
+  claim every shoot: Shoot {
+    result.has(shoot)
+      == (@shoots.has(shoot) and shoot.nights > 0 and not @woods.is_gone(shoot.sprig.place))
+  }
+
   @shoots.filter(shoot => shoot.is_bud() and not @woods.is_gone(shoot.sprig.place))
 }
 
@@ -118,8 +126,11 @@ pub fn Game.bud_in_reach(self) -> Shoot? {
     }
   }
 
-  near = @buds().filter(bud => @woods.is_in_reach(bud.sprig, @load()))
-  near.min_by(bud => (bud.nights, bud.sprig.leaves))
+  buds = @buds()
+  at = try buds.find_min_by(
+    bud => (not @woods.is_in_reach(bud.sprig, @load()), bud.nights, bud.sprig.leaves)
+  )
+  if @woods.is_in_reach(buds[at].sprig, @load()) { buds[at] } else { none }
 }
 
 pub fn Game.is_at_roost(self) -> Bool { @woods.nearest_bed(@place) == @woods.roost() }
@@ -237,13 +248,31 @@ pub fn Game.act(edit self, action: Action) {
 
   // Until the game ends she can always sleep, and nothing else passes a night.
   claim if action is :sleep and (old @joey).ending() is none {
-    succeeds
-      and is_morning_after(old self, self)
-      and @shoots == (old @shoots)
-        .filter(shoot => not @woods.is_gone(shoot.sprig.place))
-        .map(shoot => shoot.next_morning())
+    succeeds and is_morning_after(old self, self) and @shoots == overnight(old @shoots, @woods)
   } else {
     @joey == old @joey
+  }
+
+  // Each night takes one off every bud's wait, and after its last night the sprig is back.
+  claim if action is :sleep and succeeds {
+    every bud in (old self).buds() {
+      if bud.nights == 1 {
+        @sprigs().has(bud.sprig)
+      } else {
+        @buds().any(later => later.sprig == bud.sprig and later.nights == bud.nights - 1)
+      }
+    }
+  }
+
+  // No sprig appears in any other way, and so none comes back early, larger or on a broken branch.
+  claim every sprig in @sprigs() {
+    (old self).sprigs().has(sprig)
+      or (action is :sleep and (old self).buds().has(Shoot { sprig, nights: 1 }))
+  }
+
+  // The night takes the sprigs that have fallen, and no others.
+  claim if action is :sleep and succeeds {
+    every sprig in (old self).sprigs() { @sprigs().has(sprig) == not @woods.is_gone(sprig.place) }
   }
 
   // She wakes with just the leaves that the question at bedtime was given to promise.
@@ -363,7 +392,5 @@ fn Game.sleep(edit self) {
   supper = @pouch.carried - @spare_leaves()
   @joey.pass_night(supper)
   @pouch.feed_joey(supper)
-  @shoots = @shoots
-    .filter(shoot => not @woods.is_gone(shoot.sprig.place))
-    .map(shoot => shoot.next_morning())
+  @shoots = overnight(@shoots, @woods)
 }
