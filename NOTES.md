@@ -1,7 +1,7 @@
 # Notes
 
 ## Open questions
-There are none.
+- Once the game has ended, should the rest of the top line go back a day too? Only the day does now. The supper and the weight are still the next morning's, as in "Day 3/10" with "Leaves 0/10".
 
 ## Rules that must always hold
 1. A jump lands exactly where its preview showed.
@@ -43,4 +43,5 @@ There are none.
 - A warning's marks go in front of other wood and leaves. She and the X go in front of the marks, and so do trunks on the map.
 - A sprig's number hangs lower if it would cover a mark, another number or, on the map, weak wood. A fallen sprig's goes in the next free cell above instead. Neither changes where she can pick it from. She and the X still go in front of numbers.
 - A bud's mark is `.` with three nights to wait, `o` with two and `O` with one, even if the game will end first. It hangs where its sprig's number would, and by the same rules, but it gives way to every number.
+- The map's legend has two lines, and the first explains the buds.
 - Space doesn't jump while the fall from a step is previewed. It brings back the jump's preview.

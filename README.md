@@ -9,7 +9,9 @@ A game for the terminal. You're a tree kangaroo, gathering leaves for the joey i
 It's best on a terminal with color, and at least 80 by 24.
 
 ## How to play
-Gather the joey's supper before your energy runs out, and then sleep. Do that for ten days, and it's grown. Three hungry nights lose the game. The leaves grow back each night, but the joey is heavier and hungrier each morning, so yesterday's route may not bear you. You wake with 150 energy in your roost, at the top of the middle tree, and with 100 anywhere else.
+Gather the joey's supper before your energy runs out, and then sleep. Do that for ten days, and it's grown. Three hungry nights lose the game. The joey is heavier and hungrier each morning, so an old route may not bear you. You wake with 150 energy in your roost, at the top of the middle tree, and with 100 anywhere else.
+
+A sprig that you pick leaves a bud, and is back after three nights. The view and the map show a bud as `.` with three nights to wait, `o` with two and `O` with one. If you have more than the joey's supper, you keep up to five of the rest. They count toward the next supper, and toward your weight.
 
 A game lasts for one sitting, and isn't saved. Forests aren't checked for being winnable, so there may be some that can't be won.
 
@@ -24,7 +26,7 @@ A game lasts for one sitting, and isn't saved. Forests aren't checked for being 
 | z | feed the joey, and sleep | |
 | m, ?, q | map, help, quit | |
 
-The dotted arc is the jump that you're aiming. Its X is where your feet will be, once the branch that catches you has sagged. Red wood won't bear you, and the leaves that you carry count toward your weight. A move that would break a branch stops with a warning, and each branch that it would break is marked ### from fork to tip, on the map too. If you then press y, the branch is gone for good, and its leaves lie on the floor until night.
+The dotted arc is the jump that you're aiming. Its X is where your feet will be, once the branch that catches you has sagged. Red wood won't bear you, and the leaves that you carry count toward your weight. A move that would break a branch stops with a warning, and each branch that it would break is marked ### from fork to tip, on the map too. If you then press y, the branch and its buds are gone for good, and its leaves lie on the floor until night.
 
 Space does nothing while a jump or a fall is being replayed, and any other key cuts the replay short. If space is still held when the replay ends, she jumps again.
 
@@ -48,18 +50,24 @@ Space does nothing while a jump or a fall is being replayed, and any other key c
 
 **Leaves, energy and nights**
 - Leaves eaten and leaves carried add up to leaves picked. Each picked leaf came off a sprig, and only eating and the joey's supper use any up.
-- She picks the smallest sprig in reach, unless its weight would break her branch.
+- She picks the smallest sprig in reach, unless its weight would break her branch. A bud can't be picked, and never keeps her from a sprig.
+- A picked sprig has three nights to wait, and each night takes one off. It's back after the last, at its size and in its place, and no sprig appears in any other way. A broken branch has no buds, and after that night no sprigs. Other unpicked sprigs stay as they are.
+- The bud that the screen is given to describe is the soonest in reach, and of those the smallest. A new game has every sprig, no bud and no leaves carried.
 - Moves cost the energy in the table above, and a leaf gives back 6. Turning, aiming, picking and anything that's refused are free. Energy stays between 0 and 150.
-- She wakes with 150 energy in her roost or on a branch that forks from it, and with 100 anywhere else. Each night the joey eats all that she carries, gains 300 g, and loses a heart just if its supper was short.
+- She wakes with 150 energy in her roost or on a branch that forks from it, and with 100 anywhere else. Each night the joey gains 300 g, and loses a heart just if she has too few leaves for its supper.
+- She keeps the leaves beyond supper, up to five, and the joey eats the rest. So she keeps none on a hungry night. She wakes with the number that the question at bedtime is given to show.
 
 The proofs stop at the game's state, and say nothing of what's drawn. They cover the calls that return. Overflow and indexes are checked at run time.
 
 ## What's only tested
 - The screen. Examples and random play check that space and y do what it showed: the X, the cost and the warning. Random forests check that both views mark just the branches that y then breaks, that no number hides another in either, that no sound wood or number hides weak wood on the map, and that a replay shows each branch where and when she meets it. Examples check red wood, the arc's dots, the dialogs, and that a warning fits in 40 columns.
 - That the count of leaves is green, and the question at bedtime says "That's enough", just when sleeping would cost no heart. That's tried on every day, with 0 to 20 leaves.
+- That the question says how many leaves she'll keep. That's tried on every day, from one leaf short to nine over.
+- Drawing buds. On a branch that's crowded at random, both views put each mark where its number would hang, and hide or move no number, warning's mark or, on the map, weak wood. Examples check the line about a bud in reach, the legend, the help and the morning's line.
+- That sprigs grow back in their old order, which settles ties. Random games compare the sprigs and buds with a plain diary of what was picked when.
 - Which key asks for which action, beyond what's said above of y and space.
-- That the jump she makes is the one that she aimed and faced, how far each kind goes, which place a step or a climb leads to, and which sprigs are in reach.
+- That the jump she makes is the one that she aimed and faced, how far each kind goes, which place a step or a climb leads to, and which sprigs and buds are in reach.
 - That a spring from any rung ends on that rung, and a drop from one ends on the floor.
 - The numbers for how stiff and how strong wood is, and that sag both closes and opens gaps.
-- Growing the forest, that a broken branch grows no more leaves, and the endings.
+- Growing the forest, and the endings.
 - The difficulty. A simple scripted player wins the first eight forests, and loses most of them if it can only climb and drop. Nothing shows that every forest can be won.
