@@ -1,7 +1,7 @@
 # Notes
 
 ## Open questions
-- Once the game has ended, should the rest of the top line go back a day too? Only the day does now. The supper and the weight are still the next morning's, as in "Day 3/10" with "Leaves 0/10".
+None.
 
 ## Rules that must always hold
 1. A jump lands exactly where its preview showed.
@@ -18,13 +18,20 @@
 12. The screen says that supper is enough just when sleeping would cost no heart.
 13. A picked sprig is back on exactly the morning that its bud showed, and never sooner, unless its branch has broken.
 14. She wakes with exactly the leaves that the question at bedtime said she'd keep.
+15. She never carries more than 800 g of water, and she wakes dry every morning.
+16. On a day without rain, every move is just as it would be if it never rained.
 
 ## Other rules
 - Nothing happens until a key is pressed, and falls never hurt.
 - She weighs 7 kg and a leaf 60 g. The joey starts at 400 g and needs 7 leaves, and each day adds 300 g and one leaf.
 - On a night when she has enough, she keeps the leaves beyond the joey's supper, up to five, and it eats the rest. On a hungry night it eats them all. A heart that it loses doesn't come back.
 - Kept leaves are like any others that she carries, and never spoil. The last night is like any other, and both endings say how many are left over.
-- After a hungry night, the morning's line says that the joey lost a heart, unless the game has ended. Once it has, the top line gives the last day that was played.
+- After a hungry night, the morning's line says that the joey lost a heart, unless the game has ended. Once it has, the top line gives only the last day that was played and the hearts.
+- It rains all day on days 2, 5 and 8. Each move then leaves her with 40 g more water when it ends, until she has 800 g. A move is a step, a rung or any jump, and one that breaks branches counts once, with its fall. Nothing else adds water, not even a move that's refused or only warned about.
+- Water is weight like any other, and changes no cost in energy. She dries overnight, wherever she sleeps.
+- She takes off at the weight that she has, but each branch that she steps or comes down on has to bear the move's water too. If it can't, she's warned, and it breaks if I go on.
+- Red wood, the map's weak wood, "It creaks!" and the preview all go by what she'll weigh when her next move ends. So the very spot that she's on can be red in the rain. The top line, the sag and the strain go by what she weighs now.
+- On a rainy day the top line says "Rain" after the day. On the day before, the question at bedtime says that it will rain, even if that night will end the game.
 - A jump passes through branches from below and lands on them from above. The forest's edges stop her.
 - From the side, she grabs a trunk at the rung below her. She clears it while she's a whole rung above its top, and the top rung catches her as soon as she comes down any nearer.
 - A spring from a rung comes back to that rung, even if she rose above the treetop. One from a trunk's foot comes back to the floor. A drop lets go of a trunk, and ends on the floor.
