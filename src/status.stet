@@ -13,18 +13,22 @@ fn colored(color: Color, text: Str) -> Run { Run { text, style: Style { color, b
 
 pub fn summary(played: Game) -> List<Run> {
   young = played.joey
-  bars = (played.energy * 10).ceil_div(full_energy)
-  has_supper = played.pouch.carried >= young.appetite()
+  hearts = colored(:red, "{"♥".repeat(young.health)}{"·".repeat(full_health - young.health)}")
 
   // The game ends on the morning after the last day that was played.
-  day = if young.ending() is none { young.day } else { young.day - 1 }
+  if young.ending() is not none {
+    return [plain("Day {young.day - 1}/{joey.last_day}   Joey "), hearts]
+  }
+
+  bars = (played.energy * 10).ceil_div(full_energy)
+  has_supper = played.pouch.carried >= young.appetite()
   [
-    plain("Day {day}/{joey.last_day}   Energy "),
+    plain("Day {young.day}/{joey.last_day}   Energy "),
     colored(if bars > 2 { :green } else { :red }, "{"■".repeat(bars)}{"·".repeat(10 - bars)}"),
     plain(" {"{played.energy}".pad_end(3)}   Leaves "),
     colored(if has_supper { :green } else { :yellow }, "{played.pouch.carried}/{young.appetite()}"),
     plain("   Joey "),
-    colored(:red, "{"♥".repeat(young.health)}{"·".repeat(full_health - young.health)}"),
+    hearts,
     plain("   Weight {kilograms(played.load().grams)}"),
   ]
 }

@@ -51,6 +51,8 @@ fn screen_after(keys: Str) -> Text {
   tester.type_keys(keys)
 }
 
+fn top_line(screen: Str) -> Text { "{screen.lines()[0].trim()}" }
+
 // The column and row of the first cell that has the glyph.
 fn cell_of(glyph: Char, screen: Str) -> (Int, Int)? {
   for row, line in screen.lines() {
@@ -421,7 +423,8 @@ test "on any day, she wakes with just the leaves that the question said she'd ke
     }
 
     morning = tester.type_keys("y")
-    expect morning.contains("Leaves {kept}/") and tester.state.played.pouch.carried == kept
+    expect tester.state.played.pouch.carried == kept
+    expect morning.contains("Leaves {kept}/") == (day < joey.last_day)
     expect morning.contains("Left over: {kept}.") == (day == joey.last_day)
   }
 }
@@ -520,15 +523,17 @@ test "a lost game gives the last day that was played, and what was left over" {
   expect below.lines()[1].contains("Left over: 0.")
 }
 
-test "a game that's won or lost with hungry nights at its end gives the last day too" {
+test "once the game is won or lost, the top line gives only the last day and the hearts" {
   (first_hungry, title, top) = each(
-    (7, "Too many hungry nights", "Day 9/10"),
-    (8, "Too many hungry nights", "Day 10/10"),
-    (9, "The joey is grown!", "Day 10/10"),
+    (2, "Too many hungry nights", "Day 4/10   Joey ···"),
+    (3, "Too many hungry nights", "Day 5/10   Joey ···"),
+    (7, "Too many hungry nights", "Day 9/10   Joey ···"),
+    (8, "Too many hungry nights", "Day 10/10   Joey ···"),
+    (9, "The joey is grown!", "Day 10/10   Joey ♥··"),
   )
   var tester = Tester.on_day(first_hungry, 0)
   screen = tester.type_keys("zyzyzy")
-  expect screen.contains(title) and screen.starts_with(top) and not screen.contains("by tonight")
+  expect screen.contains(title) and top_line(screen) == top and not screen.contains("by tonight")
 }
 
 test "a game starts in the forest that its seed grows" (seed: Int) {
