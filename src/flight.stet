@@ -84,8 +84,8 @@ spec fn has_no_repeats(ids: [Size]) -> Bool {
 pub fn jump(woods: Forest, load: Load, kind: Jump, facing: Side) -> Flight {
   spec feet = woods.position(load.place, load)
   claim terminates
-  claim lands_safely(woods, result, load.grams)
-  claim spares_sound_wood(woods, result.snapped, load.grams)
+  claim lands_safely(woods, result, load.landing_grams())
+  claim spares_sound_wood(woods, result.snapped, load.landing_grams())
   claim obeys_rules(
     woods,
     load,
@@ -108,26 +108,27 @@ pub fn jump(woods: Forest, load: Load, kind: Jump, facing: Side) -> Flight {
 pub fn fall(woods: Forest, load: Load, id: Size, paces: Size) -> Flight {
   spec spot = woods.position(:branch(id, paces), load)
   claim terminates
-  claim lands_safely(woods, result, load.grams)
+  claim lands_safely(woods, result, load.landing_grams())
   claim obeys_rules(woods, load, spot, Point { x: 0, y: 0 }, result, [id])
   claim result.snapped.has(id) and has_no_repeats(result.snapped)
-  claim if not woods.is_sound(id, load.grams) {
-    spares_sound_wood(woods, result.snapped, load.grams)
+  claim if not woods.is_sound(id, load.landing_grams()) {
+    spares_sound_wood(woods, result.snapped, load.landing_grams())
   }
 
   fly(woods, load, woods.position(:branch(id, paces), load), Point { x: 0, y: 0 }, [id])
 }
 
-// Branches catch her where they were when she took off, which is where the player saw them.
+// Branches catch her where they were when she took off, which is where the player saw them. But
+// one only holds if it bears what she'll weigh once the move has ended.
 fn fly(woods: Forest, load: Load, start: Point, speed: Point, already_snapped: [Size]) -> Flight {
   spec course = Course { start, speed, last_x: woods.last_column * pace }
   claim terminates
-  claim lands_safely(woods, result, load.grams)
+  claim lands_safely(woods, result, load.landing_grams())
   claim follows(woods, load, course, result)
   claim breaks_by_weight(woods, load, course, result, already_snapped)
   claim every point in result.arc { keeps_out_of_trunks(woods, load, start, point) }
   claim every id in result.snapped {
-    already_snapped.has(id) or not woods.is_sound(id, load.grams)
+    already_snapped.has(id) or not woods.is_sound(id, load.landing_grams())
   }
 
   claim every id in already_snapped { result.snapped.has(id) }
@@ -161,7 +162,7 @@ fn fly(woods: Forest, load: Load, start: Point, speed: Point, already_snapped: [
       prove is_next_met(woods, load, tick, snapped, id)
       if snapped.has(id) { continue }
       place = Place.branch(id, woods.paces_out(id, column))
-      if woods.supports(Load { ..load, place }) {
+      if woods.supports(load.landed_at(place)) {
         return Flight { arc, snapped, crack_ticks, landing: place }
       }
 

@@ -140,9 +140,13 @@ pub spec fn is_next_met(woods: Forest, load: Load, tick: Tick, snapped: [Size], 
   }
 }
 
-// She meets this branch in the tick, at a spot that's too weak for her weight.
+// She meets this branch in the tick, at a spot that's too weak for what she'd weigh on landing.
 pub spec fn gives_way(woods: Forest, load: Load, tick: Tick, snapped: [Size], id: Size) -> Bool {
   branch = woods.branches.get(id) else return false
   is_next_met(woods, load, tick, snapped, id)
-    and not wood.is_strong_enough(branch.thickness, load.grams, paces_at(woods, id, tick.to_x))
+    and not wood.is_strong_enough(
+      branch.thickness,
+      load.grams + load.gain,
+      paces_at(woods, id, tick.to_x),
+    )
 }

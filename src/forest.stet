@@ -41,7 +41,14 @@ pub type Place = floor(column: Int) | trunk(tree: Size, level: Int) | branch(id:
 // A bunch of leaves that are good to eat.
 pub data Sprig { place: Place, leaves: Size }
 
-pub data Load { place: Place, grams: Size }
+// A weight at a place. `gain` is how many grams heavier it will be when its next move ends.
+pub data Load { place: Place, grams: Size, gain: Size = 0 }
+
+// What a branch has to bear, if that move is to end on it.
+pub spec fn Load.landing_grams(self) -> Int { @grams + @gain }
+
+// The weight that's left at the end of that move.
+pub fn Load.landed_at(self, place: Place) -> Load { Load { place, grams: @grams + @gain } }
 
 pub data Forest {
   // The floor runs from column 0 to this one.

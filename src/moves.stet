@@ -19,17 +19,20 @@ pub spec fn Move.is_fair(self, woods: Forest, grams: Int) -> Bool {
 
 // Returns none if there's nothing to step onto.
 pub fn step(woods: Forest, load: Load, side: Side) -> Move? {
-  claim if result is some(planned) { flight.lands_safely(woods, planned.flight, load.grams) }
+  claim if result is some(planned) {
+    flight.lands_safely(woods, planned.flight, load.landing_grams())
+  }
+
   claim if result is some(planned) and not woods.is_gone(load.place) {
-    flight.spares_sound_wood(woods, planned.flight.snapped, load.grams)
+    flight.spares_sound_wood(woods, planned.flight.snapped, load.landing_grams())
   }
 
   claim if result is some(planned) { planned.energy == 1 }
 
-  // A step breaks her branch just if the next pace wouldn't bear her.
+  // A step breaks her branch just if the next pace wouldn't bear her once she's there.
   claim (result is none) == (place_beside(woods, load.place, side) is none)
   claim if result is some(planned) and place_beside(woods, load.place, side) is some(place) {
-    if woods.is_safe(place, load.grams) {
+    if woods.is_safe(place, load.landing_grams()) {
       planned.flight.landing == place and not planned.breaks_a_branch()
     } else {
       place is :branch(id, _) and planned.flight.snapped.has(id)
@@ -51,7 +54,7 @@ pub fn step(woods: Forest, load: Load, side: Side) -> Move? {
     )
   }
 
-  next = Load { ..load, place: try place_beside(woods, load.place, side) }
+  next = load.landed_at(try place_beside(woods, load.place, side))
   if next.place is :branch(id, paces) and not woods.supports(next) {
     return Move { flight: flight.fall(woods, load, id, paces), energy: step_energy }
   }

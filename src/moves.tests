@@ -1,6 +1,6 @@
 import ./forest
 import ./grow
-import ./samples { stout, thin, two_trees }
+import ./samples { across, stout, thin, two_trees }
 
 fn step_to(place: Place, side: Side) -> Place? {
   step(two_trees(), Load { place, grams: 8000 }, side)?.flight.landing
@@ -23,6 +23,37 @@ test "a step too far is planned as a fall" {
   expect planned is some(fall)
     and fall.flight.snapped == [thin]
     and fall.flight.landing == :branch(stout, 9)
+}
+
+test "the next pace has to bear what she gains in stepping there" {
+  // The thin branch bears just 8,100 g at its eighth pace.
+  (grams, snapped) = each((8060, List<Size>()), (8061, [thin]))
+  planned = step(two_trees(), Load { place: :branch(thin, 7), grams, gain: 40 }, :right)
+  expect planned?.flight.snapped == snapped
+}
+
+test "a branch only catches her if it bears what she gains in the jump" {
+  // The branch across the gap bears just 8,361 g at its tip.
+  (grams, holds) = each((8321, true), (8322, false))
+  flown = jump(two_trees(), Load { place: :branch(thin, 5), grams, gain: 40 }, :leap, :right).flight
+  expect (flown.landing == :branch(across, 7)) == holds and flown.snapped.has(across) != holds
+}
+
+test "what she gains in a jump doesn't lower its start, or bend its arc" {
+  load = Load { place: :branch(thin, 5), grams: 7400 }
+  kind = each(Jump.all)
+  expect jump(two_trees(), Load { ..load, gain: 400 }, kind, :right)
+    == jump(two_trees(), load, kind, :right)
+}
+
+test "a step and its fall gain weight only once" {
+  // At its ninth pace, a 63 mm branch bears just 8,334 g.
+  (grams, snapped) = each((8294, List.filled(1, thin)), (8295, [thin, stout]))
+  var woods = two_trees()
+  woods.branches[thin].thickness = 62
+  woods.branches[stout].thickness = 63
+  planned = step(woods, Load { place: :branch(thin, 8), grams, gain: 40 }, :right)
+  expect planned?.flight.snapped == snapped
 }
 
 test "when a step breaks her branch, a sound one just below catches her" {
