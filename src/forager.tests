@@ -4,15 +4,21 @@ import ./forest { Load, Place, Side }
 import ./game { Action, Game, leaf_grams }
 import ./grow
 import ./moves { Move }
+import ./rain
 import ./samples { fed_until }
 
 data Leg { from: Place, facing: Side, aim: Jump = :drop, action: Action }
 
-// The cheapest known way to a place.
-data Way { energy: Int, last_leg: Leg? = none }
+// The cheapest known way to a place, and the water that she'd have there.
+data Way { energy: Int, water: Size, last_leg: Leg? = none }
 
-fn legs_from(played: Game, from: Place, jumps: [Jump]) -> List<(Leg, Move?)> {
-  load = Load { ..played.load(), place: from }
+fn load_at(played: Game, place: Place, water: Size) -> Load {
+  grams = played.load().grams - played.water + water
+  Load { place, grams, gain: rain.gain(played.joey.day, water) }
+}
+
+fn legs_from(played: Game, load: Load, jumps: [Jump]) -> List<(Leg, Move?)> {
+  from = load.place
   var legs: List<(Leg, Move?)> = [
     (Leg { from, facing: :right, action: :climb }, moves.climb(played.woods, from)),
     (Leg { from, facing: :right, action: :descend }, moves.descend(played.woods, from)),
@@ -30,17 +36,24 @@ fn legs_from(played: Game, from: Place, jumps: [Jump]) -> List<(Leg, Move?)> {
 }
 
 // The cheapest route that breaks nothing to a place that's wanted, if she has the energy for one.
-fn find_route(played: Game, jumps: [Jump], is_wanted: fn(Place) -> Bool) -> List<Leg>? {
-  var ways = Map.of_pairs([(played.place, Way { energy: 0 })]), open: List<Place> = [played.place]
+fn find_route(played: Game, jumps: [Jump], is_wanted: fn(Load) -> Bool) -> List<Leg>? {
+  var ways = Map.of_pairs([(played.place, Way { energy: 0, water: played.water })])
+  var open: List<Place> = [played.place]
   loop {
     place = open.swap_remove(try open.find_min_by(candidate => ways[candidate].energy))
-    if is_wanted(place) { return route_to(ways, place) }
-    for (leg, possible) in legs_from(played, place, jumps) {
+    load = load_at(played, place, ways[place].water)
+    if is_wanted(load) { return route_to(ways, place) }
+    for (leg, possible) in legs_from(played, load, jumps) {
       planned = possible else continue
       energy = ways[place].energy + planned.energy
       if planned.breaks_a_branch() or energy > played.energy { continue }
       if ways.get(planned.flight.landing) is some(known) and known.energy <= energy { continue }
-      ways[planned.flight.landing] = Way { energy, last_leg: leg }
+      ways[planned.flight.landing] = Way {
+        energy,
+        water: ways[place].water + load.gain,
+        last_leg: leg,
+      }
+
       open.push_unique(planned.flight.landing)
     }
   }
@@ -64,25 +77,30 @@ fn perform(edit played: Game, action: Action, edit actions: List<Action>) {
   actions.push(action)
 }
 
-fn can_pick_at(played: Game, place: Place) -> Bool {
-  load = Load { ..played.load(), place }
+fn can_pick_at(played: Game, load: Load) -> Bool {
   sprig =
     played.sprigs().first_where(sprig => played.woods.is_in_reach(sprig, load)) else return false
-  played.woods.supports(Load { place, grams: load.grams + sprig.leaves * leaf_grams })
+  played.woods.supports(Load { ..load, grams: load.grams + sprig.leaves * leaf_grams })
 }
 
-// Picks the nearest sprig until there's enough for supper, and goes home if it can. Returns what
-// it did before it slept.
+// Picks the nearest sprig until there's enough for supper, and goes home if it can. For that it
+// eats any leaves that wouldn't save a heart. Returns what it did before it slept.
 fn play_day(edit played: Game, jumps: [Jump]) -> List<Action> {
   var actions = List<Action>()
   while played.pouch.carried < played.joey.appetite() {
-    route = find_route(played, jumps, place => can_pick_at(played, place)) else break
+    route = find_route(played, jumps, load => can_pick_at(played, load)) else break
     follow(edit played, route, edit actions)
     perform(edit played, :pick, edit actions)
   }
 
-  if find_route(played, jumps, place => place == played.woods.roost()) is some(route) {
-    follow(edit played, route, edit actions)
+  loop {
+    if find_route(played, jumps, load => load.place == played.woods.roost()) is some(route) {
+      follow(edit played, route, edit actions)
+      break
+    }
+
+    if played.pouch.carried == played.joey.appetite() { break }
+    perform(edit played, :eat, edit actions) catch _ { break }
   }
 
   played.act(:sleep)

@@ -4,6 +4,7 @@ import ./forest { Forest, Load, Place, Side, Sprig }
 import ./joey { Joey }
 import ./moves { Move }
 import ./pouch { Pouch }
+import ./rain
 import ./shoot { Shoot, nights_to_grow, overnight }
 
 // She wakes with full energy in her roost, and with less anywhere else.
@@ -44,24 +45,39 @@ pub type Game {
   pub readonly energy: Int = full_energy,
   pub readonly joey: Joey = Joey.new(),
   pub readonly pouch: Pouch = Pouch.new(),
+  // The grams of rain in her fur.
+  pub readonly water: Size = 0,
   // How far each sprig has grown, in the forest's order. A broken branch's stay here until night.
   pub readonly shoots: List<Shoot>,
   // The move that was just held back, because it would break a branch.
   pub readonly warning: Move? = none,
 }
   claim 0 <= @energy <= full_energy
+  claim @water <= 800
+  claim is_rainy(@joey.day) or @water == 0
   // She's never left on a branch that's gone, or that can't bear her.
-  claim @woods.is_safe(@place, weight(@joey, @pouch.carried))
+  claim @woods.is_safe(@place, weight(@joey, @pouch.carried, @water))
   claim if @warning is some(risky) {
-    risky.is_fair(@woods, weight(@joey, @pouch.carried))
+    risky.is_fair(@woods, landing_weight(@joey, @pouch.carried, @water))
       and risky.energy <= @energy
       and @joey.ending() is none
   }
 
-fn weight(young: Joey, leaves: Size) -> Int {
-  claim result == 7000 + 400 + 300 * (young.day - 1) + 60 * leaves
+fn weight(young: Joey, leaves: Size, water: Size) -> Int {
+  claim result == 7000 + 400 + 300 * (young.day - 1) + 60 * leaves + water
 
-  mother_grams + young.grams() + leaves * leaf_grams
+  mother_grams + young.grams() + leaves * leaf_grams + water
+}
+
+spec fn is_rainy(day: Int) -> Bool { day == 2 or day == 5 or day == 8 }
+
+spec fn water_after_move(day: Int, water: Int) -> Int {
+  if is_rainy(day) { min(water + 40, 800) } else { 0 }
+}
+
+// What she'll weigh when her next move ends.
+spec fn landing_weight(young: Joey, leaves: Int, water: Int) -> Int {
+  7000 + 400 + 300 * (young.day - 1) + 60 * leaves + water_after_move(young.day, water)
 }
 
 pub fn Game.new(take woods: Forest) -> Game {
@@ -88,7 +104,13 @@ pub fn Game.buds(self) -> List<Shoot> {
   @shoots.filter(shoot => shoot.is_bud() and not @woods.is_gone(shoot.sprig.place))
 }
 
-pub fn Game.load(self) -> Load { Load { place: @place, grams: weight(@joey, @pouch.carried) } }
+pub fn Game.load(self) -> Load {
+  Load {
+    place: @place,
+    grams: weight(@joey, @pouch.carried, @water),
+    gain: rain.gain(@joey.day, @water),
+  }
+}
 
 // The jump that she's aiming now.
 pub fn Game.preview(self) -> Move { moves.jump(@woods, @load(), @aim, @facing) }
@@ -197,9 +219,10 @@ pub fn Game.act(edit self, action: Action) {
     @woods.snapped == old @woods.snapped + (old self).doomed_branches()
   }
 
-  // Whatever she does, a branch that would bear her at its tip stays standing.
+  // Whatever she does, a branch that would bear her if she landed at its tip stays standing.
   claim every id in @woods.snapped {
-    (old @woods.snapped).has(id) or not @woods.is_sound(id, weight(old @joey, old @pouch.carried))
+    (old @woods.snapped).has(id)
+      or not @woods.is_sound(id, landing_weight(old @joey, old @pouch.carried, old @water))
   }
 
   // Every leaf that's counted as picked came off a sprig, and none leaves a sprig uncounted.
@@ -225,7 +248,7 @@ pub fn Game.act(edit self, action: Action) {
     if (old self).sprig_in_reach() is some(at)
         and @woods.is_safe(
           @place,
-          weight(@joey, old @pouch.carried + (old @shoots)[at].sprig.leaves),
+          weight(@joey, old @pouch.carried + (old @shoots)[at].sprig.leaves, @water),
         ) {
       succeeds and is_picked(old @shoots, @shoots, at)
     } else {
@@ -348,19 +371,20 @@ fn Game.walk(edit self, side: Side) {
 }
 
 fn Game.attempt(edit self, take planned: Move) {
-  proved require @warning is none and planned.is_fair(@woods, weight(@joey, @pouch.carried))
-  proved require @joey.ending() is none
+  proved require planned.is_fair(@woods, landing_weight(@joey, @pouch.carried, @water))
+  proved require @warning is none and @joey.ending() is none
 
   if planned.energy > @energy { fail Refusal.too_tired }
   if planned.breaks_a_branch() { @warning = planned } else { @make(planned) }
 }
 
 fn Game.make(edit self, planned: Move) {
-  proved require @warning is none and planned.is_fair(@woods, weight(@joey, @pouch.carried))
-  proved require planned.energy <= @energy
+  proved require planned.is_fair(@woods, landing_weight(@joey, @pouch.carried, @water))
+  proved require @warning is none and planned.energy <= @energy
 
   @energy -= planned.energy
   @place = planned.flight.landing
+  @water += rain.gain(@joey.day, @water)
   @woods.snapped.extend(planned.flight.snapped)
 }
 
@@ -369,7 +393,7 @@ fn Game.pick(edit self) {
 
   at = @sprig_in_reach() else fail Refusal.nothing_in_reach
   leaves = @shoots[at].sprig.leaves
-  laden = Load { place: @place, grams: weight(@joey, @pouch.carried + leaves) }
+  laden = Load { place: @place, grams: weight(@joey, @pouch.carried + leaves, @water) }
   if not @woods.supports(laden) { fail Refusal.too_heavy }
   @shoots[at].nights = nights_to_grow
   @pouch.add(leaves)
@@ -389,6 +413,7 @@ fn Game.sleep(edit self) {
 
   @energy = if @is_at_roost() { full_energy } else { restless_energy }
   @place = @woods.nearest_bed(@place)
+  @water = 0
   supper = @pouch.carried - @spare_leaves()
   @joey.pass_night(supper)
   @pouch.feed_joey(supper)

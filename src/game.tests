@@ -1,5 +1,5 @@
 import ./grow
-import ./samples { across, stout, thin, two_trees }
+import ./samples { across, fed_until, stout, thin, two_trees }
 
 // A new game, after she has walked this far along the thin branch.
 fn out_on_the_limb(paces: Size) -> Game {
@@ -250,6 +250,83 @@ test "in any game, the sprigs and buds are those that a diary of her picking giv
     played.act(:sleep)
     diary.check(played)
     if played.joey.ending() is not none { return }
+  }
+}
+
+// The same walk on the second day, in the rain.
+fn out_in_the_rain(paces: Size) -> Game {
+  var played = Game.new(two_trees())
+  played.act(:sleep)
+  for _ in 0..paces { played.act(:walk(:right)) }
+  played
+}
+
+test "on days 2, 5 and 8 each move adds 40 g, up to 800 g, and she wakes dry" {
+  day = each(1..=10)
+  var played = fed_until(day, two_trees())
+  dry = played.load().grams
+  for made in 1..=25 {
+    played.act(if made % 2 == 1 { :descend } else { :climb })
+    water = if [2, 5, 8].has(day) { min(40 * made, 800) } else { 0 }
+    expect played.water == water and played.load().grams == dry + water
+  }
+
+  expect played.energy == 150 - 13 - 12 * 4
+  played.act(:sleep)
+  expect played.water == 0 and played.load().grams == dry + 300
+}
+
+test "a jump of any kind adds water, even a drop or one that ends where it began" {
+  var played = out_in_the_rain(0)
+  for action in [Action.aim(each(Jump.all)), :jump] { played.act(action) }
+  expect played.water == 40
+}
+
+test "turning, aiming, picking, eating and a refused move add no water" {
+  var played = out_in_the_rain(5)
+  played.energy = 0
+  expect played.act(:jump) fails :too_tired
+  expect played.act(:climb) fails :no_trunk
+  for action in [Action.walk(:left), :aim(:hop), :pick, :eat] { played.act(action) }
+  expect played.water == 200
+}
+
+test "a step warns if its own water would break the branch, and then adds that just once" {
+  // She weighs 8,100 g at the seventh pace, which is just what the eighth bears.
+  var played = out_in_the_rain(3)
+  played.act(:pick)
+  for _ in 0..30 { played.act(:walk(:right)) }
+  expect played.place == :branch(thin, 7) and played.load().grams == 8100
+  expect played.doomed_branches() == [thin] and played.water == 280
+  played.act(:go_ahead)
+  expect played.place == :branch(stout, 8) and played.water == 320
+}
+
+test "water counts when she picks, but only what she already carries" {
+  // She weighs 8,020 g at the eighth pace, which bears 8,100 g.
+  var played = out_in_the_rain(8)
+  played.shoots = [1, 1].map(leaves => Shoot { sprig: Sprig { place: played.place, leaves } })
+  played.act(:pick)
+  expect played.act(:pick) fails :too_heavy
+}
+
+test "in any play in the rain, she lands as previewed, on wood that bears her wet" (
+  seed: Int,
+  runs: List<(Action, u8)>,
+) {
+  var played = Game.new(grow.from_seed(seed))
+  played.act(:sleep)
+  for (action, repeats) in runs.filter(run => run.0 is not :sleep) {
+    for _ in 0..=repeats % 9 {
+      planned = if action is :go_ahead { played.warning } else { played.move_for(action) }
+      before = played.load()
+      played.act(action) catch _ { break }
+      if planned is some(made) and played.warning is none {
+        expect Load { ..played.load(), gain: 0 } == before.landed_at(made.flight.landing)
+      }
+
+      expect played.woods.supports(played.load())
+    }
   }
 }
 

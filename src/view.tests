@@ -454,8 +454,11 @@ test "kept leaves can break a branch, and she can eat them to lighten up" {
   expect tester.play("3 1 h").contains("CREAK! That would break 1 branch for good.")
 
   place = tester.state.played.place
-  screen = tester.play("eeeh")
-  expect not screen.contains("CREAK!") and screen.contains(" 113   Leaves 2/8")
+
+  // It's raining, and her three moves soak up the weight of two leaves.
+  expect tester.play("eeeh").contains("CREAK!")
+  screen = tester.play("eeh")
+  expect not screen.contains("CREAK!") and screen.contains(" 125   Leaves 0/8")
   expect tester.state.played.place != place and tester.state.played.woods.snapped.is_empty()
 }
 
