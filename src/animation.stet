@@ -20,7 +20,7 @@ const bounce = [100, 125, 130, 115, 95, 88, 94]
 pub fn poses(woods: Forest, takeoff: Load, flown: Flight) -> List<Pose> {
   if flown.arc.is_empty() { return [] }
   start = resting_pose(woods, takeoff)
-  end = resting_pose(woods, Load { ..takeoff, place: flown.landing })
+  end = resting_pose(woods, takeoff.landed_at(flown.landing))
 
   // Her own branch meets her where it had sagged to, so it only springs back if she's leaving it.
   lands_on_own = takeoff.place is :branch(own, _) and flown.landing is :branch(id, _) and id == own

@@ -15,6 +15,12 @@ test "the replay follows the arc, and then bounces on the branch that catches he
   expect frames.size > in_air and frames[in_air..].all(pose => pose.load.place == flown.landing)
 }
 
+test "in the rain, she bounces with the water that the jump added" {
+  takeoff = Load { place: :branch(thin, 5), grams: 8000, gain: 40 }
+  frames = poses(two_trees(), takeoff, flight.jump(two_trees(), takeoff, :leap, :right))
+  expect frames[0].load.grams == 8000 and frames[frames.size - bounce.size].load.grams == 8040
+}
+
 test "when she springs and lands where she was, she isn't seen to fall through her branch" {
   takeoff = Load { place: :branch(thin, 8), grams: 8000 }
   for pose in poses(two_trees(), takeoff, flight.jump(two_trees(), takeoff, :spring, :right)) {

@@ -74,7 +74,7 @@ pub fn draw(edit frame: Frame, played: Game, landing: Place) {
   for id in 0..woods.branches.size {
     if woods.snapped.has(id) { continue }
     for (paces, cell) in outline(frame, corner, woods, id, load) {
-      if not woods.supports(Load { ..load, place: :branch(id, paces) }) {
+      if not woods.supports(load.landed_at(:branch(id, paces))) {
         put(edit frame, cell, "~", art.danger)
         taken.add(cell)
       } else if not taken.has(cell) {
@@ -109,12 +109,6 @@ pub fn draw(edit frame: Frame, played: Game, landing: Place) {
   }
 
   put_at(edit frame, corner, woods.position(woods.roost(), load), "⌂", art.straw)
-  put_at(
-    edit frame,
-    corner,
-    woods.position(landing, Load { ..load, place: landing }),
-    "X",
-    art.gold,
-  )
+  put_at(edit frame, corner, woods.position(landing, load.landed_at(landing)), "X", art.gold)
   put_at(edit frame, corner, woods.position(load.place, load), "@", :rgb(255, 255, 255))
 }

@@ -153,10 +153,11 @@ fn Scene.outline(self, woods: Forest, id: Size, load: Load) -> List<(Size, (Int,
   pixels
 }
 
-// The part that wouldn't bear her is red. A thicker branch keeps its second row of pixels longer.
+// The part that wouldn't bear her after one more move is red. A thicker branch keeps its second row
+// of pixels longer.
 fn Scene.draw_branch(edit self, played: Game, id: Size, load: Load) {
   for (paces, (x, y)) in @outline(played.woods, id, load) {
-    is_safe = played.woods.supports(Load { ..played.load(), place: :branch(id, paces) })
+    is_safe = played.woods.supports(played.load().landed_at(:branch(id, paces)))
     @canvas.plot(x, y, if is_safe { art.limb } else { art.danger })
     if played.woods.branches[id].thickness >= 48 + 3 * paces {
       @canvas.plot(x, y + 1, art.dark_bark)
@@ -217,7 +218,7 @@ fn Scene.label_spot(self, woods: Forest, sprig: Sprig, pose: Pose) -> (Int, Int)
 fn Scene.draw_ghost(edit self, played: Game, landing: Place) {
   :branch(id, _) = landing else return
   if played.place is :branch(own, _) and own == id { return }
-  for (_, (x, y)) in @outline(played.woods, id, Load { ..played.load(), place: landing }) {
+  for (_, (x, y)) in @outline(played.woods, id, played.load().landed_at(landing)) {
     @canvas.plot(x, y, art.ghost)
   }
 }
@@ -231,7 +232,7 @@ fn Scene.draw_preview(edit self, played: Game, planned: Move) {
     @canvas.mark(x, y - 1, '•', color)
   }
 
-  landed = Load { ..played.load(), place: planned.flight.landing }
+  landed = played.load().landed_at(planned.flight.landing)
   (x, y) = @project(played.woods.position(landed.place, landed))
   @draw_target(x, y - 1, color)
 }

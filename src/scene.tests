@@ -60,12 +60,41 @@ test "wood turns red at the first pace that wouldn't bear her and her leaves" {
   }
 }
 
+test "in the rain, wood is red if it wouldn't bear her after one more move" {
+  // The eighth pace bears 8,100 g, which is what she weighs after ten moves.
+  (rungs, color) = each((9, art.limb), (10, art.danger))
+  played = game_after([(:sleep, 1), (:descend, 5), (:climb, rungs - 5)])
+  point = played.woods.position(:branch(thin, 8), played.load())
+  expect Snapshot.new(played).color_at(point) == color
+}
+
 test "her branch is drawn as it sags, and the one that would catch her as it will" {
   played = game_after([(:walk(:right), 5)])
   shot = Snapshot.new(played)
   landed = Load { ..played.load(), place: :branch(across, 7) }
   expect shot.color_at(played.woods.position(:branch(thin, 8), played.load())) == art.limb
   expect shot.color_at(played.woods.position(:branch(across, 6), landed)) == art.ghost
+}
+
+test "in the rain, the X and the branch that would catch her are drawn as she then finds them" {
+  // One move's water is under a centimeter of sag, so it takes many tries to cross a pixel's edge.
+  var woods = two_trees()
+  woods.branches[across].thickness = each(60..=68)
+  var played = Game.new(woods)
+  for action in [Action.sleep, :aim(:spring)] { played.act(action) }
+  for _ in 0..each(0..=12) { played.act(:jump) }
+  for _ in 0..5 { played.act(:walk(:right)) }
+  played.act(:aim(:leap))
+  shot = Snapshot.new(played)
+  played.act(:jump)
+  expect played.place == :branch(across, 7)
+  (x, y) = shot.scene.project(woods.position(played.place, played.load()))
+  expect shot.cells[(y - 1) / 2][x].0 == 'X'
+
+  // Nearer the fork, the branch as it is now goes in front.
+  for paces in 5..=6 {
+    expect shot.color_at(woods.position(:branch(across, paces), played.load())) == art.ghost
+  }
 }
 
 test "she's drawn where she stands, facing the way that she'd jump" {
@@ -198,6 +227,8 @@ test "after each jump, her feet are in the cell that had the X" (
   jumps: [(Jump, Side); 4],
 ) {
   var played = Game.new(grow.from_seed(seed))
+  is_raining = each(false, true)
+  if is_raining { played.act(:sleep) }
   for (kind, side) in jumps {
     if side != played.facing { played.act(:walk(side)) }
     played.act(:aim(kind))

@@ -2,7 +2,7 @@
 import extra/tui { Color, Run, Style }
 import ./app { Notice }
 import ./flight { Jump }
-import ./forest { Load, Side, Sprig }
+import ./forest { Side, Sprig }
 import ./game { Game, Refusal, full_energy }
 import ./joey { full_health }
 import ./moves { Move }
@@ -58,7 +58,7 @@ pub fn aim(played: Game, preview: Move) -> List<Run> {
 }
 
 fn destination(played: Game, preview: Move) -> Text {
-  landed = Load { ..played.load(), place: preview.flight.landing }
+  landed = played.load().landed_at(preview.flight.landing)
   gain = played.woods.position(landed.place, landed).y
     - played.woods.position(played.place, played.load()).y
   surface = match landed.place {

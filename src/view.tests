@@ -240,6 +240,28 @@ test "on the map, she ends up in the cell that had the X" {
   expect target is not none and cell_of('@', tester.type_keys("m" + move + "m")) == target
 }
 
+test "in the rain, the preview allows for the sag from the jump's own water" {
+  // On a screen this tall, a row of the map is about a centimeter.
+  var tester = Tester.new()
+  _ = tester.type_keys("zylllll")
+  tester.session.resize((80, 1000))
+  target = cell_of('X', tester.type_keys("m"))
+  expect target is not none and cell_of('@', tester.type_keys("m m")) == target
+  expect tester.state.played.place == :branch(across, 7)
+}
+
+test "in the rain, the preview says how far down she'll be with the jump's own water" {
+  var woods = two_trees()
+  woods.branches[across].thickness = each(60..=66)
+  var tester = Tester.new(woods)
+  shown = tester.type_keys("zy" + "jk".repeat(each(0..4)) + "lllll")
+  before = tester.state.played.load()
+  tester.state.act(:jump)
+  after = tester.state.played.load()
+  down = woods.position(before.place, before).y - woods.position(after.place, after).y
+  expect shown.contains("to a branch {(F64(down) / 100.0).to_fixed(1)} m down")
+}
+
 // This is tall enough to show the floor from any crown.
 const tall_screen = (90, 68)
 
@@ -281,6 +303,8 @@ test "in any play, space and y do just what the screen showed" (
   var woods = grow.from_seed(seed)
   for edit branch in woods.branches { branch.thickness -= 10 }
   var tester = Tester.new(woods)
+  is_raining = each(false, true)
+  if is_raining { tester.state.act(:sleep) }
   tester.session.resize(tall_screen)
   for (side, paces, kind) in legs {
     tester.session.send_keys(
@@ -578,6 +602,18 @@ test "the map marks a branch that's weak only at its tip, and leaves out one tha
 test "a branch creaks at the last pace that bears her" {
   expect not screen_after("l".repeat(7)).contains("It creaks!")
   expect screen_after("l".repeat(8)).contains("It creaks!")
+}
+
+test "in the rain, a branch creaks and the map marks it if the next step's water is too much" {
+  // The thin branch ends at its eighth pace, and she's one short of it, after nine moves or ten.
+  (keys, is_weak) = each(("jk", false), ("jk6 ", true))
+  var woods = two_trees()
+  woods.branches[thin].paces = 8
+  woods.branches[across].thickness = 90
+  var tester = Tester.new(woods)
+  expect tester.type_keys("zy{keys}lllllll").contains("It creaks!") == is_weak
+  expect picture_in(tester.type_keys("m")).contains("~") == is_weak
+  expect tester.type_keys("xl").contains("CREAK!") == is_weak
 }
 
 test "a branch that points left creaks too" {
