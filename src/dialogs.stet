@@ -4,6 +4,7 @@ import extra/tui { Style }
 import ./game { Game, full_energy, leaf_energy, restless_energy }
 import ./joey { Ending, full_health, last_day, most_spare }
 import ./moves { climb_energy, step_energy }
+import ./rain
 import ./shoot { nights_to_grow }
 
 fn box(title: Str, body: Str, keys: Str) {
@@ -51,7 +52,8 @@ pub fn bedtime(played: Game) {
     "Away from her roost she'll wake with {restless_energy} energy, and not {full_energy}."
   }
 
-  body = "The joey needs {needed} leaves, and she has {carried}.\n{verdict}\n{bed}"
+  forecast = if rain.falls_on(played.joey.day + 1) { "\nIt will rain tomorrow." } else { "" }
+  body = "The joey needs {needed} leaves, and she has {carried}.\n{verdict}\n{bed}{forecast}"
   box("Sleep?", body, "Press y to sleep, or any other key to stay up.")
 }
 

@@ -6,6 +6,7 @@ import ./forest { Side, Sprig }
 import ./game { Game, Refusal, full_energy }
 import ./joey { full_health }
 import ./moves { Move }
+import ./rain
 import ./wood
 
 fn plain(text: Str) -> Run { Run { text } }
@@ -22,8 +23,12 @@ pub fn summary(played: Game) -> List<Run> {
 
   bars = (played.energy * 10).ceil_div(full_energy)
   has_supper = played.pouch.carried >= young.appetite()
+
+  // The gap after "Rain" is narrow, so that the line fits 80 columns even with 100 leaves.
   [
-    plain("Day {young.day}/{joey.last_day}   Energy "),
+    plain("Day {young.day}/{joey.last_day} "),
+    colored(:cyan, if rain.falls_on(young.day) { "Rain" } else { "" }),
+    plain("  Energy "),
     colored(if bars > 2 { :green } else { :red }, "{"■".repeat(bars)}{"·".repeat(10 - bars)}"),
     plain(" {"{played.energy}".pad_end(3)}   Leaves "),
     colored(if has_supper { :green } else { :yellow }, "{played.pouch.carried}/{young.appetite()}"),

@@ -492,6 +492,26 @@ test "kept leaves count toward the next supper" {
   expect tester.type_keys("y").contains("Leaves 0/9   Joey ♥♥♥")
 }
 
+test "the top line says when it rains, and the question says so the night before" {
+  day = each(1..=joey.last_day)
+  var tester = Tester.on_day(day, 0)
+  start = if [2, 5, 8].has(day) { "Day {day}/10 Rain  Energy" } else { "Day {day}/10   Energy" }
+  expect tester.type_keys("").starts_with(start)
+  question = tester.type_keys("z")
+  expect question.contains("│ It will rain tomorrow.  ") == [1, 4, 7].has(day)
+  expect question.contains("rain") == [1, 4, 7].has(day)
+}
+
+test "on a rainy day the top line is whole at 80 columns, however much she carries" {
+  (leaves, weight) = each((1, "9.6"), (14, "10.4"), (200, "21.5"))
+  var woods = two_trees()
+  woods.sprigs = [Sprig { place: :floor(10), leaves }]
+  var tester = Tester.new()
+  tester.state.played = fed_until(8, woods)
+  expect top_line(tester.type_keys("1 f"))
+    == "Day 8/10 Rain  Energy ■■■■■■■■■■ 150   Leaves {leaves}/14   Joey ♥♥♥   Weight {weight} kg"
+}
+
 test "quitting asks first" {
   (keys, quits) = each(("q", false), ("qny", false), ("qy", true), ("?qy", true))
   var tester = Tester.new()
@@ -734,4 +754,62 @@ test "the map's legend explains the buds, and is whole at 80 columns, with a war
   lines = tester.play(keys).lines().map(line => "{line.trim()}")
   expect lines[22] == ". bud, 3 nights to wait   o bud, 2 nights   O bud, 1 night"
   expect lines[23].starts_with(start) and lines[23].ends_with("Any key goes back.")
+}
+
+test "rain is forecast on the first night, and she wakes to it dry" {
+  var tester = Tester.in_forest(7)
+  screen = tester.play("2 lf")
+  expect screen.contains("Weight 7.6 kg") and not screen.contains("Rain")
+  expect tester.play("z").contains("It will rain tomorrow.")
+  morning = tester.play("y")
+  expect morning.starts_with("Day 2/10 Rain") and morning.contains("Weight 7.7 kg")
+}
+
+test "five rungs in the rain add 200 g, and keys that don't move her add nothing" {
+  var tester = Tester.in_forest(7)
+  top = top_line(tester.play("zyjjjjj"))
+  expect top.contains(" 145 ") and top.contains("Weight 7.9 kg")
+  expect top_line(tester.play("hl2wfe")) == top
+}
+
+test "her fur holds no more after twenty moves, and is dry after a night on the floor" {
+  var tester = Tester.in_forest(7)
+  var screen = tester.play("zy1 " + "l".repeat(19))
+  expect screen.contains("On the forest floor.")
+  expect screen.contains(" 131 ") and screen.contains("Weight 8.5 kg")
+  screen = tester.play("llllll")
+  expect screen.contains(" 125 ") and screen.contains("Weight 8.5 kg")
+
+  expect not tester.play("z").contains("rain")
+  morning = tester.play("y")
+  expect morning.starts_with("Day 3/10") and not morning.contains("Rain")
+  expect morning.contains("Weight 8.0 kg")
+  expect morning.contains("The joey went hungry, and lost a heart. It needs 9 leaves by tonight.")
+  screen = tester.play("lllll")
+  expect screen.contains(" 95 ") and screen.contains("Weight 8.0 kg")
+}
+
+test "a step that holds early on a rainy day warns once she's soaked" {
+  var early = Tester.in_forest(7), late = Tester.in_forest(7)
+  var screen = early.play("zy2 l")
+  expect screen.contains("Weight 7.8 kg") and screen.contains("Branch 51 mm, sag 71 cm")
+  screen = late.play("zy" + "jk".repeat(10) + "2 l")
+  expect screen.contains("Weight 8.5 kg") and screen.contains("CREAK! That would break 1 branch")
+}
+
+test "a sprig that she can pick early on a rainy day is too heavy once she's soaked" {
+  var early = Tester.in_forest(2), late = Tester.in_forest(2)
+  var screen = early.play("zy3 2 f")
+  expect screen.contains("Leaves 3/8") and screen.contains("Weight 8.0 kg")
+  screen = late.play("zy" + "jk".repeat(10) + "3 2 f")
+  expect screen.contains("Leaves 0/8") and screen.contains("Those leaves would break her branch.")
+}
+
+test "a lost game's top line is short, and the next game starts dry" {
+  var tester = Tester.in_forest(7)
+  lost = tester.play("zyzyzy")
+  expect lost.contains("Too many hungry nights") and top_line(lost) == "Day 3/10   Joey ···"
+  screen = tester.play("r")
+  expect screen.starts_with("Day 1/10") and screen.contains("Weight 7.4 kg")
+  expect not screen.contains("Rain")
 }
