@@ -18,9 +18,9 @@ pub fn help(seed: Int) {
   body = """
     Gather your joey's supper, then sleep, for {last_day} days. It's heavier and hungrier each day, and {full_health} hungry nights lose the game.
 
-    Branches sag as you walk out, and red wood won't bear you. Leaves weigh something too. You sleep best back in your roost.
+    Branches sag as you walk out, and red wood won't bear you. Leaves weigh something too, and rain adds {rain.grams_per_move} g a move until you sleep.
 
-    A picked sprig leaves a bud, and grows back in {nights_to_grow} nights. The bud shows as . then o then O. Of the leaves beyond supper, you keep up to {most_spare} spare ones for the next day.
+    A picked sprig leaves a bud, and grows back in {nights_to_grow} nights. The bud shows as . then o then O. Of the leaves beyond supper, you keep up to {most_spare} spare ones for the next day. You sleep best in your roost.
 
     ← →       turn, then step ({step_energy} energy)
     ↑ ↓       climb a trunk ({climb_energy} energy up, {step_energy} down)

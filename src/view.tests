@@ -524,7 +524,7 @@ test "the key that closes the help does nothing else" {
     and screen_after("? ") == screen_after("")
 }
 
-test "the help explains buds and spare leaves, and is whole at 80 by 24" {
+test "the help explains buds, spare leaves and rain, and is whole at 80 by 24" {
   screen = screen_after("?")
   for words in [
     "╭ Out on a Limb",
@@ -532,6 +532,7 @@ test "the help explains buds and spare leaves, and is whole at 80 by 24" {
     ". then o then O",
     "in 3 nights",
     "5 spare ones",
+    "rain adds 40 g a move",
     "see the whole forest",
     "Press any key to play.",
     "╰",
@@ -539,7 +540,7 @@ test "the help explains buds and spare leaves, and is whole at 80 by 24" {
     expect screen.contains(words)
   }
 
-  expect not screen.contains("…")
+  expect not screen.contains("…") and top_line(screen) == top_line(screen_after(""))
 }
 
 test "ten good suppers win, and the leaves add up" {
