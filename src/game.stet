@@ -82,6 +82,7 @@ spec fn landing_weight(young: Joey, leaves: Int, water: Int) -> Int {
 
 pub fn Game.new(take woods: Forest) -> Game {
   claim result.sprigs() == woods.sprigs and result.buds().is_empty() and result.pouch.carried == 0
+  claim result.water == 0
 
   Game { place: woods.roost(), shoots: woods.sprigs.map(sprig => Shoot { sprig }), woods }
 }
@@ -104,7 +105,15 @@ pub fn Game.buds(self) -> List<Shoot> {
   @shoots.filter(shoot => shoot.is_bud() and not @woods.is_gone(shoot.sprig.place))
 }
 
+// Every move is planned from this.
 pub fn Game.load(self) -> Load {
+  claim result.place == @place and result.grams == weight(@joey, @pouch.carried, @water)
+  claim result.landing_grams() == landing_weight(@joey, @pouch.carried, @water)
+
+  // On a day without rain, a move is planned for just her, the joey and the leaves.
+  claim is_rainy(@joey.day)
+    or (result.grams == weight(@joey, @pouch.carried, 0) and result.gain == 0)
+
   Load {
     place: @place,
     grams: weight(@joey, @pouch.carried, @water),
@@ -303,6 +312,28 @@ pub fn Game.act(edit self, action: Action) {
 
   // The joey never goes hungry on a night when she keeps a leaf.
   claim if @joey.health < old @joey.health { @pouch.carried == 0 }
+
+  // She wakes dry, wherever she sleeps.
+  claim if action is :sleep and succeeds { @water == 0 }
+
+  // Water comes once with each move that's made, even one that breaks branches, and in no other
+  // way. She's then at just the weight that the move was planned for.
+  claim if succeeds
+      and @warning is none
+      and (action is :go_ahead or (old self).move_for(action) is not none) {
+    @water == water_after_move(@joey.day, old @water)
+      and weight(@joey, @pouch.carried, @water)
+        == landing_weight(old @joey, old @pouch.carried, old @water)
+  } else if action is not :sleep {
+    @water == old @water
+  }
+
+  // Rain never traps her on a limb, since a step back toward the trunk breaks nothing.
+  claim if action is :walk(side)
+      and old @place is :branch(id, _)
+      and side != (old @woods).branches[id].side {
+    @warning is none
+  }
 
   claim if fails { @pouch == old @pouch and @shoots == old @shoots }
   claim if action is not :pick | :sleep { @shoots == old @shoots }

@@ -54,6 +54,15 @@ pub fn step(woods: Forest, load: Load, side: Side) -> Move? {
     )
   }
 
+  // A pace toward the trunk takes more strain off her branch than a move's water puts on.
+  claim if load.place is :branch(id, _)
+      and woods.is_safe(load.place, load.grams)
+      and side != woods.branches[id].side
+      and load.grams >= 7000
+      and load.gain <= 40 {
+    not (result is some(planned) and planned.breaks_a_branch())
+  }
+
   next = load.landed_at(try place_beside(woods, load.place, side))
   if next.place is :branch(id, paces) and not woods.supports(next) {
     return Move { flight: flight.fall(woods, load, id, paces), energy: step_energy }
