@@ -13,6 +13,8 @@ Gather the joey's supper before your energy runs out, and then sleep. Do that fo
 
 A sprig that you pick leaves a bud, and is back after three nights. The view and the map show a bud as `.` with three nights to wait, `o` with two and `O` with one. If you have more than the joey's supper, you keep up to five of the rest. They count toward the next supper, and toward your weight.
 
+It rains on days 2, 5 and 8. Each step, rung or jump then leaves 40 g more water in your fur, up to 800 g, so it pays to visit the thin branches first. A branch has to bear that move's water too, and the red wood, the X and the warnings all allow for it. You dry overnight.
+
 A game lasts for one sitting, and isn't saved. Forests aren't checked for being winnable, so there may be some that can't be won.
 
 | Key | What it does | Energy |
@@ -40,8 +42,9 @@ Space does nothing while a jump or a fall is being replayed, and any other key c
 
 **Wood**
 - More weight at the same spot never bends a branch less. Nor does a thinner branch, and she never sags less by standing farther out.
-- A branch breaks only if it's too weak for her weight at the spot where she steps or comes down on it, however far she fell.
-- She's never left on a branch that has broken, or that can't bear her.
+- A branch breaks only if it's too weak for her weight, with that move's water, at the spot where she steps or comes down on it, however far she fell.
+- She's never left on a branch that has broken, or that can't bear her, her leaves and her water.
+- A step back toward the trunk never breaks her branch, even in the rain.
 
 **What catches her**
 - A jump starts at her feet, and a fall starts at the spot that gave way under her step.
@@ -57,6 +60,12 @@ Space does nothing while a jump or a fall is being replayed, and any other key c
 - She wakes with 150 energy in her roost or on a branch that forks from it, and with 100 anywhere else. Each night the joey gains 300 g, and loses a heart just if she has too few leaves for its supper.
 - She keeps the leaves beyond supper, up to five, and the joey eats the rest. So she keeps none on a hungry night. She wakes with the number that the question at bedtime is given to show.
 
+**Rain**
+- On days 2, 5 and 8, each move that she makes adds 40 g of water, once, until she has 800 g. She never has more. Nothing else adds any, and only sleeping takes any off.
+- She starts dry, and wakes dry every morning.
+- Water counts toward her weight, and she ends each move at the weight that it was planned for.
+- On any other day she has no water, and each move is planned for just her, the joey and the leaves.
+
 The proofs stop at the game's state, and say nothing of what's drawn. They cover the calls that return. Overflow and indexes are checked at run time.
 
 ## What's only tested
@@ -64,10 +73,11 @@ The proofs stop at the game's state, and say nothing of what's drawn. They cover
 - That the count of leaves is green, and the question at bedtime says "That's enough", just when sleeping would cost no heart. That's tried on every day, with 0 to 20 leaves.
 - That the question says how many leaves she'll keep. That's tried on every day, from one leaf short to nine over.
 - Drawing buds. On a branch that's crowded at random, both views put each mark where its number would hang, and hide or move no number, warning's mark or, on the map, weak wood. Examples check the line about a bud in reach, the legend, the help and the morning's line.
+- Showing the rain. Examples check that the X, red wood and "It creaks!" allow for the next move's water, and that the top line and the help are whole at 80 by 24. "Rain" and the forecast at bedtime are tried on every day.
 - That sprigs grow back in their old order, which settles ties. Random games compare the sprigs and buds with a plain diary of what was picked when.
 - Which key asks for which action, beyond what's said above of y and space.
 - That the jump she makes is the one that she aimed and faced, how far each kind goes, which place a step or a climb leads to, and which sprigs and buds are in reach.
 - That a spring from any rung ends on that rung, and a drop from one ends on the floor.
 - The numbers for how stiff and how strong wood is, and that sag both closes and opens gaps.
-- Growing the forest, and the endings.
+- Growing the forest, and the endings with their top line.
 - The difficulty. A simple scripted player wins the first eight forests, and loses most of them if it can only climb and drop. Nothing shows that every forest can be won.
