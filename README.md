@@ -33,40 +33,43 @@ The dotted arc is the jump that you're aiming. Its X is where your feet will be,
 Space does nothing while a jump or a fall is being replayed, and any other key cuts the replay short. If space is still held when the replay ends, she jumps again.
 
 ## What's proved
+The proofs are about what happens in the game. That the screen shows it truly, with the X, the red wood, the marks and the messages, is only tested. Nor is it proved that the game can't crash.
+
 **Moves and warnings**
-- A jump, step or climb that she has the energy for ends at the place in its plan, and costs what the plan said. A jump's plan is its preview. If the move would break a branch, it waits as a warning first.
+- Each jump, step and climb is worked out before she makes it, and for a jump that's the preview. If she has the energy, she ends up at that place, for that cost. If the move would break a branch, she's warned first.
 - A branch breaks only when the player goes ahead straight after a warning, and she then makes the move that she was warned about, at its cost. Any other action withdraws the warning, even aiming. Nothing else changes the trees.
-- The list of branches that the screen is given to mark is exactly what going ahead breaks, and is empty unless a warning waits. Drawing the marks is only tested.
+- The branches that are chosen for the ### mark are exactly those that going ahead breaks. None is chosen unless a warning waits.
 - Opening the question about sleeping or quitting withdraws a warning. Opening the map or the help, and going back to play, leaves it waiting.
-- Only the y key breaks a branch, and not while a dialog or the map is open. Space takes her only to the landing that's being previewed. While a replay runs, space changes nothing, and any other key ends it.
+- Only the y key breaks a branch, and not while a dialog or the map is open. Space takes her only to the landing that's being previewed. While a replay runs, space changes nothing, and any other plain key ends it. A combination such as Ctrl-A or Shift-Left doesn't.
 
 **Wood**
-- More weight at the same spot never bends a branch less. Nor does a thinner branch, and she never sags less by standing farther out.
+- More weight at the same spot never bends a branch less. A thinner branch never bends less than a thicker one, and she never sinks less by standing farther out.
 - A branch breaks only if it's too weak for her weight, with that move's water, at the spot where she steps or comes down on it, however far she fell.
 - She's never left on a branch that has broken, or that can't bear her, her leaves and her water.
 - A step back toward the trunk never breaks her branch, even in the rain.
 
 **What catches her**
 - A jump starts at her feet, and a fall starts at the spot that gave way under her step.
-- Every flight ends. It follows its arc until the first thing that catches her. That's the highest branch that she comes down on that bears her, or else the floor, or else a trunk. From the side she grabs the rung below her. From above she's caught by the top rung, or on the trunk that she took off from, by the rung that she left.
+- Every jump and fall ends. She follows its arc until the first thing that catches her: a branch that she comes down on and that bears her, the floor or a trunk.
+- If she meets a trunk from the side, she grabs the rung below her. From above, its top rung catches her, or the rung that she left if she took off from that trunk.
 - At no point of a jump's arc is she inside a trunk, unless she took off in that trunk's column.
 
 **Leaves, energy and nights**
 - Leaves eaten and leaves carried add up to leaves picked. Each picked leaf came off a sprig, and only eating and the joey's supper use any up.
-- She picks the smallest sprig in reach, unless its weight would break her branch. A bud can't be picked, and never keeps her from a sprig.
+- She picks the smallest sprig in reach, or nothing if its weight would break her branch. A bud can't be picked, and never keeps her from a sprig.
 - A picked sprig has three nights to wait, and each night takes one off. It's back after the last, at its size and in its place, and no sprig appears in any other way. A broken branch has no buds, and after that night no sprigs. Other unpicked sprigs stay as they are.
-- The bud that the screen is given to describe is the soonest in reach, and of those the smallest. A new game has every sprig, no bud and no leaves carried.
+- Of the buds in reach, the one that's chosen for the "Bud:" line is the soonest to be back, and of those the smallest.
+- A new game has every sprig, no bud and no leaves carried.
 - Moves cost the energy in the table above, and a leaf gives back 6. Turning, aiming, picking and anything that's refused are free. Energy stays between 0 and 150.
-- She wakes with 150 energy in her roost or on a branch that forks from it, and with 100 anywhere else. Each night the joey gains 300 g, and loses a heart just if she has too few leaves for its supper.
-- She keeps the leaves beyond supper, up to five, and the joey eats the rest. So she keeps none on a hungry night. She wakes with the number that the question at bedtime is given to show.
+- She wakes with 150 energy if she slept in her roost or on a branch that forks from it, and otherwise with 100.
+- Each night the joey gains 300 g. It loses a heart if she has too few leaves for its supper, and only then.
+- She keeps the leaves beyond supper, up to five, and the joey eats the rest. So she keeps none on a hungry night. She wakes with the number that was worked out for the question at bedtime.
 
 **Rain**
 - On days 2, 5 and 8, each move that she makes adds 40 g of water, once, until she has 800 g. She never has more. Nothing else adds any, and only sleeping takes any off.
 - She starts dry, and wakes dry every morning.
-- Water counts toward her weight, and she ends each move at the weight that it was planned for.
-- On any other day she has no water, and each move is planned for just her, the joey and the leaves.
-
-The proofs stop at the game's state, and say nothing of what's drawn. They cover the calls that return. Overflow and indexes are checked at run time.
+- Water counts toward her weight, and each move is worked out for what she'll weigh when it ends.
+- On any other day she has no water, and only she, the joey and the leaves count toward her weight.
 
 ## What's only tested
 - The screen. Examples and random play check that space and y do what it showed: the X, the cost and the warning. Random forests check that both views mark just the branches that y then breaks, that no number hides another in either, that no sound wood or number hides weak wood on the map, and that a replay shows each branch where and when she meets it. Examples check red wood, the arc's dots, the dialogs, and that a warning fits in 40 columns.
