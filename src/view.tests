@@ -814,3 +814,13 @@ test "a lost game's top line is short, and the next game starts dry" {
   expect screen.starts_with("Day 1/10") and screen.contains("Weight 7.4 kg")
   expect not screen.contains("Rain")
 }
+
+// The characters in part of a row. Rows and columns count from 1 here.
+fn text_at(screen: Str, row: Int, first: Int, last: Int) -> Text {
+  screen.lines()[row - 1].char_list()[first - 1..last].map(glyph => "{glyph}").join("")
+}
+
+test "weak wood can be told from sound without color" {
+  var tester = Tester.in_forest(7)
+  expect text_at(tester.play("zyjkjk6 2 "), 12, 42, 45) == "~~~~"
+}
