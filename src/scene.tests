@@ -6,6 +6,7 @@ import ./grow
 import ./samples {
   Triplet, across, after_breaking, cells_of, crashes_in, leaves_shown, thin, two_trees,
 }
+import ./wood
 
 fn drawn(played: Game, size: (Int, Int) = (80, 20)) -> Frame {
   var frame = Frame.new(size)
@@ -143,6 +144,39 @@ fn view_without_her(played: Game, size: (Int, Int)) -> Text {
   pose = resting_pose(played.woods, played.load())
   draw(edit frame, played, Pose { ..pose, feet: Point { x: 0, y: -1000 } })
   frame.text()
+}
+
+// The cells in sight that have wood too weak for her next move.
+fn weak_cells(played: Game, pose: Pose, size: (Int, Int)) -> Set<(Int, Int)> {
+  woods = played.woods
+  scene = Scene.new(size.0, size.1, pose.focus)
+  grams = played.load().grams + played.load().gain
+  var cells = Set<(Int, Int)>()
+  for id, branch in woods.branches {
+    if woods.snapped.has(id) { continue }
+    for (paces, (x, y)) in scene.outline(woods, id, pose.load) {
+      if 0 <= x < size.0
+          and 0 <= y < 2 * size.1
+          and not wood.bears(branch.thickness, grams, paces) {
+        cells.add((x, y / 2))
+      }
+    }
+  }
+
+  cells
+}
+
+test "on any branch, the weak wood is ~ and the sound wood isn't" (
+  seed: Int,
+  choice: u8,
+  thinning: u8,
+) {
+  woods = grow.from_seed(seed)
+  var branch = woods.branches[choice % woods.branches.size]
+  branch.thickness -= thinning % 11
+  played = Game.new(Forest { ..woods, branches: [branch], sprigs: [] })
+  pose = resting_pose(played.woods, played.load())
+  expect cells_of('~', view_without_her(played, whole_view)) == weak_cells(played, pose, whole_view)
 }
 
 test "the view marks all of each branch that y would break, and nothing else" (
