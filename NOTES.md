@@ -30,7 +30,7 @@ None.
 - It rains all day on days 2, 5 and 8. Each move then leaves her with 40 g more water when it ends, until she has 800 g. A move is a step, a rung or any jump, and one that breaks branches counts once, with its fall. Nothing else adds water, not even a move that's refused or only warned about.
 - Water is weight like any other, and changes no cost in energy. She dries overnight, wherever she sleeps.
 - She takes off at the weight that she has, but each branch that she steps or comes down on has to bear the move's water too. If it can't, she's warned, and it breaks if I go on.
-- Red wood, the map's weak wood, "It creaks!" and the preview all go by what she'll weigh when her next move ends. So the very spot that she's on can be red in the rain. The top line, the sag and the strain go by what she weighs now.
+- The weak wood in both views, "It creaks!" and the preview all go by what she'll weigh when her next move ends. So the very spot that she's on can be weak in the rain. The top line, the sag and the strain go by what she weighs now.
 - On a rainy day the top line says "Rain" after the day. On the day before, the question at bedtime says that it will rain, even if that night will end the game.
 - A jump passes through branches from below and lands on them from above. The forest's edges stop her.
 - From the side, she grabs a trunk at the rung below her. She clears it while she's a whole rung above its top, and the top rung catches her as soon as she comes down any nearer.

@@ -6,14 +6,14 @@ A game for the terminal. You're a tree kangaroo, gathering leaves for the joey i
     tmp/main            # a random forest
     tmp/main --seed 7   # the same forest every time
 
-It's best on a terminal with color, and at least 80 by 24.
+Use a terminal that's at least 80 by 24, with 256 colors or more. With fewer, the preview of a bent branch can look like wood.
 
 ## How to play
 Gather the joey's supper before your energy runs out, and then sleep. Do that for ten days, and it's grown. Three hungry nights lose the game. The joey is heavier and hungrier each morning, so an old route may not bear you. You wake with 150 energy in your roost, at the top of the middle tree, and with 100 anywhere else.
 
 A sprig that you pick leaves a bud, and is back after three nights. The view and the map show a bud as `.` with three nights to wait, `o` with two and `O` with one. If you have more than the joey's supper, you keep up to five of the rest. They count toward the next supper, and toward your weight.
 
-It rains on days 2, 5 and 8. Each step, rung or jump then leaves 40 g more water in your fur, up to 800 g, so it pays to visit the thin branches first. A branch has to bear that move's water too, and the red wood, the X and the warnings all allow for it. You dry overnight.
+It rains on days 2, 5 and 8. Each step, rung or jump then leaves 40 g more water in your fur, up to 800 g, so it pays to visit the thin branches first. A branch has to bear that move's water too, and the ~, the X and the warnings all allow for it. You dry overnight.
 
 A game lasts for one sitting, and isn't saved. Forests aren't checked for being winnable, so there may be some that can't be won.
 
@@ -28,12 +28,12 @@ A game lasts for one sitting, and isn't saved. Forests aren't checked for being 
 | z | feed the joey, and sleep | |
 | m, ?, q | map, help, quit | |
 
-The dotted arc is the jump that you're aiming. Its X is where your feet will be, once the branch that catches you has sagged. Red wood won't bear you, and the leaves that you carry count toward your weight. A move that would break a branch stops with a warning, and each branch that it would break is marked ### from fork to tip, on the map too. If you then press y, the branch and its buds are gone for good, and its leaves lie on the floor until night.
+The dotted arc is the jump that you're aiming. Its X is where your feet will be, once the branch that catches you has sagged. Weak wood is a red ~ and won't bear you, and the leaves that you carry count toward your weight. A move that would break a branch stops with a warning, and each branch that it would break is marked ### from fork to tip, on the map too. If you then press y, the branch and its buds are gone for good, and its leaves lie on the floor until night.
 
 Space does nothing while a jump or a fall is being replayed, and any other key cuts the replay short. If space is still held when the replay ends, she jumps again.
 
 ## What's proved
-The proofs are about what happens in the game. That the screen shows it truly, with the X, the red wood, the marks and the messages, is only tested. Nor is it proved that the game can't crash.
+The proofs are about what happens in the game. That the screen shows it truly, with the X, the weak wood, the marks and the messages, is only tested. Nor is it proved that the game can't crash.
 
 **Moves and warnings**
 - Each jump, step and climb is worked out before she makes it, and for a jump that's the preview. If she has the energy, she ends up at that place, for that cost. If the move would break a branch, she's warned first.
@@ -72,11 +72,11 @@ The proofs are about what happens in the game. That the screen shows it truly, w
 - On any other day she has no water, and only she, the joey and the leaves count toward her weight.
 
 ## What's only tested
-- The screen. Examples and random play check that space and y do what it showed: the X, the cost and the warning. Random forests check that both views mark just the branches that y then breaks, that no number hides another in either, that no sound wood or number hides weak wood on the map, and that a replay shows each branch where and when she meets it. Examples check red wood, the arc's dots, the dialogs, and that a warning fits in 40 columns.
+- The screen. Examples and random play check that space and y do what it showed: the X, the cost and the warning. Random forests check that both views mark just the branches that y then breaks, that no number hides another in either, that no sound wood or number hides weak wood on the map, and that a replay shows each branch where and when she meets it. Examples check that weak wood is red, the arc's dots, the dialogs, and that a warning fits in 40 columns.
 - That the count of leaves is green, and the question at bedtime says "That's enough", just when sleeping would cost no heart. That's tried on every day, with 0 to 20 leaves.
 - That the question says how many leaves she'll keep. That's tried on every day, from one leaf short to nine over.
 - Drawing buds. On a branch that's crowded at random, both views put each mark where its number would hang, and hide or move no number, warning's mark or, on the map, weak wood. Examples check the line about a bud in reach, the legend, the help and the morning's line.
-- Showing the rain. Examples check that the X, red wood and "It creaks!" allow for the next move's water, and that the top line and the help are whole at 80 by 24. "Rain" and the forecast at bedtime are tried on every day.
+- Showing the rain. Examples check that the X, weak wood and "It creaks!" allow for the next move's water, and that the top line and the help are whole at 80 by 24. "Rain" and the forecast at bedtime are tried on every day.
 - That sprigs grow back in their old order, which settles ties. Random games compare the sprigs and buds with a plain diary of what was picked when.
 - Which key asks for which action, beyond what's said above of y and space.
 - That the jump she makes is the one that she aimed and faced, how far each kind goes, which place a step or a climb leads to, and which sprigs and buds are in reach.

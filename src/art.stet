@@ -21,7 +21,8 @@ pub const ghost = Color.rgb(92, 98, 64)
 pub const danger = Color.rgb(255, 84, 104)
 pub const doomed = Color.rgb(255, 128, 255)
 
-// Marks a branch that y would break, so that it stands out without color too.
+// These mark weak wood, and a branch that y would break, so that they stand out without color too.
+pub const weak_glyph = '~'
 pub const doomed_glyph = '#'
 
 // A bud swells as its nights pass.

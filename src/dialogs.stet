@@ -18,7 +18,7 @@ pub fn help(seed: Int) {
   body = """
     Gather your joey's supper, then sleep, for {last_day} days. It's heavier and hungrier each day, and {full_health} hungry nights lose the game.
 
-    Branches sag as you walk out, and red wood won't bear you. Leaves weigh something too, and rain adds {rain.grams_per_move} g a move until you sleep.
+    Branches sag as you walk out. Weak wood, a red ~, won't bear you. Leaves add weight, and rain adds {rain.grams_per_move} g a move until you sleep.
 
     A picked sprig leaves a bud, and grows back in {nights_to_grow} nights. The bud shows as . then o then O. Of the leaves beyond supper, you keep up to {most_spare} spare ones for the next day. You sleep best in your roost.
 

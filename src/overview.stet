@@ -75,7 +75,7 @@ pub fn draw(edit frame: Frame, played: Game, landing: Place) {
     if woods.snapped.has(id) { continue }
     for (paces, cell) in outline(frame, corner, woods, id, load) {
       if not woods.supports(load.landed_at(:branch(id, paces))) {
-        put(edit frame, cell, "~", art.danger)
+        put(edit frame, cell, "{art.weak_glyph}", art.danger)
         taken.add(cell)
       } else if not taken.has(cell) {
         put(edit frame, cell, "─", art.limb)

@@ -34,6 +34,12 @@ pub fn Picture.plot(edit self, x: Int, y: Int, color: Color) {
   if y % 2 == 0 { cell.upper = color } else { cell.lower = color }
 }
 
+// Plots a pixel that shows as a character, until another is plotted in its cell.
+pub fn Picture.plot_glyph(edit self, x: Int, y: Int, glyph: Char, color: Color) {
+  @plot(x, y, color)
+  if @cell_index(x, y) is some(at) { @cells[at].mark = Mark { glyph, color } }
+}
+
 // Writes a character behind anything solid.
 pub fn Picture.mark(edit self, x: Int, y: Int, glyph: Char, color: Color) {
   at = @cell_index(x, y) else return

@@ -15,6 +15,15 @@ test "pixels pair up into half blocks, and those outside are clipped" {
   expect shown(drawn).runs()[0].last()?.style == Style { color: :red, background: :blue }
 }
 
+test "a pixel that shows as a character is a pixel again once it shares its cell" {
+  var drawn = Picture.new(3, 1)
+  drawn.plot(0, 0, :blue)
+  for x in 0..3 { drawn.plot_glyph(x, 1, '~', :red) }
+  drawn.plot(2, 0, :blue)
+  expect shown(drawn).text().trim() == "~~▀"
+  expect shown(drawn).runs()[0].last()?.style == Style { color: :blue, background: :red }
+}
+
 test "a mark goes behind a pixel, and a badge in front" {
   var drawn = Picture.new(3, 1)
   for x in 0..2 { drawn.plot(x, 0, :red) }

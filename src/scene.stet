@@ -153,12 +153,16 @@ fn Scene.outline(self, woods: Forest, id: Size, load: Load) -> List<(Size, (Int,
   pixels
 }
 
-// The part that wouldn't bear her after one more move is red. A thicker branch keeps its second row
-// of pixels longer.
+// The part that wouldn't bear her after one more move is a red ~. A thicker branch keeps its second
+// row of pixels longer.
 fn Scene.draw_branch(edit self, played: Game, id: Size, load: Load) {
   for (paces, (x, y)) in @outline(played.woods, id, load) {
-    is_safe = played.woods.supports(played.load().landed_at(:branch(id, paces)))
-    @canvas.plot(x, y, if is_safe { art.limb } else { art.danger })
+    if not played.woods.supports(played.load().landed_at(:branch(id, paces))) {
+      @canvas.plot_glyph(x, y, art.weak_glyph, art.danger)
+      continue
+    }
+
+    @canvas.plot(x, y, art.limb)
     if played.woods.branches[id].thickness >= 48 + 3 * paces {
       @canvas.plot(x, y + 1, art.dark_bark)
     }

@@ -48,7 +48,7 @@ fn Snapshot.new(played: Game) -> Snapshot {
 fn Snapshot.color_at(self, point: Point) -> Color {
   (x, y) = @scene.project(point)
   (glyph, style) = @cells[y / 2][x]
-  if glyph == '█' or glyph == ['▀', '▄'][y % 2] { style.color } else { style.background }
+  if glyph is '█' | '~' or glyph == ['▀', '▄'][y % 2] { style.color } else { style.background }
 }
 
 test "wood turns red at the first pace that wouldn't bear her and her leaves" {

@@ -524,10 +524,11 @@ test "the key that closes the help does nothing else" {
     and screen_after("? ") == screen_after("")
 }
 
-test "the help explains buds, spare leaves and rain, and is whole at 80 by 24" {
+test "the help explains weak wood, buds, spare leaves and rain, and is whole at 80 by 24" {
   screen = screen_after("?")
   for words in [
     "╭ Out on a Limb",
+    "a red ~, won't bear you",
     "leaves a bud",
     ". then o then O",
     "in 3 nights",
@@ -823,4 +824,11 @@ fn text_at(screen: Str, row: Int, first: Int, last: Int) -> Text {
 test "weak wood can be told from sound without color" {
   var tester = Tester.in_forest(7)
   expect text_at(tester.play("zyjkjk6 2 "), 12, 42, 45) == "~~~~"
+}
+
+test "a branch that y would break has only marks, even where it's weak" {
+  var tester = Tester.in_forest(7)
+  warned = tester.play("2 ll")
+  branch = [11, 12, 13].map(row => text_at(warned, row, 31, 46)).join("")
+  expect warned.contains("CREAK!") and branch.contains("#") and not branch.contains("~")
 }
