@@ -1,5 +1,6 @@
 // A Session runs the view with no terminal.
 import extra/tui { Color, Frame }
+import ./art
 import ./flight { Flight }
 import ./forest { Forest, Place, Side, Sprig, pace }
 import ./game { Game }
@@ -831,4 +832,20 @@ test "a branch that y would break has only marks, even where it's weak" {
   warned = tester.play("2 ll")
   branch = [11, 12, 13].map(row => text_at(warned, row, 31, 46)).join("")
   expect warned.contains("CREAK!") and branch.contains("#") and not branch.contains("~")
+}
+
+test "weak wood goes in front of leaves, numbers and sound wood, and the numbers hang lower" {
+  (seed, keys, (row, column), threes) = each<(Int, Str, (Int, Int), List<(Int, Int)>)>(
+    (118, "2 l", (12, 44), [(13, 43)]),
+    (259, "", (11, 58), [(12, 59), (13, 59)]),
+    (10, "", (21, 57), []),
+  )
+  var tester = Tester.in_forest(seed)
+  screen = tester.play(keys)
+  expect text_at(screen, row, column, column + 1) == "~~"
+  expect threes.all(((below, at)) => text_at(screen, below, at, at) == "3")
+  expect tester.render()
+    .runs()[row - 1]
+    .filter(run => run.text.contains("~"))
+    .all(run => run.style.color == art.danger)
 }
