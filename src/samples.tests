@@ -1,4 +1,5 @@
 // Small forests and helpers that the tests share.
+import ./app { App }
 import ./flight { Jump }
 import ./forest { Branch, Forest, Side, Sprig, Tree }
 import ./game { Action, Game }
@@ -83,6 +84,27 @@ pub fn crashes_in(seed: Int, legs: [(Side, u8, Jump)]) -> List<Crash> {
   }
 
   crashes
+}
+
+// The state after each move of a short game, in which she picks what she can and goes ahead at
+// every warning. It has fallen sprigs, buds and replays, and the wood is thinned.
+pub fn states_in(seed: Int, nights: u8, legs: [(Side, u8, Jump)]) -> List<App> {
+  var woods = grow.from_seed(seed)
+  for edit branch in woods.branches { branch.thickness -= 10 }
+  var state = App { seed, played: Game.new(woods) }, states = List<App>()
+  for _ in 0..nights % 3 { state.act(:sleep) }
+  for (side, paces, kind) in legs {
+    for actions in [List.filled(paces % 9, Action.walk(side)), [:pick, :aim(kind), :jump]] {
+      state.poses.clear()
+      for action in actions { state.act(action) }
+      states.push(state)
+      if state.played.warning is none { continue }
+      state.act(:go_ahead)
+      states.push(state)
+    }
+  }
+
+  states
 }
 
 // The column and row of each cell that shows the glyph.

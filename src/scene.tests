@@ -4,7 +4,7 @@ import ./forest { Side }
 import ./game { Action }
 import ./grow
 import ./samples {
-  Triplet, across, after_breaking, cells_of, crashes_in, leaves_shown, thin, two_trees,
+  Triplet, across, after_breaking, cells_of, crashes_in, leaves_shown, states_in, thin, two_trees,
 }
 import ./wood
 
@@ -177,6 +177,56 @@ test "on any branch, the weak wood is ~ and the sound wood isn't" (
   played = Game.new(Forest { ..woods, branches: [branch], sprigs: [] })
   pose = resting_pose(played.woods, played.load())
   expect cells_of('~', view_without_her(played, whole_view)) == weak_cells(played, pose, whole_view)
+}
+
+// The cells that have any pixel of her.
+fn her_cells(played: Game, pose: Pose, size: (Int, Int)) -> Set<(Int, Int)> {
+  var scene = Scene.new(size.0, size.1, pose.focus), frame = Frame.new(size)
+  (x, y) = scene.project(pose.feet)
+  pose.sprite.draw(edit scene.canvas, x, y, played.facing)
+  scene.canvas.show(edit frame)
+  var cells = Set<(Int, Int)>()
+  for glyph in "▀▄█".chars { cells.add_all(cells_of(glyph, frame.text())) }
+  cells
+}
+
+fn expect_weak_wood_shown(played: Game, pose: Pose, preview: Move?, size: (Int, Int)) {
+  var frame = Frame.new(size)
+  draw(edit frame, played, pose, preview)
+  view = frame.text()
+  in_front = her_cells(played, pose, size).union(cells_of('X', view)).union(cells_of('#', view))
+  expect cells_of('~', view) == weak_cells(played, pose, size).difference(in_front)
+}
+
+test "in any play, all weak wood in sight is ~ unless she, the X or a mark is on it, and no more" (
+  seed: Int,
+  nights: u8,
+  legs: [(Side, u8, Jump); 2],
+  moment: u8,
+) {
+  for state in states_in(seed, nights, legs) {
+    played = state.played
+    expect_weak_wood_shown(
+      played,
+      resting_pose(played.woods, played.load()),
+      state.preview(),
+      (80, 20),
+    )
+    if state.is_animating() {
+      expect_weak_wood_shown(played, state.poses[moment % state.poses.size], none, (80, 20))
+    }
+  }
+}
+
+test "the arrow to a landing that's out of sight hides no weak wood" {
+  // She's on the thin branch, and aims at the floor. Some of these screens end at its weak tip.
+  played = game_after([(:walk(:right), each(4, 7))])
+  pose = resting_pose(played.woods, played.load())
+  for columns in 4..=30 {
+    for rows in 1..=8 {
+      expect_weak_wood_shown(played, pose, played.preview(), (columns, rows))
+    }
+  }
 }
 
 test "the view marks all of each branch that y would break, and nothing else" (
