@@ -73,9 +73,10 @@ The proofs are about what happens in the game. That the screen shows it truly, w
 
 ## What's only tested
 - The screen. Examples and random play check that space and y do what it showed: the X, the cost and the warning. Random forests check that both views mark just the branches that y then breaks, that no number hides another in either, that no sound wood or number hides weak wood on the map, and that a replay shows each branch where and when she meets it. Examples check that weak wood is red, the arc's dots, the dialogs, and that a warning fits in 40 columns.
+- That the main view shows all the weak wood in sight as ~, unless she, the X or a warning's mark is on it, and shows no other wood so. That's tried in random play, and in its replays.
 - That the count of leaves is green, and the question at bedtime says "That's enough", just when sleeping would cost no heart. That's tried on every day, with 0 to 20 leaves.
 - That the question says how many leaves she'll keep. That's tried on every day, from one leaf short to nine over.
-- Drawing buds. On a branch that's crowded at random, both views put each mark where its number would hang, and hide or move no number, warning's mark or, on the map, weak wood. Examples check the line about a bud in reach, the legend, the help and the morning's line.
+- Drawing buds. On a branch that's crowded at random, both views put each mark where its number would hang, and hide or move no number, warning's mark or weak wood. Examples check the line about a bud in reach, the legend, the help and the morning's line.
 - Showing the rain. Examples check that the X, weak wood and "It creaks!" allow for the next move's water, and that the top line and the help are whole at 80 by 24. "Rain" and the forecast at bedtime are tried on every day.
 - That sprigs grow back in their old order, which settles ties. Random games compare the sprigs and buds with a plain diary of what was picked when.
 - Which key asks for which action, beyond what's said above of y and space.

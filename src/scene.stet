@@ -55,15 +55,18 @@ pub fn draw(edit frame: Frame, played: Game, pose: Pose, preview: Move? = none) 
   for tree in woods.trees { scene.draw_tree(tree) }
   if preview is some(planned) { scene.draw_ghost(played, planned.flight.landing) }
   doomed = played.doomed_branches()
+  var weak = List<(Int, Int)>()
   for id in 0..woods.branches.size {
-    if not woods.snapped.has(id) and not doomed.has(id) { scene.draw_branch(played, id, pose.load) }
+    if woods.snapped.has(id) or doomed.has(id) { continue }
+    weak.append(scene.draw_sound_part(played, id, pose.load))
   }
 
   scene.draw_debris(woods, pose)
   scene.stamp(art.nest, woods.position(woods.roost(), pose.load))
   for sprig in played.sprigs() { scene.stamp(art.sprig, sprig_top(woods, sprig, pose)) }
 
-  // Marks and numbers go on after all the wood and leaves, which would hide them.
+  // Weak wood, marks and numbers go on after all the sound wood and leaves, which would hide them.
+  for (x, y) in weak { scene.draw_weak(x, y) }
   for id in doomed { scene.draw_doomed(woods, id, pose.load) }
   scene.draw_numbers_and_buds(played, pose)
   (x, y) = scene.project(pose.feet)
@@ -153,12 +156,13 @@ fn Scene.outline(self, woods: Forest, id: Size, load: Load) -> List<(Size, (Int,
   pixels
 }
 
-// The part that wouldn't bear her after one more move is a red ~. A thicker branch keeps its second
-// row of pixels longer.
-fn Scene.draw_branch(edit self, played: Game, id: Size, load: Load) {
+// Returns the pixels of the rest of the branch, which wouldn't bear her after one more move. A
+// thicker branch keeps its second row of pixels longer.
+fn Scene.draw_sound_part(edit self, played: Game, id: Size, load: Load) -> List<(Int, Int)> {
+  var weak = List<(Int, Int)>()
   for (paces, (x, y)) in @outline(played.woods, id, load) {
     if not played.woods.supports(played.load().landed_at(:branch(id, paces))) {
-      @canvas.plot_glyph(x, y, art.weak_glyph, art.danger)
+      weak.push((x, y))
       continue
     }
 
@@ -167,6 +171,13 @@ fn Scene.draw_branch(edit self, played: Game, id: Size, load: Load) {
       @canvas.plot(x, y + 1, art.dark_bark)
     }
   }
+
+  weak
+}
+
+fn Scene.draw_weak(edit self, x: Int, y: Int) {
+  @canvas.plot_glyph(x, y, art.weak_glyph, art.danger)
+  @labeled.add(cell_at(x, y))
 }
 
 fn Scene.draw_doomed(edit self, woods: Forest, id: Size, load: Load) {
@@ -207,7 +218,8 @@ fn Scene.draw_numbers_and_buds(edit self, played: Game, pose: Pose) {
   }
 }
 
-// A label that would cover another hangs lower, or if its sprig has fallen, goes on top.
+// A label that would cover another, or weak wood, hangs lower. If its sprig has fallen, it goes on
+// top.
 fn Scene.label_spot(self, woods: Forest, sprig: Sprig, pose: Pose) -> (Int, Int) {
   (x, top) = @project(sprig_top(woods, sprig, pose))
   var y = top + 2
@@ -243,14 +255,19 @@ fn Scene.draw_preview(edit self, played: Game, planned: Move) {
 
 // If the spot is out of sight, an arrow at the edge points to it.
 fn Scene.draw_target(edit self, x: Int, y: Int, color: Color) {
-  shown_x = max(min(x, @canvas.width - 1), 0)
-  shown_y = max(min(y, @canvas.height - 1), 0)
-  glyph = match ((x - shown_x).sign(), (y - shown_y).sign()) {
-    (_, 1) => '▼'
-    (_, -1) => '▲'
-    (1, _) => '►'
-    (-1, _) => '◄'
-    else => 'X'
+  var shown_x = max(min(x, @canvas.width - 1), 0), shown_y = max(min(y, @canvas.height - 1), 0)
+  (glyph, across, down) = match ((x - shown_x).sign(), (y - shown_y).sign()) {
+    (_, 1) => ('▼', 0, 2)
+    (_, -1) => ('▲', 0, -2)
+    (1, _) => ('►', 1, 0)
+    (-1, _) => ('◄', -1, 0)
+    else => return @canvas.badge(x, y, 'X', color)
+  }
+
+  // It backs away from weak wood, and so still points the same way along the same line.
+  while @canvas.glyph_at(shown_x, shown_y) == art.weak_glyph {
+    shown_x -= across
+    shown_y -= down
   }
 
   @canvas.badge(shown_x, shown_y, glyph, color)

@@ -336,3 +336,17 @@ test "an arrow points to a landing that's out of sight" {
   scene.canvas.show(edit frame)
   expect frame.text().trim() == glyph
 }
+
+test "an arrow backs away from weak wood at the edge, in line with the landing" {
+  (landing, edge, glyph) = each(
+    ((1, 6), (1, 5), '▼'),
+    ((1, -1), (1, 0), '▲'),
+    ((3, 2), (2, 2), '►'),
+    ((-1, 2), (0, 2), '◄'),
+  )
+  var scene = Scene.new(3, 3, Point { x: 0, y: 0 }), frame = Frame.new((3, 3))
+  scene.draw_weak(edge.0, edge.1)
+  scene.draw_target(landing.0, landing.1, art.gold)
+  scene.canvas.show(edit frame)
+  expect cells_of(glyph, frame.text()).keys() == [(1, 1)] and frame.text().contains("~")
+}
