@@ -849,3 +849,21 @@ test "weak wood goes in front of leaves, numbers and sound wood, and the numbers
     .filter(run => run.text.contains("~"))
     .all(run => run.style.color == art.danger)
 }
+
+test "on the map, one of two numbers that would be side by side hangs a row lower" {
+  (row, column, pair) = each((10, 13, "42"), (15, 23, "24"))
+  var tester = Tester.in_forest(20)
+  map = tester.play("m")
+  expect labels_in(map).size == 35
+  expect text_at(map, row, column, column + 1) != pair
+  expect [(row, row + 1), (row + 1, row)].any(((left, right)) => {
+    text_at(map, left, column, column) + text_at(map, right, column + 1, column + 1) == pair
+  })
+}
+
+test "on the map, a bud that would be beside a number hangs a row lower" {
+  var tester = Tester.in_forest(92)
+  map = tester.play("h3 fm")
+  expect text_at(map, 7, 37, 37) == "3" and text_at(map, 8, 38, 38) == "."
+  expect text_at(map, 7, 38, 38) != "."
+}
