@@ -1,14 +1,16 @@
 import ./flight { Jump }
 import ./forest { Forest, Side }
 import ./grow
-import ./samples { Triplet, after_breaking, cells_of, crashes_in, leaves_shown }
+import ./samples { Triplet, after_breaking, cells_of, crashes_in, leaves_shown, states_in }
 
-// The map's rows, on a screen of 80 by 24.
-fn map_of(played: Game) -> Text {
-  var frame = Frame.new((80, 21))
+fn sized_map(played: Game, size: (Int, Int)) -> Text {
+  var frame = Frame.new(size)
   draw(edit frame, played, :floor(0))
   frame.text()
 }
+
+// The map's rows, on a screen of 80 by 24.
+fn map_of(played: Game) -> Text { sized_map(played, (80, 21)) }
 
 test "a weak tip is marked even if leaves grow on it" {
   // Branch 5 is too weak at its tip, and all the others are gone.
@@ -80,4 +82,65 @@ test "a bud is where its number would be, and hides or moves no number, mark or 
   paces: u8,
 ) {
   Triplet.new(empty, full, nights, paces).check(map_of)
+}
+
+// Each two characters that could be misread as one number.
+fn joined_in(map: Str) -> List<Text> {
+  var joined = List<Text>()
+  for line in map.lines() {
+    glyphs = line.char_list()
+    for at in 1..glyphs.size {
+      pair = glyphs[at - 1..=at]
+      if pair.any(glyph => glyph.is_digit())
+          and pair.all(glyph => glyph is '0'..='9' | '.' | 'o' | 'O') {
+        joined.push("{pair[0]}{pair[1]}")
+      }
+    }
+  }
+
+  joined
+}
+
+test "every number stands apart, in its sprig's column, whichever have fallen" (
+  seed: Int,
+  broken: u64,
+  wider: u8,
+  taller: u8,
+) {
+  played = after_breaking(seed, each(broken, ~broken))
+  (columns, rows) = each((80, 21), (80 + wider % 80, 21 + taller % 20))
+  map = sized_map(played, (columns, rows))
+  expect joined_in(map) == []
+
+  woods = played.woods
+  shown = [1, 2, 3, 4].flat_map(leaves => {
+    cells_of(Char(u8('0' + leaves)), map).keys().map(((column, _)) => (column, leaves))
+  })
+
+  expect shown.sorted()
+    == played.sprigs()
+      .map(
+        sprig => (woods.column(sprig.place) * (columns - 1) / woods.last_column, Int(sprig.leaves))
+      )
+      .sorted()
+}
+
+test "in any play, no number has another or a bud beside it" (
+  seed: Int,
+  nights: u8,
+  legs: [(Side, u8, Jump); 4],
+) {
+  for state in states_in(seed, nights, legs) { expect joined_in(map_of(state.played)) == [] }
+}
+
+test "on a crowded branch, buds keep away from the numbers, and move none" (
+  empty: [u8; 3],
+  full: [u8; 5],
+  nights: u8,
+) {
+  // This forest is so small that its paces are a column apart only on a narrow map.
+  games = Triplet.new(empty, full, nights, 0)
+  (budded, bare) = (sized_map(games.budded, (41, 21)), sized_map(games.bare, (41, 21)))
+  expect joined_in(budded) == [] and cells_of(games.mark, budded).size == 3
+  for digit in "1234".chars { expect cells_of(digit, budded) == cells_of(digit, bare) }
 }
