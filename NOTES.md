@@ -21,6 +21,7 @@ None.
 15. She never carries more than 800 g of water, and she wakes dry every morning.
 16. On a day without rain, every move is just as it would be if it never rained.
 17. In the main view, all the weak wood in sight shows as ~, unless she, the X or a warning's mark is on it. No sound wood does.
+18. At 80 by 24 or larger, no number on the map has another number or a bud's mark beside it.
 
 ## Other rules
 - Nothing happens until a key is pressed, and falls never hurt.
@@ -50,7 +51,7 @@ None.
 - Where a warning wouldn't fit on its line, a shorter one gives just the count and the y key. That fits in 40 columns.
 - A warning's marks go in front of other wood and leaves. She and the X go in front of the marks, and so do trunks on the map.
 - Where the landing is out of sight, an arrow at the edge points to it. If it would cover weak wood, it moves inward along the line that it points on.
-- A sprig's number hangs lower if it would cover a mark, another number or weak wood. A fallen sprig's goes in the next free cell above instead. Neither changes where she can pick it from. She and the X still go in front of numbers.
-- A bud's mark is `.` with three nights to wait, `o` with two and `O` with one, even if the game will end first. It hangs where its sprig's number would, and by the same rules, but it gives way to every number.
+- A sprig's number hangs lower if it would cover a mark, another number or weak wood, or on the map if it would be beside another number. A fallen sprig's goes in the next free cell above instead. Neither changes where she can pick it from. She and the X still go in front of numbers.
+- A bud's mark is `.` with three nights to wait, `o` with two and `O` with one, even if the game will end first. It hangs where its sprig's number would, and by the same rules, but it gives way to every number. Two buds may be side by side.
 - The map's legend has two lines, and the first explains the buds.
 - Space doesn't jump while the fall from a step is previewed. It brings back the jump's preview.

@@ -74,6 +74,7 @@ The proofs are about what happens in the game. That the screen shows it truly, w
 ## What's only tested
 - The screen. Examples and random play check that space and y do what it showed: the X, the cost and the warning. Random forests check that both views mark just the branches that y then breaks, that no number hides another in either, that no sound wood or number hides weak wood on the map, and that a replay shows each branch where and when she meets it. Examples check that weak wood is red, the arc's dots, the dialogs, and that a warning fits in 40 columns.
 - That the main view shows all the weak wood in sight as ~, unless she, the X or a warning's mark is on it, and shows no other wood so. That's tried in random play, and in its replays.
+- That no number on the map has another number or a bud's mark beside it, and that each stays in its own column. That's tried in random forests, at 80 by 24 and larger.
 - That the count of leaves is green, and the question at bedtime says "That's enough", just when sleeping would cost no heart. That's tried on every day, with 0 to 20 leaves.
 - That the question says how many leaves she'll keep. That's tried on every day, from one leaf short to nine over.
 - Drawing buds. On a branch that's crowded at random, both views put each mark where its number would hang, and hide or move no number, warning's mark or weak wood. Examples check the line about a bud in reach, the legend, the help and the morning's line.

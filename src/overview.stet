@@ -34,12 +34,11 @@ fn put_at(edit frame: Frame, corner: Point, point: Point, text: Str, color: Colo
 }
 
 // A label hangs lower if its cell is taken. From the floor it goes up instead.
-fn put_label(edit frame: Frame, edit taken: Set<Cell>, wanted: Cell, text: Str, color: Color) {
+fn free_cell(frame: Frame, taken: Set<Cell>, wanted: Cell) -> Cell {
   var cell = wanted
   while taken.has(cell) and cell.row < frame.rows - 1 { cell.row += 1 }
   while taken.has(cell) { cell.row -= 1 }
-  put(edit frame, cell, text, color)
-  taken.add(cell)
+  cell
 }
 
 // The cells along a branch, from the trunk outward, each with the pace that it leads to.
@@ -98,14 +97,18 @@ pub fn draw(edit frame: Frame, played: Game, landing: Place) {
 
   // Fallen sprigs come after those that still hang, so they can't push one out of its place.
   for sprig in played.sprigs().sorted_by(sprig => woods.is_gone(sprig.place)) {
-    cell = cell_at(frame, corner, woods.sprig_position(sprig, load))
-    put_label(edit frame, edit taken, cell, "{sprig.leaves}", art.leaf)
+    cell = free_cell(frame, taken, cell_at(frame, corner, woods.sprig_position(sprig, load)))
+    put(edit frame, cell, "{sprig.leaves}", art.leaf)
+
+    // A number also takes the cell on each side, where another label would read as part of it.
+    for across in -1..=1 { taken.add(Cell { ..cell, column: cell.column + across }) }
   }
 
   // Buds give way to them all.
   for bud in played.buds() {
-    cell = cell_at(frame, corner, woods.position(bud.sprig.place, load))
-    put_label(edit frame, edit taken, cell, "{art.bud_glyph(bud)}", art.bud)
+    cell = free_cell(frame, taken, cell_at(frame, corner, woods.position(bud.sprig.place, load)))
+    put(edit frame, cell, "{art.bud_glyph(bud)}", art.bud)
+    taken.add(cell)
   }
 
   put_at(edit frame, corner, woods.position(woods.roost(), load), "⌂", art.straw)
