@@ -867,3 +867,37 @@ test "on the map, a bud that would be beside a number hangs a row lower" {
   expect text_at(map, 7, 37, 37) == "3" and text_at(map, 8, 38, 38) == "."
   expect text_at(map, 7, 38, 38) != "."
 }
+
+const shift_left = "\x1b[1;2D"
+
+// Shift-Left, Ctrl-A, Ctrl-Left and Shift-Tab.
+const combinations = [shift_left, "\x01", "\x1b[1;5D", "\x1b[Z"]
+
+test "a combination answers no at bedtime, so a y after it doesn't sleep" {
+  var tester = Tester.in_forest(7)
+  expect tester.play("z").contains("any other key to stay up")
+  expect not tester.type_keys(each(combinations)).contains("any other key to stay up")
+  screen = tester.play("y")
+  expect screen.starts_with("Day 1/10") and screen.contains("Joey ♥♥♥")
+  expect screen.contains("There's nothing to say yes to.")
+}
+
+test "a combination closes the help, the map and the question about quitting" {
+  var tester = Tester.in_forest(7)
+  start = tester.play("")
+  expect tester.play(each("?", "m", "q")) != start
+  expect tester.type_keys(each(combinations)) == start and not tester.session.has_quit()
+}
+
+test "a combination cuts a replay short" {
+  var tester = Tester.in_forest(7)
+  _ = tester.type_keys("6 {shift_left} ")
+  expect tester.state.played.energy == 128
+}
+
+test "Shift-Right isn't a step" {
+  var tester = Tester.in_forest(7)
+  screen = tester.play("2 l")
+  expect tester.type_keys("\x1b[1;2C") == screen
+  expect tester.state.played.warning is none and tester.state.played.energy == 146
+}
