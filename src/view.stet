@@ -1,6 +1,6 @@
 // What the screen shows, and what each key does.
 import extra/term_ui as ui
-import extra/tui { Key }
+import extra/tui { Event, Key }
 import ./animation
 import ./app { App }
 import ./dialogs
@@ -12,12 +12,7 @@ import ./status
 
 // This runs again after every key or timer, so it changes the state only inside a handler.
 pub fn show(edit state: App) {
-  ui.intercept_keys(event => {
-    :key(key, :plain) = event else return false
-    press(edit state, key)
-    true
-  })
-
+  ui.intercept_keys(event => handle(edit state, event))
   if state.is_animating() and ui.every("frame", animation.frame_time) { _ = state.poses.remove(0) }
   show_game(state)
   show_dialog(state)
@@ -57,6 +52,31 @@ fn show_dialog(state: App) {
     :bedtime => dialogs.bedtime(state.played)
     :leaving => dialogs.leaving()
   }
+}
+
+// Returns false for an event that term_ui should have too.
+fn handle(edit state: App, event: Event) -> Bool {
+  spec before = old state
+
+  // Only a plain key moves her, breaks a branch, sleeps or starts a new game.
+  claim event is :key(_, :plain) or state.played == before.played
+
+  // Any combination but Ctrl-C and Ctrl-Z goes back to play and ends a replay, and does no more.
+  claim if event is :key(key, mods)
+      and mods != :plain
+      and not (mods == :ctrl and key is :char('c') | :char('z'))
+      and before.played.joey.ending() is none {
+    state == App { ..before, mode: :playing, poses: [] }
+  }
+
+  // Those two are left to term_ui, to stop or suspend the program, and pasted text is ignored.
+  claim if event is :key(:char('c') | :char('z'), :ctrl) | :paste(_) {
+    state == before and not result
+  }
+
+  :key(key, :plain) = event else return false
+  press(edit state, key)
+  true
 }
 
 fn press(edit state: App, key: Key) {
