@@ -22,6 +22,7 @@ None.
 16. On a day without rain, every move is just as it would be if it never rained.
 17. In the main view, all the weak wood in sight shows as ~, unless she, the X or a warning's mark is on it. No sound wood does.
 18. At 80 by 24 or larger, no number on the map has another number or a bud's mark beside it.
+19. No key combination moves her, breaks a branch or answers yes.
 
 ## Other rules
 - Nothing happens until a key is pressed, and falls never hurt.
@@ -55,3 +56,4 @@ None.
 - A bud's mark is `.` with three nights to wait, `o` with two and `O` with one, even if the game will end first. It hangs where its sprig's number would, and by the same rules, but it gives way to every number. Two buds may be side by side.
 - The map's legend has two lines, and the first explains the buds.
 - Space doesn't jump while the fall from a step is previewed. It brings back the jump's preview.
+- Ctrl-L is a combination like any other, and also draws the screen again. Pasted text does nothing.

@@ -32,6 +32,8 @@ The dotted arc is the jump that you're aiming. Its X is where your feet will be,
 
 Space does nothing while a jump or a fall is being replayed, and any other key cuts the replay short. If space is still held when the replay ends, she jumps again.
 
+A combination with Ctrl, Alt or Shift acts like a key that has no job. It closes the help, the map or a question, or cuts a replay short. The exceptions are `?`, Ctrl-C, which ends the game at once, and Ctrl-Z, which suspends it.
+
 ## What's proved
 The proofs are about what happens in the game. That the screen shows it truly, with the X, the weak wood, the marks and the messages, is only tested. Nor is it proved that the game can't crash.
 
@@ -40,7 +42,8 @@ The proofs are about what happens in the game. That the screen shows it truly, w
 - A branch breaks only when the player goes ahead straight after a warning, and she then makes the move that she was warned about, at its cost. Any other action withdraws the warning, even aiming. Nothing else changes the trees.
 - The branches that are chosen for the ### mark are exactly those that going ahead breaks. None is chosen unless a warning waits.
 - Opening the question about sleeping or quitting withdraws a warning. Opening the map or the help, and going back to play, leaves it waiting.
-- Only the y key breaks a branch, and not while a dialog or the map is open. Space takes her only to the landing that's being previewed. While a replay runs, space changes nothing, and any other plain key ends it. A combination such as Ctrl-A or Shift-Left doesn't.
+- Only the y key breaks a branch, and not while a dialog or the map is open. Space takes her only to the landing that's being previewed. While a replay runs, space changes nothing, and any other plain key ends it.
+- No key combination changes the game or answers yes. Until the game has ended, each one but Ctrl-C and Ctrl-Z closes the help, the map or a question, ends a replay, and changes nothing else. Pasted text changes nothing.
 
 **Wood**
 - More weight at the same spot never bends a branch less. A thinner branch never bends less than a thicker one, and she never sinks less by standing farther out.

@@ -25,10 +25,21 @@ test "--seed chooses the forest" with Env = FakeEnv { arguments: ["--seed", "7"]
   expect main() == 0 and Stdout.out.contains("forest 7 ")
 }
 
-test "Ctrl-C isn't a success" {
+// Keys that lead from the opening help to itself, play, the map and each question.
+const ways_to_screens = ["", "x", "xm", "xz", "xq"]
+
+test "Ctrl-C isn't a success, on any screen" {
   run_as_written()
-  Stdin.after(1s, "\x03")
+  Stdin.after(1s, each(ways_to_screens) + "\x03")
   expect main() == 130
+}
+
+test "Ctrl-L closes the help as Ctrl-A does, and also clears the screen to draw it again" {
+  run_as_written()
+  (key, clears_again) = each(("\x0c", true), ("\x01", false))
+  Stdin.after(1s, key)
+  Stdin.after(2s, "zyzyzyq")
+  expect main() == 0 and (Stdout.out.utf8_lossy().count("\x1b[2J") > 1) == clears_again
 }
 
 test "the terminal is put back after SIGTERM" {

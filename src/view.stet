@@ -10,6 +10,9 @@ import ./overview
 import ./scene
 import ./status
 
+// A key that has no job of its own.
+const idle_key = Key.char('x')
+
 // This runs again after every key or timer, so it changes the state only inside a handler.
 pub fn show(edit state: App) {
   ui.intercept_keys(event => handle(edit state, event))
@@ -58,8 +61,9 @@ fn show_dialog(state: App) {
 fn handle(edit state: App, event: Event) -> Bool {
   spec before = old state
 
-  // Only a plain key moves her, breaks a branch, sleeps or starts a new game.
+  // Only a plain key moves her, breaks a branch, sleeps, starts a new game or answers yes to quit.
   claim event is :key(_, :plain) or state.played == before.played
+  claim if event is not :key(_, :plain) { ui.quit never called }
 
   // Any combination but Ctrl-C and Ctrl-Z goes back to play and ends a replay, and does no more.
   claim if event is :key(key, mods)
@@ -74,9 +78,12 @@ fn handle(edit state: App, event: Event) -> Bool {
     state == before and not result
   }
 
-  :key(key, :plain) = event else return false
-  press(edit state, key)
-  true
+  :key(key, mods) = event else return false
+  if mods == :ctrl and key is :char('c') | :char('z') { return false }
+  press(edit state, if mods == :plain { key } else { idle_key })
+
+  // term_ui redraws the screen at Ctrl-L.
+  not (mods == :ctrl and key == :char('l'))
 }
 
 fn press(edit state: App, key: Key) {

@@ -901,3 +901,9 @@ test "Shift-Right isn't a step" {
   expect tester.type_keys("\x1b[1;2C") == screen
   expect tester.state.played.warning is none and tester.state.played.energy == 146
 }
+
+test "pasted text does nothing, on any screen" {
+  var tester = Tester.in_forest(7)
+  screen = tester.play(each("2 ll", "m", "?", "z", "q"))
+  expect tester.type_keys("\x1b[200~yy\x1b[201~") == screen and not tester.session.has_quit()
+}
