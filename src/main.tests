@@ -2,6 +2,7 @@
 import sockets { FakeSignals }
 import system { FakeEnv, FakeLog, FakeStdin, FakeStdout }
 import unix { FakeTerminal }
+import extra/tui
 
 with Env = FakeEnv.new(),
   Log = FakeLog.new(),
@@ -52,4 +53,30 @@ test "the terminal is put back after SIGTERM" {
 test "it says so if there's no terminal" {
   Terminal.attached = false
   expect main() == 1 and Log.lines.any(line => line.contains("can't use the terminal"))
+}
+
+// Runs a new game in forest 7, and returns what the terminal shows after these bursts of bytes.
+// Each replay ends before the next burst.
+fn screen_after(bursts: [Str]) -> Text {
+  Env.arguments = ["--seed", "7"]
+  Stdout.out.clear()
+  for at, burst in bursts { Stdin.after(3s * (at + 1), burst) }
+  Stdin.after(3s * (bursts.size + 1), "\x03")
+  expect main() == 130
+
+  var terminal = tui.Pane.new(80, 24, 0)
+  (until_exit, _) = Stdout.out.cut_bytes("\x1b[?1049l")
+  _ = terminal.push(until_exit)
+  terminal.frame(0).text()
+}
+
+test "Alt-y only closes the map or the help, and leaves a warning waiting" {
+  run_as_written()
+  (cover, alt_y) = (each("m", "?"), "\x1by")
+  warned = screen_after(["x2 ", "ll"])
+  expect warned.contains("CREAK!") and warned.contains(" 146 ")
+  expect screen_after(["x2 ", "ll", cover, alt_y]) == warned
+  expect screen_after(["x2 ", "ll", cover, alt_y, alt_y]) == warned
+  broken = screen_after(["x2 ", "ll", cover, alt_y, alt_y, "y"])
+  expect broken.contains("CRACK!") and broken.contains(" 145 ")
 }
