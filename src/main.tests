@@ -80,3 +80,24 @@ test "Alt-y only closes the map or the help, and leaves a warning waiting" {
   broken = screen_after(["x2 ", "ll", cover, alt_y, alt_y, "y"])
   expect broken.contains("CRACK!") and broken.contains(" 145 ")
 }
+
+// Every key that has a job on some screen. Ctrl-C and Ctrl-Z come last.
+const keys_with_jobs = "hjklws123456 fezm?qyrn".char_list().map(key => "{key}")
+  + ["\x1b[A", "\x1b[B", "\x1b[C", "\x1b[D", "\x03", "\x1a"]
+
+test "on any screen, Alt with any key does just what x does" {
+  run_as_written()
+
+  // The last two lead to a warning and to an ending.
+  way = each(ways_to_screens.map(keys => "{keys}") + ["x2 ll", "xzyzyzy"])
+  after_x = screen_after([way, "x"])
+  for key in keys_with_jobs { expect screen_after([way, "\x1b{key}"]) == after_x }
+}
+
+test "Esc and a second key that comes a little later are two keys" {
+  run_as_written()
+  Stdin.after(1s, "\x1b")
+  Stdin.after(1100ms, "zyzyzyq")
+  Stdin.after(2s, "\x03")
+  expect main() == 0
+}
