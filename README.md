@@ -32,7 +32,7 @@ The dotted arc is the jump that you're aiming. Its X is where your feet will be,
 
 Space does nothing while a jump or a fall is being replayed, and any other key cuts the replay short. If space is still held when the replay ends, she jumps again.
 
-A combination with Ctrl, Alt or Shift acts like a key that has no job. It closes the help, the map or a question, or cuts a replay short. The exceptions are `?`, Ctrl-C, which ends the game at once, and Ctrl-Z, which suspends it.
+A combination with Ctrl, Alt or Shift acts like a key that has no job. It closes the help, the map or a question, or cuts a replay short. The exceptions are `?`, Ctrl-C, which ends the game at once, and Ctrl-Z, which suspends it. A terminal sends Alt with a key as Esc and then that key, so Esc and a very quick second key, within 50 ms, are taken as Alt.
 
 ## What's proved
 The proofs are about what happens in the game. That the screen shows it truly, with the X, the weak wood, the marks and the messages, is only tested. Nor is it proved that the game can't crash.
@@ -84,6 +84,7 @@ The proofs are about what happens in the game. That the screen shows it truly, w
 - Showing the rain. Examples check that the X, weak wood and "It creaks!" allow for the next move's water, and that the top line and the help are whole at 80 by 24. "Rain" and the forecast at bedtime are tried on every day.
 - That sprigs grow back in their old order, which settles ties. Random games compare the sprigs and buds with a plain diary of what was picked when.
 - Which key asks for which action, beyond what's said above of y and space.
+- That a combination reaches the game as one key. The whole program is tried on every screen, with Alt and each key that has a job.
 - That the jump she makes is the one that she aimed and faced, how far each kind goes, which place a step or a climb leads to, and which sprigs and buds are in reach.
 - That a spring from any rung ends on that rung, and a drop from one ends on the floor.
 - The numbers for how stiff and how strong wood is, and that sag both closes and opens gaps.
