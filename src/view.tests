@@ -907,3 +907,23 @@ test "pasted text does nothing, on any screen" {
   screen = tester.play(each("2 ll", "m", "?", "z", "q"))
   expect tester.type_keys("\x1b[200~yy\x1b[201~") == screen and not tester.session.has_quit()
 }
+
+test "a key that term_ui has no name for counts as any other key too" {
+  // Shift-F1 and Ctrl-F4 as some terminals send them, and the keypad's 5 with Ctrl and alone.
+  key = each("\x1bO2P", "\x1bO5S", "\x1b[1;5E", "\x1b[E")
+  keys = each("z", "q", "?", "m", "6 ", "2 ll", "zyzyzy")
+  expect screen_after_both(keys, key) == screen_after_both(keys, "x")
+}
+
+test "a terminal's report isn't a key" {
+  report = each("\x1b[I", "\x1b[?62;c", "\x1b]11;rgb:0/0/0\x07")
+  keys = each("z", "m")
+  expect screen_after_both(keys, report) == screen_after_both(keys, "")
+}
+
+// The second keys come before any replay has ended.
+fn screen_after_both(first: Str, second: Str) -> Text {
+  var tester = Tester.in_forest(7)
+  _ = tester.type_keys(first)
+  tester.type_keys(second)
+}
