@@ -7,14 +7,20 @@ import ./moves { climb_energy, step_energy }
 import ./rain
 import ./shoot { nights_to_grow }
 
-fn box(title: Str, body: Str, keys: Str) {
-  ui.dialog(title, title, width: :fixed(70), gap: 1, () => {
-    ui.text(body)
-    ui.label(keys, style: Style { bold: true })
+pub type Dialog { title: Text, body: Text, keys: Text }
+
+fn box(title: Str, body: Str, keys: Str) -> Dialog { Dialog { title, body, keys } }
+
+// While it's open, only a handler that `listen` adds inside it gets events.
+pub fn Dialog.show(self, listen: fn()) {
+  ui.dialog(@title, @title, width: :fixed(70), gap: 1, () => {
+    ui.text(@body)
+    ui.label(@keys, style: Style { bold: true })
+    listen()
   })
 }
 
-pub fn help(seed: Int) {
+pub fn help(seed: Int) -> Dialog {
   body = """
     Gather your joey's supper, then sleep, for {last_day} days. It's heavier and hungrier each day, and {full_health} hungry nights lose the game.
 
@@ -34,7 +40,7 @@ pub fn help(seed: Int) {
   box("Out on a Limb: forest {seed}", body, "Press any key to play.")
 }
 
-pub fn bedtime(played: Game) {
+pub fn bedtime(played: Game) -> Dialog {
   carried = played.pouch.carried
   needed = played.joey.appetite()
   kept = played.spare_leaves()
@@ -57,11 +63,11 @@ pub fn bedtime(played: Game) {
   box("Sleep?", body, "Press y to sleep, or any other key to stay up.")
 }
 
-pub fn leaving() {
+pub fn leaving() -> Dialog {
   box("Quit?", "This game won't be saved.", "Press y to quit, or any other key to play on.")
 }
 
-pub fn ending(played: Game, outcome: Ending, seed: Int) {
+pub fn ending(played: Game, outcome: Ending, seed: Int) -> Dialog {
   (title, story) = match outcome {
     :grown => ("The joey is grown!", "It climbs out of the pouch, and tries a branch of its own.")
     :starved =>

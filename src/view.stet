@@ -3,7 +3,7 @@ import extra/term_ui as ui
 import extra/tui { Event, Key }
 import ./animation
 import ./app { App }
-import ./dialogs
+import ./dialogs { Dialog }
 import ./flight { Jump }
 import ./game { Action }
 import ./overview
@@ -18,7 +18,21 @@ pub fn show(edit state: App) {
   ui.intercept_keys(event => handle(edit state, event))
   if state.is_animating() and ui.every("frame", animation.frame_time) { _ = state.poses.remove(0) }
   show_game(state)
-  show_dialog(state)
+  if dialog_for(state) is some(dialog) {
+    dialog.show(() => listen_for_unnamed_keys(edit state))
+  } else {
+    listen_for_unnamed_keys(edit state)
+  }
+}
+
+// `intercept_keys` isn't offered the sequences that term_ui has no name for. Those that begin with
+// Esc O are keys, such as Shift-F1 on some terminals, and those that end in E are the keypad's 5.
+fn listen_for_unnamed_keys(edit state: App) {
+  ui.on_event(event => {
+    :unknown(bytes) = event else return false
+    is_key = bytes.starts_with("\x1bO") or (bytes.starts_with("\x1b[") and bytes.ends_with("E"))
+    is_key and handle(edit state, :key(idle_key, :plain))
+  })
 }
 
 fn show_game(state: App) {
@@ -44,13 +58,13 @@ fn show_game(state: App) {
   )
 }
 
-fn show_dialog(state: App) {
+fn dialog_for(state: App) -> Dialog? {
   if state.played.joey.ending() is some(outcome) {
     return dialogs.ending(state.played, outcome, state.seed)
   }
 
   match state.mode {
-    :playing | :map => {}
+    :playing | :map => none
     :help => dialogs.help(state.seed)
     :bedtime => dialogs.bedtime(state.played)
     :leaving => dialogs.leaving()
