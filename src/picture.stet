@@ -53,8 +53,6 @@ pub fn Picture.badge(edit self, x: Int, y: Int, glyph: Char, color: Color) {
   @cells[at] = Cell { backdrop: color, mark: Mark { glyph, color: :rgb(0, 0, 0) } }
 }
 
-pub fn Picture.glyph_at(self, x: Int, y: Int) -> Char? { @cells[try @cell_index(x, y)].mark?.glyph }
-
 pub fn Picture.show(self, edit frame: Frame) {
   for at, cell in @cells {
     (glyph, style) = cell.appearance()

@@ -34,8 +34,14 @@ pub fn resting_pose(woods: Forest, load: Load) -> Pose {
 
 // A picture of part of the forest. `left` and `top` are its edges, in pixels from the forest's
 // origin. `labeled` has the cells that no number or bud may cover, even those that are out of
-// sight.
-type Scene { canvas: Picture, left: Int, top: Int, labeled: Set<(Int, Int)> = Set() }
+// sight. `weak` has those with weak wood, even if it's behind a mark.
+type Scene {
+  canvas: Picture,
+  left: Int,
+  top: Int,
+  labeled: Set<(Int, Int)> = Set(),
+  weak: Set<(Int, Int)> = Set(),
+}
 
 fn Scene.new(columns: Size, rows: Size, focus: Point) -> Scene {
   canvas = Picture.new(columns, rows)
@@ -55,10 +61,10 @@ pub fn draw(edit frame: Frame, played: Game, pose: Pose, preview: Move? = none) 
   for tree in woods.trees { scene.draw_tree(tree) }
   if preview is some(planned) { scene.draw_ghost(played, planned.flight.landing) }
   doomed = played.doomed_branches()
-  var weak = List<(Int, Int)>()
+  var weak_pixels = List<(Int, Int)>()
   for id in 0..woods.branches.size {
     if woods.snapped.has(id) or doomed.has(id) { continue }
-    weak.append(scene.draw_sound_part(played, id, pose.load))
+    weak_pixels.append(scene.draw_sound_part(played, id, pose.load))
   }
 
   scene.draw_debris(woods, pose)
@@ -66,8 +72,8 @@ pub fn draw(edit frame: Frame, played: Game, pose: Pose, preview: Move? = none) 
   for sprig in played.sprigs() { scene.stamp(art.sprig, sprig_top(woods, sprig, pose)) }
 
   // Weak wood, marks and numbers go on after all the sound wood and leaves, which would hide them.
-  for (x, y) in weak { scene.draw_weak(x, y) }
-  for id in doomed { scene.draw_doomed(woods, id, pose.load) }
+  for (x, y) in weak_pixels { scene.draw_weak(x, y) }
+  for id in doomed { scene.draw_doomed(played, id, pose.load) }
   scene.draw_numbers_and_buds(played, pose)
   (x, y) = scene.project(pose.feet)
   pose.sprite.draw(edit scene.canvas, x, y, played.facing)
@@ -156,12 +162,17 @@ fn Scene.outline(self, woods: Forest, id: Size, load: Load) -> List<(Size, (Int,
   pixels
 }
 
-// Returns the pixels of the rest of the branch, which wouldn't bear her after one more move. A
-// thicker branch keeps its second row of pixels longer.
+// Wood is weak if it wouldn't bear her after one more move.
+fn is_weak(played: Game, id: Size, paces: Size) -> Bool {
+  not played.woods.supports(played.load().landed_at(:branch(id, paces)))
+}
+
+// Returns the pixels of the weak part, to be drawn later. A thicker branch keeps its second row of
+// pixels longer.
 fn Scene.draw_sound_part(edit self, played: Game, id: Size, load: Load) -> List<(Int, Int)> {
   var weak = List<(Int, Int)>()
   for (paces, (x, y)) in @outline(played.woods, id, load) {
-    if not played.woods.supports(played.load().landed_at(:branch(id, paces))) {
+    if is_weak(played, id, paces) {
       weak.push((x, y))
       continue
     }
@@ -178,10 +189,14 @@ fn Scene.draw_sound_part(edit self, played: Game, id: Size, load: Load) -> List<
 fn Scene.draw_weak(edit self, x: Int, y: Int) {
   @canvas.plot_glyph(x, y, art.weak_glyph, art.danger)
   @labeled.add(cell_at(x, y))
+  @weak.add(cell_at(x, y))
 }
 
-fn Scene.draw_doomed(edit self, woods: Forest, id: Size, load: Load) {
-  for (_, (x, y)) in @outline(woods, id, load) { @draw_label(x, y, art.doomed_glyph, art.doomed) }
+fn Scene.draw_doomed(edit self, played: Game, id: Size, load: Load) {
+  for (paces, (x, y)) in @outline(played.woods, id, load) {
+    if is_weak(played, id, paces) { @draw_weak(x, y) }
+    @draw_label(x, y, art.doomed_glyph, art.doomed)
+  }
 }
 
 fn Scene.draw_debris(edit self, woods: Forest, pose: Pose) {
@@ -265,7 +280,7 @@ fn Scene.draw_target(edit self, x: Int, y: Int, color: Color) {
   }
 
   // It backs away from weak wood, and so still points the same way along the same line.
-  while @canvas.glyph_at(shown_x, shown_y) == art.weak_glyph {
+  while @weak.has(cell_at(shown_x, shown_y)) {
     shown_x -= across
     shown_y -= down
   }

@@ -218,6 +218,17 @@ test "in any play, all weak wood in sight is ~ unless she, the X or a mark is on
   }
 }
 
+test "the arrow doesn't take the place of a mark that's on weak wood" {
+  warned = states_in(10, 2, [(:left, 1, :vault), (:left, 0, :leap)])
+    .filter(state => state.played.warning is not none)
+  expect not warned.is_empty()
+  for state in warned {
+    played = state.played
+    pose = resting_pose(played.woods, played.load())
+    expect_weak_wood_shown(played, pose, state.preview(), (80, 20))
+  }
+}
+
 test "the arrow to a landing that's out of sight hides no weak wood" {
   // She's on the thin branch, and aims at the floor. Some of these screens end at its weak tip.
   played = game_after([(:walk(:right), each(4, 7))])
