@@ -84,7 +84,7 @@ The proofs are about what happens in the game. That the screen shows it truly, w
 - Showing the rain. Examples check that the X, weak wood and "It creaks!" allow for the next move's water, and that the top line and the help are whole at 80 by 24. "Rain" and the forecast at bedtime are tried on every day.
 - That sprigs grow back in their old order, which settles ties. Random games compare the sprigs and buds with a plain diary of what was picked when.
 - Which key asks for which action, beyond what's said above of y and space.
-- That a combination reaches the game as one key. The whole program is tried on every screen, with Alt and each key that has a job. Examples check the keys that terminals send in unusual ways, such as Shift-F1.
+- That each key reaches the game, and a combination as one key. The whole program is tried on every screen, with Alt and each key that has a job. Examples check the keys that terminals send in unusual ways, such as Shift-F1.
 - That the jump she makes is the one that she aimed and faced, how far each kind goes, which place a step or a climb leads to, and which sprigs and buds are in reach.
 - That a spring from any rung ends on that rung, and a drop from one ends on the floor.
 - The numbers for how stiff and how strong wood is, and that sag both closes and opens gaps.
