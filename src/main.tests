@@ -26,6 +26,11 @@ test "--seed chooses the forest" with Env = FakeEnv { arguments: ["--seed", "7"]
   expect main() == 0 and Stdout.out.contains("forest 7 ")
 }
 
+test "a seed that isn't a number is refused" with Env = FakeEnv { arguments: ["--seed", "x"] } {
+  expect main() == 2 and Stdout.out.is_empty()
+  expect Log.lines == ["limb: --seed has to be an integer (see --help)"]
+}
+
 // Keys that lead from the opening help to itself, play, the map and each question.
 const ways_to_screens = ["", "x", "xm", "xz", "xq"]
 

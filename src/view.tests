@@ -927,3 +927,68 @@ fn screen_after_both(first: Str, second: Str) -> Text {
   _ = tester.type_keys(first)
   tester.type_keys(second)
 }
+
+test "a refused action says why, and costs nothing" {
+  (keys, reason) = each(
+    ("k", "There's no trunk that way. To let go, aim a drop (1) and press space."),
+    ("hh", "There's nothing to step onto. Jump, or climb to where a branch starts."),
+    ("e", "She has no leaves to eat."),
+  )
+  var tester = Tester.in_forest(7)
+  screen = tester.play(keys)
+  expect screen.lines()[22].trim() == reason and top_line(screen).contains(" 150 ")
+}
+
+test "she keeps a leaf that she isn't hungry for" {
+  var tester = Tester.in_forest(7)
+  screen = tester.play("2 lfe")
+  expect screen.lines()[22].trim() == "She isn't hungry yet."
+  expect top_line(screen).contains(" 146   Leaves 3/7")
+}
+
+test "the energy bar turns red when it's down to two blocks" {
+  (last_keys, bar, energy, color) =
+    each(("jjjj", "■■■·······", 31, Color.green), ("jk", "■■········", 30, Color.red))
+  var tester = Tester.in_forest(7)
+  expect top_line(tester.play("jk".repeat(23) + last_keys)).contains("Energy {bar} {energy} ")
+  expect tester.color_of_count(bar) == color
+}
+
+test "with no energy the bar is empty, and she's too tired to climb but can drop" {
+  var tester = Tester.in_forest(7)
+  spent = tester.play("jk".repeat(30))
+  expect spent.contains("In her roost.") and spent.contains("Energy ·········· 0 ")
+  expect tester.play("j").contains("She's too tired for that. Eat a leaf (e), or sleep (z).")
+  dropped = tester.play("1 ")
+  expect dropped.contains("On the forest floor.") and dropped.contains("Energy ·········· 0 ")
+}
+
+test "a key with no job leaves a warning waiting, even a capital Y" {
+  var tester = Tester.in_forest(7)
+  _ = tester.play("2 ll")
+  warned = tester.render()
+  expect warned.text().contains("CREAK!") and warned.text().contains(" 146 ")
+  _ = tester.play(each("Y", "\r", "7"))
+  expect tester.render().runs() == warned.runs()
+  broken = tester.play("y")
+  expect broken.contains("CRACK!") and broken.contains(" 145 ")
+}
+
+test "on a rung with a branch on each side, it names both" {
+  var tester = Tester.in_forest(16)
+  expect tester.play("").lines()[22].trim() == "In her roost. She can step left or right."
+}
+
+test "an ending stays on the screen at any key that it doesn't offer" {
+  var tester = Tester.in_forest(7)
+  expect tester.play("zyzyzy").contains("Too many hungry nights")
+  lost = tester.render()
+  _ = tester.play(each("m", "?", "z", " ", "y", "\r", "\x1b"))
+  expect tester.render().runs() == lost.runs()
+  expect tester.play("n?").contains("forest 8 ")
+}
+
+test "after the last forest comes the first" {
+  var tester = Tester.in_forest(9223372036854775807)
+  expect tester.play("zyzyzyn?").contains("forest -9223372036854775808 ")
+}
