@@ -1,4 +1,4 @@
-// The boxes that open over the forest. Their keys are handled in view.stet.
+// The boxes that open over the forest. Their keys are handled in keys.stet.
 import extra/term_ui as ui
 import extra/tui { Style }
 import ./game { Game, full_energy, leaf_energy, restless_energy }

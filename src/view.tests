@@ -1,7 +1,7 @@
 // A Session runs the view with no terminal.
 import extra/tui { Color, Frame }
 import ./art
-import ./flight { Flight }
+import ./flight { Flight, Jump }
 import ./forest { Forest, Place, Side, Sprig, pace }
 import ./game { Game }
 import ./grow
