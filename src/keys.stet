@@ -83,21 +83,16 @@ fn press(edit state: App, key: Key) {
       and state.played.place == before.preview().flight.landing
   }
 
-  // While a replay runs, space changes nothing at all, so it can't lead to a jump later either.
-  claim if key == :char(' ') and not before.poses.is_empty() { state == before }
-
-  // Any other key cuts a replay short, though y starts one if it answers a warning.
-  claim if key != :char(' ') and not state.poses.is_empty() {
-    key == :char('y') and before.played.warning is not none
+  // While a replay runs, space changes nothing at all, so it can't lead to a jump later either. Any
+  // other key cuts it short. So a replay never outlives its move, and only a jump or the y that
+  // answers a warning starts one.
+  claim if key == :char(' ') and not before.poses.is_empty() {
+    state == before
+  } else if not state.poses.is_empty() {
+    before.mode is :playing
+      and (key == :char(' ') or (key == :char('y') and before.played.warning is not none))
   }
 
-  // A replay never outlives its move, so only the key that makes a move can change the game and
-  // leave one running.
-  claim if state.played != before.played and not state.poses.is_empty() {
-    before.mode is :playing and key is :char(' ') | :char('y')
-  }
-
-  // Any key but space cuts a replay short.
   if key == :char(' ') and state.is_animating() { return }
   state.poses.clear()
   if state.played.joey.ending() is not none { return press_at_ending(edit state, key) }
@@ -116,6 +111,7 @@ fn press(edit state: App, key: Key) {
 }
 
 fn press_at_ending(edit state: App, key: Key) {
+  // An ending stands until r or n starts a new game, and that game doesn't open in a replay.
   claim if key is :char('r') | :char('n') {
     state.poses.is_empty()
   } else {
