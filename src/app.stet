@@ -55,4 +55,4 @@ pub fn App.pose(self) -> Pose {
 }
 
 // The move that y would make if there's a warning, and otherwise the one that space would.
-pub fn App.preview(self) -> Move { @played.warning else @played.preview() }
+pub fn App.preview(self) -> Move { @played.warning else @played.aimed_jump() }

@@ -122,7 +122,7 @@ pub fn Game.load(self) -> Load {
 }
 
 // The jump that she's aiming now.
-pub fn Game.preview(self) -> Move { moves.jump(@woods, @load(), @aim, @facing) }
+pub fn Game.aimed_jump(self) -> Move { moves.jump(@woods, @load(), @aim, @facing) }
 
 // The position in `shoots` of the sprig that she'd pick. It's the smallest in reach, so that one
 // that's too heavy for her branch doesn't keep her from another.
@@ -186,12 +186,12 @@ pub fn Game.act(edit self, action: Action) {
   // A jump that she has the energy for lands where its preview showed, or else waits as a warning.
   claim if action is :jump
       and (old @joey).ending() is none
-      and (old self).preview().energy <= old @energy {
+      and (old self).aimed_jump().energy <= old @energy {
     succeeds
-      and if (old self).preview().breaks_a_branch() {
-        @warning == (old self).preview() and @place == old @place
+      and if (old self).aimed_jump().breaks_a_branch() {
+        @warning == (old self).aimed_jump() and @place == old @place
       } else {
-        @place == (old self).preview().flight.landing
+        @place == (old self).aimed_jump().flight.landing
       }
   }
 
@@ -347,7 +347,7 @@ pub fn Game.act(edit self, action: Action) {
     :climb => @attempt(moves.climb(@woods, @place) else fail Refusal.no_trunk)
     :descend => @attempt(moves.descend(@woods, @place) else fail Refusal.no_trunk)
     :aim(kind) => @aim = kind
-    :jump => @attempt(@preview())
+    :jump => @attempt(@aimed_jump())
     :pick => @pick()
     :eat => @eat()
     :sleep => @sleep()
@@ -361,7 +361,7 @@ fn Game.move_for(self, action: Action) -> Move? {
     :walk(side) if side == @facing => moves.step(@woods, @load(), side)
     :climb => moves.climb(@woods, @place)
     :descend => moves.descend(@woods, @place)
-    :jump => @preview()
+    :jump => @aimed_jump()
     else => none
   }
 }

@@ -10,7 +10,7 @@ fn out_on_the_limb(paces: Size) -> Game {
 
 test "a jump lands where its preview showed, and costs its energy" {
   var played = out_on_the_limb(5)
-  expect played.preview().flight.landing == :branch(across, 7)
+  expect played.aimed_jump().flight.landing == :branch(across, 7)
   played.act(:jump)
   expect played.place == :branch(across, 7) and played.energy == full_energy - 5 - 6
 }
@@ -49,7 +49,7 @@ test "walking on and on stops at the warning, and only going ahead breaks the br
 test "a jump onto weak wood waits as a warning, and then lands where its preview showed" {
   var played = out_on_the_limb(6)
   played.act(:aim(:hop))
-  shown = played.preview()
+  shown = played.aimed_jump()
   played.act(:jump)
   expect played.warning == shown and played.place == :branch(thin, 6)
   played.act(:go_ahead)

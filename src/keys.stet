@@ -127,7 +127,7 @@ fn press_at_ending(edit state: App, key: Key) {
 }
 
 fn press_in_play(edit state: App, key: Key) {
-  is_jump_shown = state.preview() == state.played.preview()
+  is_jump_shown = state.preview() == state.played.aimed_jump()
   action = action_for(key, state.played.aim) else return
 
   // She never makes a jump whose preview isn't on the screen, so then space just brings it back.

@@ -39,7 +39,7 @@ type Snapshot { scene: Scene, cells: List<List<(Char, Style)>> }
 fn Snapshot.new(played: Game) -> Snapshot {
   pose = resting_pose(played.woods, played.load())
   var frame = Frame.new((80, 40))
-  draw(edit frame, played, pose, played.preview())
+  draw(edit frame, played, pose, played.aimed_jump())
   cells = frame.runs()
     .map(row => row.flat_map(run => run.text.char_list().map(glyph => (glyph, run.style))))
   Snapshot { scene: Scene.new(80, 40, pose.focus), cells }
@@ -108,7 +108,7 @@ test "she's drawn where she stands, facing the way that she'd jump" {
 test "the dots are on the arc, and follow it to its last stretch" {
   played = game_after([(:walk(:right), 4)])
   shot = Snapshot.new(played)
-  on_arc = played.preview().flight.arc
+  on_arc = played.aimed_jump().flight.arc
     .map(point => shot.scene.project(point))
     .map(((x, y)) => (x, (y - 1) / 2))
   var dots = List<(Int, Int)>()
@@ -235,7 +235,7 @@ test "the arrow to a landing that's out of sight hides no weak wood" {
   pose = resting_pose(played.woods, played.load())
   for columns in 4..=30 {
     for rows in 1..=8 {
-      expect_weak_wood_shown(played, pose, played.preview(), (columns, rows))
+      expect_weak_wood_shown(played, pose, played.aimed_jump(), (columns, rows))
     }
   }
 }
@@ -331,7 +331,7 @@ test "after each jump, her feet are in the cell that had the X" (
 
     // This is tall enough to show the floor from any crown.
     var frame = Frame.new((90, 64))
-    draw(edit frame, played, pose, played.preview())
+    draw(edit frame, played, pose, played.aimed_jump())
 
     played.act(:jump)
     if played.warning is not none { played.act(:go_ahead) }
