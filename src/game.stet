@@ -183,19 +183,10 @@ pub fn Game.withdraw_warning(edit self) {
 }
 
 pub fn Game.act(edit self, action: Action) {
-  // A jump that she has the energy for lands where its preview showed, or else waits as a warning.
-  claim if action is :jump
-      and (old @joey).ending() is none
-      and (old self).aimed_jump().energy <= old @energy {
-    succeeds
-      and if (old self).aimed_jump().breaks_a_branch() {
-        @warning == (old self).aimed_jump() and @place == old @place
-      } else {
-        @place == (old self).aimed_jump().flight.landing
-      }
-  }
+  // ## Moves
 
   // Every move is refused just if she can't pay for it, and otherwise it warns or goes as planned.
+  // So a jump lands where its preview showed.
   claim if (old @joey).ending() is none and (old self).move_for(action) is some(planned) {
     if planned.energy > old @energy {
       fails
@@ -205,6 +196,21 @@ pub fn Game.act(edit self, action: Action) {
       succeeds and @place == planned.flight.landing and @energy == old @energy - planned.energy
     }
   }
+
+  // Climbing always costs energy, and dropping never does.
+  claim if action is :climb and succeeds { @energy < old @energy }
+  claim if action is :jump and @aim == :drop { @energy == old @energy }
+
+  // Aiming, picking and turning are free, as is anything that's refused, and they don't move her.
+  claim if fails or action is :aim(_) | :pick or (action is :walk(side) and side != old @facing) {
+    @energy == old @energy and @place == old @place
+  }
+
+  // Only walking turns her, and only aiming changes her aim.
+  claim @facing == if succeeds and action is :walk(side) { side } else { old @facing }
+  claim @aim == if succeeds and action is :aim(kind) { kind } else { old @aim }
+
+  // ## Warnings and broken branches
 
   // A warning is only ever for the move that was just asked for, so any other action withdraws it.
   claim if @warning is some(risky) {
@@ -234,23 +240,28 @@ pub fn Game.act(edit self, action: Action) {
       or not @woods.is_sound(id, landing_weight(old @joey, old @pouch.carried, old @water))
   }
 
-  // Every leaf that's counted as picked came off a sprig, and none leaves a sprig uncounted.
-  claim if action is :sleep {
-    @pouch.picked == old @pouch.picked
-  } else {
-    @pouch.picked + leaves_on(@shoots) == old @pouch.picked + leaves_on(old @shoots)
+  // ## Water
+
+  // Water comes once with each move that's made, even one that breaks branches, and in no other
+  // way. She's then at just the weight that the move was planned for.
+  claim if succeeds
+      and @warning is none
+      and (action is :go_ahead or (old self).move_for(action) is not none) {
+    @water == water_after_move(@joey.day, old @water)
+      and weight(@joey, @pouch.carried, @water)
+        == landing_weight(old @joey, old @pouch.carried, old @water)
+  } else if action is not :sleep {
+    @water == old @water
   }
 
-  // No fall, however hard, costs her a leaf.
-  claim if action is not :eat | :sleep { @pouch.eaten() == (old @pouch).eaten() }
-
-  claim if action is :climb and succeeds { @energy < old @energy }
-  claim if action is :jump and @aim == :drop { @energy == old @energy }
-
-  // Aiming, picking and turning are free, as is anything that's refused, and they don't move her.
-  claim if fails or action is :aim(_) | :pick or (action is :walk(side) and side != old @facing) {
-    @energy == old @energy and @place == old @place
+  // Rain never traps her on a limb, since a step back toward the trunk breaks nothing.
+  claim if action is :walk(side)
+      and old @place is :branch(id, _)
+      and side != (old @woods).branches[id].side {
+    @warning is none
   }
+
+  // ## Leaves
 
   // She picks all of the sprig that's offered, and is refused just if it would break her branch.
   claim if action is :pick and (old @joey).ending() is none {
@@ -278,12 +289,37 @@ pub fn Game.act(edit self, action: Action) {
     }
   }
 
+  // Every leaf that's counted as picked came off a sprig, and none leaves a sprig uncounted.
+  claim if action is :sleep {
+    @pouch.picked == old @pouch.picked
+  } else {
+    @pouch.picked + leaves_on(@shoots) == old @pouch.picked + leaves_on(old @shoots)
+  }
+
+  // No fall, however hard, costs her a leaf.
+  claim if action is not :eat | :sleep { @pouch.eaten() == (old @pouch).eaten() }
+
+  // A refusal leaves every leaf where it was, and only picking and the night change what grows.
+  claim if fails { @pouch == old @pouch and @shoots == old @shoots }
+  claim if action is not :pick | :sleep { @shoots == old @shoots }
+
+  // ## The night
+
   // Until the game ends she can always sleep, and nothing else passes a night.
   claim if action is :sleep and (old @joey).ending() is none {
     succeeds and is_morning_after(old self, self) and @shoots == overnight(old @shoots, @woods)
   } else {
     @joey == old @joey
   }
+
+  // She wakes with just the leaves that the question at bedtime was given to promise.
+  claim if action is :sleep and succeeds { @pouch.carried == (old self).spare_leaves() }
+
+  // The joey never goes hungry on a night when she keeps a leaf.
+  claim if @joey.health < old @joey.health { @pouch.carried == 0 }
+
+  // She wakes dry, wherever she sleeps.
+  claim if action is :sleep and succeeds { @water == 0 }
 
   // Each night takes one off every bud's wait, and after its last night the sprig is back.
   claim if action is :sleep and succeeds {
@@ -306,39 +342,6 @@ pub fn Game.act(edit self, action: Action) {
   claim if action is :sleep and succeeds {
     every sprig in (old self).sprigs() { @sprigs().has(sprig) == not @woods.is_gone(sprig.place) }
   }
-
-  // She wakes with just the leaves that the question at bedtime was given to promise.
-  claim if action is :sleep and succeeds { @pouch.carried == (old self).spare_leaves() }
-
-  // The joey never goes hungry on a night when she keeps a leaf.
-  claim if @joey.health < old @joey.health { @pouch.carried == 0 }
-
-  // She wakes dry, wherever she sleeps.
-  claim if action is :sleep and succeeds { @water == 0 }
-
-  // Water comes once with each move that's made, even one that breaks branches, and in no other
-  // way. She's then at just the weight that the move was planned for.
-  claim if succeeds
-      and @warning is none
-      and (action is :go_ahead or (old self).move_for(action) is not none) {
-    @water == water_after_move(@joey.day, old @water)
-      and weight(@joey, @pouch.carried, @water)
-        == landing_weight(old @joey, old @pouch.carried, old @water)
-  } else if action is not :sleep {
-    @water == old @water
-  }
-
-  // Rain never traps her on a limb, since a step back toward the trunk breaks nothing.
-  claim if action is :walk(side)
-      and old @place is :branch(id, _)
-      and side != (old @woods).branches[id].side {
-    @warning is none
-  }
-
-  claim if fails { @pouch == old @pouch and @shoots == old @shoots }
-  claim if action is not :pick | :sleep { @shoots == old @shoots }
-  claim @facing == if succeeds and action is :walk(side) { side } else { old @facing }
-  claim @aim == if succeeds and action is :aim(kind) { kind } else { old @aim }
 
   warned = @warning.take()
   if @joey.ending() is not none { fail Refusal.game_over }
