@@ -16,7 +16,7 @@ test "the replay follows the arc, and then bounces on the branch that catches he
 }
 
 test "in the rain, she bounces with the water that the jump added" {
-  takeoff = Load { place: :branch(thin, 5), grams: 8000, gain: 40 }
+  takeoff = Load { place: :branch(thin, 5), grams: 8000, added_water: 40 }
   frames = poses(two_trees(), takeoff, flight.jump(two_trees(), takeoff, :leap, :right))
   expect frames[0].load.grams == 8000 and frames[frames.size - bounce.size].load.grams == 8040
 }

@@ -146,7 +146,7 @@ pub spec fn gives_way(woods: Forest, load: Load, tick: Tick, snapped: [Size], id
   is_next_met(woods, load, tick, snapped, id)
     and not wood.is_strong_enough(
       branch.thickness,
-      load.grams + load.gain,
+      load.grams + load.added_water,
       paces_at(woods, id, tick.to_x),
     )
 }

@@ -14,7 +14,7 @@ data Way { energy: Int, water: Size, last_leg: Leg? = none }
 
 fn load_at(played: Game, place: Place, water: Size) -> Load {
   grams = played.load().grams - played.water + water
-  Load { place, grams, gain: rain.gain(played.joey.day, water) }
+  Load { place, grams, added_water: rain.added_water(played.joey.day, water) }
 }
 
 fn legs_from(played: Game, load: Load, jumps: [Jump]) -> List<(Leg, Move?)> {
@@ -50,7 +50,7 @@ fn find_route(played: Game, jumps: [Jump], is_wanted: fn(Load) -> Bool) -> List<
       if ways.get(planned.flight.landing) is some(known) and known.energy <= energy { continue }
       ways[planned.flight.landing] = Way {
         energy,
-        water: ways[place].water + load.gain,
+        water: ways[place].water + load.added_water,
         last_leg: leg,
       }
 

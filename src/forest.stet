@@ -41,22 +41,22 @@ pub type Place = floor(column: Int) | trunk(tree: Size, level: Int) | branch(id:
 // A bunch of leaves that are good to eat.
 pub data Sprig { place: Place, leaves: Size }
 
-// A weight at a place. `gain` is how many grams heavier it will be when its next move ends.
-pub data Load { place: Place, grams: Size, gain: Size = 0 }
+// A weight at a place. `added_water` is the grams of rain that its next move will add to it.
+pub data Load { place: Place, grams: Size, added_water: Size = 0 }
 
 // What a branch has to bear, if that move is to end on it.
-pub spec fn Load.landing_grams(self) -> Int { @grams + @gain }
+pub spec fn Load.landing_grams(self) -> Int { @grams + @added_water }
 
 // The weight that's left at the end of that move.
-pub fn Load.landed_at(self, place: Place) -> Load { Load { place, grams: @grams + @gain } }
+pub fn Load.landed_at(self, place: Place) -> Load { Load { place, grams: @grams + @added_water } }
 
 pub data Forest {
   // The floor runs from column 0 to this one.
   last_column: Int,
   trees: List<Tree>,
   branches: List<Branch>,
-  // Every sprig, as it is on the first morning.
-  sprigs: List<Sprig>,
+  // Every sprig, as it is on the first morning. `Game.sprigs` gives those that are there now.
+  first_sprigs: List<Sprig>,
   // The tree in whose crown she roosts.
   home: Size,
   // The branches that have broken off.

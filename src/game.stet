@@ -81,10 +81,12 @@ spec fn landing_weight(young: Joey, leaves: Int, water: Int) -> Int {
 }
 
 pub fn Game.new(take woods: Forest) -> Game {
-  claim result.sprigs() == woods.sprigs and result.buds().is_empty() and result.pouch.carried == 0
+  claim result.sprigs() == woods.first_sprigs
+    and result.buds().is_empty()
+    and result.pouch.carried == 0
   claim result.water == 0
 
-  Game { place: woods.roost(), shoots: woods.sprigs.map(sprig => Shoot { sprig }), woods }
+  Game { place: woods.roost(), shoots: woods.first_sprigs.map(sprig => Shoot { sprig }), woods }
 }
 
 // The sprigs that are there to be picked, whether they hang or have fallen.
@@ -112,12 +114,12 @@ pub fn Game.load(self) -> Load {
 
   // On a day without rain, a move is planned for just her, the joey and the leaves.
   claim is_rainy(@joey.day)
-    or (result.grams == weight(@joey, @pouch.carried, 0) and result.gain == 0)
+    or (result.grams == weight(@joey, @pouch.carried, 0) and result.added_water == 0)
 
   Load {
     place: @place,
     grams: weight(@joey, @pouch.carried, @water),
-    gain: rain.gain(@joey.day, @water),
+    added_water: rain.added_water(@joey.day, @water),
   }
 }
 
@@ -418,7 +420,7 @@ fn Game.make(edit self, planned: Move) {
 
   @energy -= planned.energy
   @place = planned.flight.landing
-  @water += rain.gain(@joey.day, @water)
+  @water += rain.added_water(@joey.day, @water)
   @woods.snapped.extend(planned.flight.snapped)
 }
 

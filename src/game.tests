@@ -90,7 +90,7 @@ test "she picks a sprig from a pace away, and only once" {
 test "she won't pick leaves whose weight would break her branch" {
   var played = out_on_the_limb(30)
   expect played.act(:pick) fails :too_heavy
-  expect played.pouch.picked == 0 and played.sprigs() == two_trees().sprigs
+  expect played.pouch.picked == 0 and played.sprigs() == two_trees().first_sprigs
 }
 
 test "a sprig that's too heavy doesn't keep her from a smaller one" {
@@ -121,7 +121,7 @@ test "overnight the joey eats and grows, a picked sprig stays a bud, and she lea
   played.act(:pick)
   played.act(:sleep)
   expect played.joey.day == 2 and played.pouch.eaten_by_joey == 2 and played.load().grams == 7700
-  expect played.sprigs() == two_trees().sprigs[1..] and played.place == :trunk(0, 12)
+  expect played.sprigs() == two_trees().first_sprigs[1..] and played.place == :trunk(0, 12)
 }
 
 test "she only sleeps well in her roost" {
@@ -155,7 +155,7 @@ test "a broken branch stays broken, and grows no more leaves" {
 // A new game, with sprigs of these sizes in her roost.
 fn with_sprigs_at_hand(sizes: [Size]) -> Game {
   var woods = two_trees()
-  woods.sprigs = sizes.map(leaves => Sprig { place: woods.roost(), leaves })
+  woods.first_sprigs = sizes.map(leaves => Sprig { place: woods.roost(), leaves })
   Game.new(woods)
 }
 
@@ -188,13 +188,13 @@ test "a branch's buds go when it breaks, and a fallen sprig leaves none" {
   for _ in 0..6 { played.act(:walk(:right)) }
   expect played.buds().size == 1
   played.act(:go_ahead)
-  expect played.buds().is_empty() and played.sprigs() == two_trees().sprigs[1..]
+  expect played.buds().is_empty() and played.sprigs() == two_trees().first_sprigs[1..]
   for action in [Action.aim(:drop), :jump, :pick] { played.act(action) }
   expect played.pouch.carried == 14
   for _ in 0..3 {
     expect played.buds().is_empty()
     played.act(:sleep)
-    expect played.sprigs() == two_trees().sprigs[2..]
+    expect played.sprigs() == two_trees().first_sprigs[2..]
   }
 }
 
@@ -209,7 +209,7 @@ fn Diary.nights_to_wait(self, sprig: Sprig, day: Int) -> Int {
 fn Diary.check(edit self, played: Game) {
   day = played.joey.day
   var sprigs = List<Sprig>(), buds = List<Shoot>()
-  for sprig in played.woods.sprigs {
+  for sprig in played.woods.first_sprigs {
     if played.woods.is_gone(sprig.place) { _ = @fell_on.get_or_insert(sprig, day) }
     nights = @nights_to_wait(sprig, day)
     if @fell_on.get(sprig) is some(fell) {
@@ -232,7 +232,7 @@ test "in any game, the sprigs and buds are those that a diary of her picking giv
   for visits in days {
     // She's put by a sprig's place, which may be on the floor, and first may break its branch.
     for (choice, breaks) in visits {
-      sprig = played.woods.sprigs[choice % played.woods.sprigs.size]
+      sprig = played.woods.first_sprigs[choice % played.woods.first_sprigs.size]
       :branch(id, _) = sprig.place else panic("it grows on a branch")
       played.place = :floor(played.woods.column(sprig.place))
       if breaks and choice % 5 == 0 { played.woods.snapped.push_unique(id) }
@@ -322,7 +322,7 @@ test "in any play in the rain, she lands as previewed, on wood that bears her we
       before = played.load()
       played.act(action) catch _ { break }
       if planned is some(made) and played.warning is none {
-        expect Load { ..played.load(), gain: 0 } == before.landed_at(made.flight.landing)
+        expect Load { ..played.load(), added_water: 0 } == before.landed_at(made.flight.landing)
       }
 
       expect played.woods.supports(played.load())

@@ -24,7 +24,7 @@ pub fn from_seed(seed: Int) -> Forest {
   }
 
   last_column = trees[tree_count - 1].column + margin
-  Forest { last_column, trees, branches, sprigs, home: tree_count / 2 }
+  Forest { last_column, trees, branches, first_sprigs: sprigs, home: tree_count / 2 }
 }
 
 fn plant_trees(edit rng: Rng) -> List<Tree> {

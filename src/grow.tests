@@ -16,7 +16,7 @@ test "every branch can be walked onto from its trunk, and ends inside the forest
 
 test "every sprig grows on a branch" (seed: Int) {
   grown = from_seed(seed)
-  for sprig in grown.sprigs {
+  for sprig in grown.first_sprigs {
     expect sprig.place is :branch(id, paces) and 1 <= paces <= grown.branches[id].paces
     expect 1 <= sprig.leaves <= 4
   }

@@ -19,6 +19,10 @@ pub spec fn Move.is_fair(self, woods: Forest, grams: Int) -> Bool {
 
 // Returns none if there's nothing to step onto.
 pub fn step(woods: Forest, load: Load, side: Side) -> Move? {
+  // She never weighs less than her own 7 kg, and no move adds more than 40 g of rain.
+  spec least_grams = 7000
+  spec most_added_water = 40
+
   claim if result is some(planned) {
     flight.lands_safely(woods, planned.flight, load.landing_grams())
   }
@@ -58,8 +62,8 @@ pub fn step(woods: Forest, load: Load, side: Side) -> Move? {
   claim if load.place is :branch(id, _)
       and woods.is_safe(load.place, load.grams)
       and side != woods.branches[id].side
-      and load.grams >= 7000
-      and load.gain <= 40 {
+      and load.grams >= least_grams
+      and load.added_water <= most_added_water {
     not (result is some(planned) and planned.breaks_a_branch())
   }
 

@@ -28,21 +28,26 @@ test "a step too far is planned as a fall" {
 test "the next pace has to bear what she gains in stepping there" {
   // The thin branch bears just 8,100 g at its eighth pace.
   (grams, snapped) = each((8060, List<Size>()), (8061, [thin]))
-  planned = step(two_trees(), Load { place: :branch(thin, 7), grams, gain: 40 }, :right)
+  planned = step(two_trees(), Load { place: :branch(thin, 7), grams, added_water: 40 }, :right)
   expect planned?.flight.snapped == snapped
 }
 
 test "a branch only catches her if it bears what she gains in the jump" {
   // The branch across the gap bears just 8,361 g at its tip.
   (grams, holds) = each((8321, true), (8322, false))
-  flown = jump(two_trees(), Load { place: :branch(thin, 5), grams, gain: 40 }, :leap, :right).flight
+  flown = jump(
+    two_trees(),
+    Load { place: :branch(thin, 5), grams, added_water: 40 },
+    :leap,
+    :right,
+  ).flight
   expect (flown.landing == :branch(across, 7)) == holds and flown.snapped.has(across) != holds
 }
 
 test "what she gains in a jump doesn't lower its start, or bend its arc" {
   load = Load { place: :branch(thin, 5), grams: 7400 }
   kind = each(Jump.all)
-  expect jump(two_trees(), Load { ..load, gain: 400 }, kind, :right)
+  expect jump(two_trees(), Load { ..load, added_water: 400 }, kind, :right)
     == jump(two_trees(), load, kind, :right)
 }
 
@@ -52,7 +57,7 @@ test "a step and its fall gain weight only once" {
   var woods = two_trees()
   woods.branches[thin].thickness = 62
   woods.branches[stout].thickness = 63
-  planned = step(woods, Load { place: :branch(thin, 8), grams, gain: 40 }, :right)
+  planned = step(woods, Load { place: :branch(thin, 8), grams, added_water: 40 }, :right)
   expect planned?.flight.snapped == snapped
 }
 

@@ -28,11 +28,11 @@ test "nothing that grows hides weak wood or leaves" (seed: Int, thinning: u8) {
   var woods = grow.from_seed(seed)
   for edit branch in woods.branches { branch.thickness -= thinning % 10 }
   map = map_of(Game.new(woods))
-  expect leaves_shown(map) == woods.sprigs.sum(sprig => sprig.leaves)
+  expect leaves_shown(map) == woods.first_sprigs.sum(sprig => sprig.leaves)
 
   marked = cells_of('~', map)
   for branch in woods.branches {
-    alone = Forest { ..woods, branches: [branch], sprigs: [] }
+    alone = Forest { ..woods, branches: [branch], first_sprigs: [] }
     expect marked.has_all(cells_of('~', map_of(Game.new(alone))))
   }
 }

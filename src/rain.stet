@@ -6,7 +6,7 @@ pub const most_grams = 800
 pub fn falls_on(day: Int) -> Bool { day is 2 | 5 | 8 }
 
 // The grams that one more move adds to the water that she already carries.
-pub fn gain(day: Int, water: Size) -> Size {
+pub fn added_water(day: Int, water: Size) -> Size {
   require water <= most_grams
 
   if falls_on(day) { min(grams_per_move, most_grams - water) } else { 0 }

@@ -19,7 +19,7 @@ pub fn two_trees() -> Forest {
       Branch { tree: 0, fork: 6, side: :right, paces: 10, rise: 5, thickness: 80 },
       Branch { tree: 1, fork: 12, side: :left, paces: 7, rise: 0, thickness: 58 },
     ],
-    sprigs: [
+    first_sprigs: [
       Sprig { place: :branch(thin, 4), leaves: 2 },
       Sprig { place: :branch(thin, 9), leaves: 12 },
       Sprig { place: :branch(stout, 10), leaves: 20 },
@@ -48,7 +48,7 @@ pub fn after_breaking(seed: Int, broken: u64) -> Game {
 // A game on this day's morning, with no leaves kept and no heart lost. Her roost is full of single
 // leaves, and she has only picked enough of those for each supper.
 pub fn fed_until(day: Int, take woods: Forest) -> Game {
-  woods.sprigs.append(List.filled(60, Sprig { place: woods.roost(), leaves: 1 }))
+  woods.first_sprigs.append(List.filled(60, Sprig { place: woods.roost(), leaves: 1 }))
   var played = Game.new(woods)
   for earlier in 1..day {
     for _ in 0..6 + earlier { played.act(:pick) }
@@ -137,7 +137,7 @@ pub fn Triplet.new(empty: [u8], full: [u8], nights: u8, paces: u8) -> Triplet {
 }
 
 fn walk_twice(sprigs: [Sprig], picks: Bool, nights: Int, paces: Int) -> Game {
-  var played = Game.new(Forest { ..two_trees(), sprigs: copy sprigs })
+  var played = Game.new(Forest { ..two_trees(), first_sprigs: copy sprigs })
   for _ in 0..8 {
     played.act(:walk(:right))
     while picks and played.sprig_in_reach() is some(at) and played.shoots[at].sprig.leaves == 0 {

@@ -150,7 +150,7 @@ fn view_without_her(played: Game, size: (Int, Int)) -> Text {
 fn weak_cells(played: Game, pose: Pose, size: (Int, Int)) -> Set<(Int, Int)> {
   woods = played.woods
   scene = Scene.new(size.0, size.1, pose.focus)
-  grams = played.load().grams + played.load().gain
+  grams = played.load().grams + played.load().added_water
   var cells = Set<(Int, Int)>()
   for id, branch in woods.branches {
     if woods.snapped.has(id) { continue }
@@ -174,7 +174,7 @@ test "on any branch, the weak wood is ~ and the sound wood isn't" (
   woods = grow.from_seed(seed)
   var branch = woods.branches[choice % woods.branches.size]
   branch.thickness -= thinning % 11
-  played = Game.new(Forest { ..woods, branches: [branch], sprigs: [] })
+  played = Game.new(Forest { ..woods, branches: [branch], first_sprigs: [] })
   pose = resting_pose(played.woods, played.load())
   expect cells_of('~', view_without_her(played, whole_view)) == weak_cells(played, pose, whole_view)
 }
@@ -280,7 +280,7 @@ test "the view shows every sprig's number, whichever have fallen" (seed: Int, br
 
 test "of two sprigs that hang in one spot, the second's number goes below the first's" {
   var woods = two_trees()
-  woods.sprigs = [1, 3].map(leaves => Sprig { place: :branch(thin, 6), leaves })
+  woods.first_sprigs = [1, 3].map(leaves => Sprig { place: :branch(thin, 6), leaves })
   view = drawn(Game.new(woods)).text()
   [(column, row)] = cells_of('1', view).keys() else panic("the 1 shows once")
   expect cells_of('3', view).keys() == [(column, row + 1)]

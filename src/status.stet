@@ -64,7 +64,7 @@ pub fn aim(played: Game, preview: Move) -> List<Run> {
 
 fn destination(played: Game, preview: Move) -> Text {
   landed = played.load().landed_at(preview.flight.landing)
-  gain = played.woods.position(landed.place, landed).y
+  height_change = played.woods.position(landed.place, landed).y
     - played.woods.position(played.place, played.load()).y
   surface = match landed.place {
     :floor(_) => "the floor"
@@ -72,8 +72,8 @@ fn destination(played: Game, preview: Move) -> Text {
     :branch(_, _) => "a branch"
   }
 
-  if gain.abs() < 5 { return surface }
-  "{surface} {meters(gain.abs())} {if gain > 0 { "up" } else { "down" }}"
+  if height_change.abs() < 5 { return surface }
+  "{surface} {meters(height_change.abs())} {if height_change > 0 { "up" } else { "down" }}"
 }
 
 // The most pressing thing that the player should know.

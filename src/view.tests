@@ -506,7 +506,7 @@ test "the top line says when it rains, and the question says so the night before
 test "on a rainy day the top line is whole at 80 columns, however much she carries" {
   (leaves, weight) = each((1, "9.6"), (14, "10.4"), (200, "21.5"))
   var woods = two_trees()
-  woods.sprigs = [Sprig { place: :floor(10), leaves }]
+  woods.first_sprigs = [Sprig { place: :floor(10), leaves }]
   var tester = Tester.new()
   tester.state.played = fed_until(8, woods)
   expect top_line(tester.type_keys("1 f"))
@@ -549,7 +549,7 @@ test "ten good suppers win, and the leaves add up" {
   // The stout branch has three sprigs, so one is back each day. She walks out, picks it and eats
   // one leaf. She wakes at its fork.
   var woods = two_trees()
-  woods.sprigs = List.filled(3, Sprig { place: :branch(stout, 10), leaves: 20 })
+  woods.first_sprigs = List.filled(3, Sprig { place: :branch(stout, 10), leaves: 20 })
   var tester = Tester.new(woods)
   screen = tester.type_keys("jjjjjj" + "lllllllllfezy".repeat(10))
   expect screen.contains("The joey is grown!")
@@ -617,7 +617,7 @@ test "the map marks a branch that's weak only at its tip, and leaves out one tha
   (paces, is_weak) = each((8, false), (9, true))
   var woods = two_trees()
   woods.branches[thin].paces = paces
-  woods.sprigs.clear()
+  woods.first_sprigs.clear()
   expect map_of(woods).contains("~") == is_weak and map_of(woods).contains("─")
   expect not map_of(Forest { ..woods, snapped: [thin, stout, across] }).contains(each("~", "─"))
 }
@@ -657,7 +657,7 @@ test "two sprigs that fall on one spot show one above the other, in the view and
 test "with a bud in reach and no sprig, the line gives the soonest bud, and then the smallest" {
   // She picks the 1 and the 2 on the first day, and the others on the second.
   var woods = two_trees()
-  woods.sprigs = [30, 2, 1, 20].map(leaves => Sprig { place: :branch(thin, 2), leaves })
+  woods.first_sprigs = [30, 2, 1, 20].map(leaves => Sprig { place: :branch(thin, 2), leaves })
   var tester = Tester.new(woods)
   for (keys, prompt) in [
     ("lff", "Press f to pick 20 leaves."),
