@@ -1,7 +1,7 @@
 // The colors and sprites.
 import extra/tui { Color }
 import ./forest { Side }
-import ./picture { Picture }
+import ./picture { Picture, Pixel }
 import ./shoot { Shoot }
 
 // The greens are strong enough to stay green on a terminal with 256 colors.
@@ -21,8 +21,10 @@ pub const ghost = Color.rgb(92, 98, 64)
 pub const danger = Color.rgb(255, 84, 104)
 pub const doomed = Color.rgb(255, 128, 255)
 
-// These mark weak wood, and a branch that y would break, so that they stand out without color too.
+// Weak wood has a character of its own, so that it stands out without color too.
 pub const weak_glyph = '~'
+
+// So does a branch that y would break. This is a warning's mark, and "mark" means nothing else.
 pub const doomed_glyph = '#'
 
 // A bud swells as its nights pass.
@@ -43,11 +45,11 @@ table ink(letter: u8) -> Color? {
   else => none
 }
 
-// A sprite faces right. Its anchor is the column and row of the pixel that it stands on.
-pub data Sprite { anchor: (Int, Int), rows: Text }
+// A sprite faces right. Its anchor is the pixel that it stands on.
+pub data Sprite { anchor: Pixel, rows: Text }
 
 pub const standing = Sprite {
-  anchor: (4, 6),
+  anchor: Pixel { x: 4, y: 6 },
   rows: """
     .....d.d.
     .....rrr.
@@ -62,7 +64,7 @@ pub const standing = Sprite {
 }
 
 pub const climbing = Sprite {
-  anchor: (2, 6),
+  anchor: Pixel { x: 2, y: 6 },
   rows: """
     .d.d.
     .rrr.
@@ -77,7 +79,7 @@ pub const climbing = Sprite {
 }
 
 pub const leaping = Sprite {
-  anchor: (7, 6),
+  anchor: Pixel { x: 7, y: 6 },
   rows: """
     ........d.d.
     ........rrr.
@@ -89,7 +91,7 @@ pub const leaping = Sprite {
 }
 
 pub const sprig = Sprite {
-  anchor: (2, 1),
+  anchor: Pixel { x: 2, y: 1 },
   rows: """
     .lL..
     .....
@@ -100,7 +102,7 @@ pub const sprig = Sprite {
 }
 
 pub const nest = Sprite {
-  anchor: (4, 1),
+  anchor: Pixel { x: 4, y: 1 },
   rows: """
     s.......s
     .sbssbss.
@@ -109,7 +111,7 @@ pub const nest = Sprite {
 }
 
 pub const fern = Sprite {
-  anchor: (2, 3),
+  anchor: Pixel { x: 2, y: 3 },
   rows: """
     m...m
     .m.m.
@@ -117,11 +119,11 @@ pub const fern = Sprite {
     """,
 }
 
-pub fn Sprite.draw(self, edit canvas: Picture, x: Int, y: Int, facing: Side = :right) {
+pub fn Sprite.draw(self, edit canvas: Picture, at: Pixel, facing: Side = :right) {
   for row, letters in @rows.lines() {
     for column, letter in letters.bytes {
       color = ink(letter) else continue
-      canvas.plot(x + (column - @anchor.0) * facing.sign, y + row - @anchor.1, color)
+      canvas.plot(at.moved((column - @anchor.x) * facing.sign, row - @anchor.y), color)
     }
   }
 }

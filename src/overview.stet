@@ -3,6 +3,7 @@ import extra/tui { Color, Frame, Style }
 import ./art
 import ./forest { Forest, Load, Place, Point, pace, rung }
 import ./game { Game }
+import ./picture { Cell }
 
 pub const bud_legend = ". bud, 3 nights to wait   o bud, 2 nights   O bud, 1 night"
 
@@ -14,8 +15,6 @@ pub fn legend(played: Game) -> Text {
     "{art.doomed_glyph} would break  @ you  ⌂ roost  X landing  1-4 leaves  ~ weak  Any key goes back."
   }
 }
-
-data Cell { column: Int, row: Int }
 
 // `corner` is the point that's at the top right of the frame.
 fn cell_at(frame: Frame, corner: Point, point: Point) -> Cell {
@@ -101,7 +100,7 @@ pub fn draw(edit frame: Frame, played: Game, landing: Place) {
     put(edit frame, cell, "{sprig.leaves}", art.leaf)
 
     // A number also takes the cell on each side, where another label would read as part of it.
-    for across in -1..=1 { taken.add(Cell { ..cell, column: cell.column + across }) }
+    for across in -1..=1 { taken.add(cell.moved(across, 0)) }
   }
 
   // Buds give way to them all.

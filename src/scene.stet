@@ -4,10 +4,10 @@ import ./art { Sprite }
 import ./forest { Forest, Load, Place, Point, Sprig, Tree, pace, rung }
 import ./game { Game }
 import ./moves { Move }
-import ./picture { Picture }
+import ./picture { Cell, Picture, Pixel }
 
-// A pixel's size in centimeters.
-const pixel = 20
+// In centimeters.
+const pixel_size = 20
 
 // A branch that breaks in this move, and how many centimeters it has fallen so far.
 pub data Debris { id: Size, drop: Int }
@@ -39,18 +39,18 @@ type Scene {
   canvas: Picture,
   left: Int,
   top: Int,
-  labeled: Set<(Int, Int)> = Set(),
-  weak: Set<(Int, Int)> = Set(),
+  labeled: Set<Cell> = Set(),
+  weak: Set<Cell> = Set(),
 }
 
 fn Scene.new(columns: Size, rows: Size, focus: Point) -> Scene {
   canvas = Picture.new(columns, rows)
-  top = max(focus.y / pixel + canvas.height * 9 / 20, canvas.height - 4)
-  Scene { left: focus.x / pixel - canvas.width / 2, top, canvas }
+  top = max(focus.y / pixel_size + canvas.height() * 9 / 20, canvas.height() - 4)
+  Scene { left: focus.x / pixel_size - canvas.columns / 2, top, canvas }
 }
 
-fn Scene.project(self, point: Point) -> (Int, Int) {
-  (point.x / pixel - @left, @top - (point.y + pixel / 2) / pixel)
+fn Scene.project(self, point: Point) -> Pixel {
+  Pixel { x: point.x / pixel_size - @left, y: @top - (point.y + pixel_size / 2) / pixel_size }
 }
 
 pub fn draw(edit frame: Frame, played: Game, pose: Pose, preview: Move? = none) {
@@ -61,7 +61,7 @@ pub fn draw(edit frame: Frame, played: Game, pose: Pose, preview: Move? = none) 
   for tree in woods.trees { scene.draw_tree(tree) }
   if preview is some(planned) { scene.draw_ghost(played, planned.flight.landing) }
   doomed = played.doomed_branches()
-  var weak_pixels = List<(Int, Int)>()
+  var weak_pixels = List<Pixel>()
   for id in 0..woods.branches.size {
     if woods.snapped.has(id) or doomed.has(id) { continue }
     weak_pixels.append(scene.draw_sound_part(played, id, pose.load))
@@ -72,25 +72,21 @@ pub fn draw(edit frame: Frame, played: Game, pose: Pose, preview: Move? = none) 
   for sprig in played.sprigs() { scene.stamp(art.sprig, sprig_top(woods, sprig, pose)) }
 
   // Weak wood, marks and numbers go on after all the sound wood and leaves, which would hide them.
-  for (x, y) in weak_pixels { scene.draw_weak(x, y) }
+  for pixel in weak_pixels { scene.draw_weak(pixel) }
   for id in doomed { scene.draw_doomed(played, id, pose.load) }
   scene.draw_numbers_and_buds(played, pose)
-  (x, y) = scene.project(pose.feet)
-  pose.sprite.draw(edit scene.canvas, x, y, played.facing)
+  pose.sprite.draw(edit scene.canvas, scene.project(pose.feet), played.facing)
   if preview is some(planned) { scene.draw_preview(played, planned) }
   scene.canvas.show(edit frame)
 }
 
 fn Scene.stamp(edit self, sprite: Sprite, point: Point) {
-  (x, y) = @project(point)
-  sprite.draw(edit @canvas, x, y)
+  sprite.draw(edit @canvas, @project(point))
 }
 
-fn cell_at(x: Int, y: Int) -> (Int, Int) { (x, y.floor_div(2)) }
-
-fn Scene.draw_label(edit self, x: Int, y: Int, glyph: Char, color: Color) {
-  @canvas.badge(x, y, glyph, color)
-  @labeled.add(cell_at(x, y))
+fn Scene.draw_label(edit self, cell: Cell, glyph: Char, color: Color) {
+  @canvas.badge(cell, glyph, color)
+  @labeled.add(cell)
 }
 
 // A number below `limit` that looks random, but is always the same for the same spot.
@@ -101,45 +97,47 @@ fn speckle(x: Int, y: Int, limit: Int) -> Int {
 
 // Mist that brightens with height, and far trunks that slide by at half speed.
 fn Scene.draw_distance(edit self) {
-  for y in 0..@canvas.height by 2 {
-    for x in 0..@canvas.width {
+  for y in 0..@canvas.height() by 2 {
+    for x in 0..@canvas.columns {
       is_far_trunk = speckle((x + @left.floor_div(2)).floor_div(2), 0, 7) == 0 and @top - y < 70
       light = (@top - y).clamp(0, 90) / 2 + if is_far_trunk { 0 } else { 5 }
-      @canvas.tint(x, y, Color.rgb(u8(6 + light / 3), u8(16 + light), u8(18 + light)))
+      color = Color.rgb(u8(6 + light / 3), u8(16 + light), u8(18 + light))
+      @canvas.tint(Pixel { x, y }.cell(), color)
     }
   }
 }
 
 fn Scene.draw_tree(edit self, tree: Tree) {
-  (x, top) = @project(Point { x: tree.column * pace, y: tree.rungs * rung })
+  tip = @project(Point { x: tree.column * pace, y: tree.rungs * rung })
   for across in -18..=18 {
     crown = (18 * 18 - across * across).isqrt() * 2 / 3 + speckle(across / 3, tree.column, 3)
     for down in -crown..crown / 3 {
       is_lit = speckle(across / 2 + tree.column, down / 2, 24) < 2 - down
-      @canvas.tint(x + across, top + down, if is_lit { art.lit_foliage } else { art.foliage })
+      color = if is_lit { art.lit_foliage } else { art.foliage }
+      @canvas.tint(tip.moved(across, down).cell(), color)
     }
   }
 
-  for y in top..@top {
+  for y in tip.y..@top {
     // The trunk flares into buttress roots.
     radius = max(1, 5 - (@top - y))
     for across in -radius..=radius {
       is_mossy = speckle(tree.column + across, (@top - y) / 2, 9) == 0
       color = if is_mossy { art.moss } else if across > 0 { art.dark_bark } else { art.bark }
-      @canvas.plot(x + across, y, color)
+      @canvas.plot(Pixel { x: tip.x + across, y }, color)
     }
   }
 }
 
 fn Scene.draw_floor(edit self, woods: Forest) {
-  for x in 0..@canvas.width {
-    is_thicket = not -3 <= x + @left <= woods.last_column * pace / pixel + 3
-    for y in 0..@canvas.height {
+  for x in 0..@canvas.columns {
+    is_thicket = not -3 <= x + @left <= woods.last_column * pace / pixel_size + 3
+    for y in 0..@canvas.height() {
       if y >= @top {
-        @canvas.plot(x, y, if y == @top { art.moss } else { art.soil })
+        @canvas.plot(Pixel { x, y }, if y == @top { art.moss } else { art.soil })
       }
 
-      if is_thicket { @canvas.mark(x, y, '░', art.moss) }
+      if is_thicket { @canvas.write_behind(Pixel { x, y }.cell(), '░', art.moss) }
     }
   }
 
@@ -150,8 +148,8 @@ fn Scene.draw_floor(edit self, woods: Forest) {
 
 // The pixels along the top of a branch, from the trunk outward, each with the pace that it leads
 // to.
-fn Scene.outline(self, woods: Forest, id: Size, load: Load) -> List<(Size, (Int, Int))> {
-  var pixels = List<(Size, (Int, Int))>()
+fn Scene.outline(self, woods: Forest, id: Size, load: Load) -> List<(Size, Pixel)> {
+  var pixels = List<(Size, Pixel)>()
   for paces in 1..=woods.branches[id].paces {
     inner = woods.position(:branch(id, paces - 1), load)
     outer = woods.position(:branch(id, paces), load)
@@ -169,40 +167,43 @@ fn is_weak(played: Game, id: Size, paces: Size) -> Bool {
 
 // Returns the pixels of the weak part, to be drawn later. A thicker branch keeps its second row of
 // pixels longer.
-fn Scene.draw_sound_part(edit self, played: Game, id: Size, load: Load) -> List<(Int, Int)> {
-  var weak = List<(Int, Int)>()
-  for (paces, (x, y)) in @outline(played.woods, id, load) {
+fn Scene.draw_sound_part(edit self, played: Game, id: Size, load: Load) -> List<Pixel> {
+  var weak = List<Pixel>()
+  for (paces, pixel) in @outline(played.woods, id, load) {
     if is_weak(played, id, paces) {
-      weak.push((x, y))
+      weak.push(pixel)
       continue
     }
 
-    @canvas.plot(x, y, art.limb)
+    @canvas.plot(pixel, art.limb)
     if played.woods.branches[id].thickness >= 48 + 3 * paces {
-      @canvas.plot(x, y + 1, art.dark_bark)
+      @canvas.plot(pixel.moved(0, 1), art.dark_bark)
     }
   }
 
   weak
 }
 
-fn Scene.draw_weak(edit self, x: Int, y: Int) {
-  @canvas.plot_glyph(x, y, art.weak_glyph, art.danger)
-  @labeled.add(cell_at(x, y))
-  @weak.add(cell_at(x, y))
+fn Scene.draw_weak(edit self, pixel: Pixel) {
+  @canvas.plot_glyph(pixel, art.weak_glyph, art.danger)
+  @labeled.add(pixel.cell())
+  @weak.add(pixel.cell())
 }
 
 fn Scene.draw_doomed(edit self, played: Game, id: Size, load: Load) {
-  for (paces, (x, y)) in @outline(played.woods, id, load) {
-    if is_weak(played, id, paces) { @draw_weak(x, y) }
-    @draw_label(x, y, art.doomed_glyph, art.doomed)
+  for (paces, pixel) in @outline(played.woods, id, load) {
+    if is_weak(played, id, paces) { @draw_weak(pixel) }
+    @draw_label(pixel.cell(), art.doomed_glyph, art.doomed)
   }
 }
 
 fn Scene.draw_debris(edit self, woods: Forest, pose: Pose) {
   for piece in pose.debris {
-    for (_, (x, y)) in @outline(woods, piece.id, pose.load) {
-      @canvas.plot(x, min(y + piece.drop / pixel, @top - 1), art.danger)
+    for (_, pixel) in @outline(woods, piece.id, pose.load) {
+      @canvas.plot(
+        Pixel { ..pixel, y: min(pixel.y + piece.drop / pixel_size, @top - 1) },
+        art.danger,
+      )
     }
   }
 }
@@ -216,41 +217,41 @@ fn sprig_top(woods: Forest, sprig: Sprig, pose: Pose) -> Point {
     }
   }
 
-  Point { ..point, y: max(point.y, 3 * pixel) }
+  Point { ..point, y: max(point.y, 3 * pixel_size) }
 }
 
 // Buds come last, so that they can't push a number out of its place.
 fn Scene.draw_numbers_and_buds(edit self, played: Game, pose: Pose) {
   woods = played.woods
   for sprig in played.sprigs().sorted_by(sprig => woods.is_gone(sprig.place)) {
-    (x, y) = @label_spot(woods, sprig, pose)
-    for at, digit in "{sprig.leaves}".char_list() { @draw_label(x + at, y, digit, art.leaf) }
+    cell = @label_spot(woods, sprig, pose)
+    for at, digit in "{sprig.leaves}".char_list() {
+      @draw_label(cell.moved(at, 0), digit, art.leaf)
+    }
   }
 
   for bud in played.buds() {
-    (x, y) = @label_spot(woods, bud.sprig, pose)
-    @draw_label(x, y, art.bud_glyph(bud), art.bud)
+    @draw_label(@label_spot(woods, bud.sprig, pose), art.bud_glyph(bud), art.bud)
   }
 }
 
 // A label that would cover another, or weak wood, hangs lower. If its sprig has fallen, it goes on
 // top.
-fn Scene.label_spot(self, woods: Forest, sprig: Sprig, pose: Pose) -> (Int, Int) {
-  (x, top) = @project(sprig_top(woods, sprig, pose))
-  var y = top + 2
-  while @labeled.has(cell_at(x, y)) {
-    y += if woods.is_gone(sprig.place) { -2 } else { 2 }
+fn Scene.label_spot(self, woods: Forest, sprig: Sprig, pose: Pose) -> Cell {
+  var cell = @project(sprig_top(woods, sprig, pose)).cell().moved(0, 1)
+  while @labeled.has(cell) {
+    cell.row += if woods.is_gone(sprig.place) { -1 } else { 1 }
   }
 
-  (x, y)
+  cell
 }
 
 // Another branch that she'd land on, as it will bend under her.
 fn Scene.draw_ghost(edit self, played: Game, landing: Place) {
   :branch(id, _) = landing else return
   if played.place is :branch(own, _) and own == id { return }
-  for (_, (x, y)) in @outline(played.woods, id, played.load().landed_at(landing)) {
-    @canvas.plot(x, y, art.ghost)
+  for (_, pixel) in @outline(played.woods, id, played.load().landed_at(landing)) {
+    @canvas.plot(pixel, art.ghost)
   }
 }
 
@@ -259,31 +260,33 @@ fn Scene.draw_preview(edit self, played: Game, planned: Move) {
   is_unwise = planned.breaks_a_branch() or planned.energy > played.energy
   color = if is_unwise { art.danger } else { art.gold }
   for tick in 0..planned.flight.arc.size by 3 {
-    (x, y) = @project(planned.flight.arc[tick])
-    @canvas.mark(x, y - 1, '•', color)
+    @canvas.write_behind(@cell_of_feet(planned.flight.arc[tick]), '•', color)
   }
 
   landed = played.load().landed_at(planned.flight.landing)
-  (x, y) = @project(played.woods.position(landed.place, landed))
-  @draw_target(x, y - 1, color)
+  @draw_target(@cell_of_feet(played.woods.position(landed.place, landed)), color)
 }
 
+// Her feet are drawn a pixel above the point that she stands on.
+fn Scene.cell_of_feet(self, point: Point) -> Cell { @project(point).moved(0, -1).cell() }
+
 // If the spot is out of sight, an arrow at the edge points to it.
-fn Scene.draw_target(edit self, x: Int, y: Int, color: Color) {
-  var shown_x = max(min(x, @canvas.width - 1), 0), shown_y = max(min(y, @canvas.height - 1), 0)
-  (glyph, across, down) = match ((x - shown_x).sign(), (y - shown_y).sign()) {
-    (_, 1) => ('▼', 0, 2)
-    (_, -1) => ('▲', 0, -2)
+fn Scene.draw_target(edit self, target: Cell, color: Color) {
+  var shown = Cell {
+    column: max(min(target.column, @canvas.columns - 1), 0),
+    row: max(min(target.row, @canvas.rows - 1), 0),
+  }
+
+  way = ((target.column - shown.column).sign(), (target.row - shown.row).sign())
+  (glyph, across, down) = match way {
+    (_, 1) => ('▼', 0, 1)
+    (_, -1) => ('▲', 0, -1)
     (1, _) => ('►', 1, 0)
     (-1, _) => ('◄', -1, 0)
-    else => return @canvas.badge(x, y, 'X', color)
+    else => return @canvas.badge(target, 'X', color)
   }
 
   // It backs away from weak wood, and so still points the same way along the same line.
-  while @weak.has(cell_at(shown_x, shown_y)) {
-    shown_x -= across
-    shown_y -= down
-  }
-
-  @canvas.badge(shown_x, shown_y, glyph, color)
+  while @weak.has(shown) { shown = shown.moved(-across, -down) }
+  @canvas.badge(shown, glyph, color)
 }

@@ -46,7 +46,7 @@ fn Snapshot.new(played: Game) -> Snapshot {
 }
 
 fn Snapshot.color_at(self, point: Point) -> Color {
-  (x, y) = @scene.project(point)
+  Pixel { x, y } = @scene.project(point)
   (glyph, style) = @cells[y / 2][x]
   if glyph is '█' | '~' or glyph == ['▀', '▄'][y % 2] { style.color } else { style.background }
 }
@@ -89,7 +89,7 @@ test "in the rain, the X and the branch that would catch her are drawn as she th
   shot = Snapshot.new(played)
   played.act(:jump)
   expect played.place == :branch(across, 7)
-  (x, y) = shot.scene.project(woods.position(played.place, played.load()))
+  Pixel { x, y } = shot.scene.project(woods.position(played.place, played.load()))
   expect shot.cells[(y - 1) / 2][x].0 == 'X'
 
   // Nearer the fork, the branch as it is now goes in front.
@@ -101,7 +101,7 @@ test "in the rain, the X and the branch that would catch her are drawn as she th
 test "she's drawn where she stands, facing the way that she'd jump" {
   played = game_after([(:walk(:right), 8), (:walk(:left), each(0, 1))])
   feet = played.woods.position(played.place, played.load())
-  eye = Point { x: feet.x + 2 * pixel * played.facing.sign, y: feet.y + 4 * pixel }
+  eye = Point { x: feet.x + 2 * pixel_size * played.facing.sign, y: feet.y + 4 * pixel_size }
   expect Snapshot.new(played).color_at(eye) == :rgb(28, 16, 12)
 }
 
@@ -110,7 +110,7 @@ test "the dots are on the arc, and follow it to its last stretch" {
   shot = Snapshot.new(played)
   on_arc = played.aimed_jump().flight.arc
     .map(point => shot.scene.project(point))
-    .map(((x, y)) => (x, (y - 1) / 2))
+    .map(pixel => (pixel.x, (pixel.y - 1) / 2))
   var dots = List<(Int, Int)>()
   for row, cells in shot.cells {
     for column, (glyph, _) in cells {
@@ -154,7 +154,7 @@ fn weak_cells(played: Game, pose: Pose, size: (Int, Int)) -> Set<(Int, Int)> {
   var cells = Set<(Int, Int)>()
   for id, branch in woods.branches {
     if woods.snapped.has(id) { continue }
-    for (paces, (x, y)) in scene.outline(woods, id, pose.load) {
+    for (paces, Pixel { x, y }) in scene.outline(woods, id, pose.load) {
       if 0 <= x < size.0
           and 0 <= y < 2 * size.1
           and not wood.bears(branch.thickness, grams, paces) {
@@ -182,8 +182,7 @@ test "on any branch, the weak wood is ~ and the sound wood isn't" (
 // The cells that have any pixel of her.
 fn her_cells(played: Game, pose: Pose, size: (Int, Int)) -> Set<(Int, Int)> {
   var scene = Scene.new(size.0, size.1, pose.focus), frame = Frame.new(size)
-  (x, y) = scene.project(pose.feet)
-  pose.sprite.draw(edit scene.canvas, x, y, played.facing)
+  pose.sprite.draw(edit scene.canvas, scene.project(pose.feet), played.facing)
   scene.canvas.show(edit frame)
   var cells = Set<(Int, Int)>()
   for glyph in "▀▄█".chars { cells.add_all(cells_of(glyph, frame.text())) }
@@ -249,7 +248,7 @@ test "the view marks all of each branch that y would break, and nothing else" (
     scene = Scene.new(wide_view.0, wide_view.1, resting_pose(played.woods, played.load()).focus)
     along = crash.broken()
       .flat_map(id => scene.outline(played.woods, id, played.load()))
-      .map(((_, (x, y))) => (x, y.floor_div(2)))
+      .map(((_, pixel)) => (pixel.x, pixel.y.floor_div(2)))
       .filter(((column, row)) => 0 <= column < wide_view.0 and 0 <= row < wide_view.1)
     expect cells_of('#', view_without_her(played, wide_view)) == Set.of(along)
     expect not drawn(crash.after).text().contains("#")
@@ -335,29 +334,30 @@ test "after each jump, her feet are in the cell that had the X" (
 
     played.act(:jump)
     if played.warning is not none { played.act(:go_ahead) }
-    (x, y) = Scene.new(90, 64, pose.focus).project(resting_pose(played.woods, played.load()).feet)
+    Pixel { x, y } =
+      Scene.new(90, 64, pose.focus).project(resting_pose(played.woods, played.load()).feet)
     expect frame.text().lines()[(y - 1) / 2].char_list()[x] == 'X'
   }
 }
 
 test "an arrow points to a landing that's out of sight" {
-  (x, y, glyph) = each((1, 1, "X"), (1, 6, "▼"), (1, -1, "▲"), (3, 1, "►"), (-1, 1, "◄"))
+  (column, row, glyph) = each((1, 0, "X"), (1, 3, "▼"), (1, -1, "▲"), (3, 0, "►"), (-1, 0, "◄"))
   var scene = Scene.new(3, 3, Point { x: 0, y: 0 }), frame = Frame.new((3, 3))
-  scene.draw_target(x, y, art.gold)
+  scene.draw_target(Cell { column, row }, art.gold)
   scene.canvas.show(edit frame)
   expect frame.text().trim() == glyph
 }
 
 test "an arrow backs away from weak wood at the edge, in line with the landing" {
-  (landing, edge, glyph) = each(
-    ((1, 6), (1, 5), '▼'),
+  ((column, row), (x, y), glyph) = each(
+    ((1, 3), (1, 5), '▼'),
     ((1, -1), (1, 0), '▲'),
-    ((3, 2), (2, 2), '►'),
-    ((-1, 2), (0, 2), '◄'),
+    ((3, 1), (2, 2), '►'),
+    ((-1, 1), (0, 2), '◄'),
   )
   var scene = Scene.new(3, 3, Point { x: 0, y: 0 }), frame = Frame.new((3, 3))
-  scene.draw_weak(edge.0, edge.1)
-  scene.draw_target(landing.0, landing.1, art.gold)
+  scene.draw_weak(Pixel { x, y })
+  scene.draw_target(Cell { column, row }, art.gold)
   scene.canvas.show(edit frame)
   expect cells_of(glyph, frame.text()).keys() == [(1, 1)] and frame.text().contains("~")
 }
