@@ -3,6 +3,7 @@ import extra/tui { Color, Frame, Style }
 import ./art
 import ./forest { Forest, Load, Place, Point, pace, rung }
 import ./game { Game }
+import ./labels
 import ./picture { Cell }
 
 pub const bud_legend = ". bud, 3 nights to wait   o bud, 2 nights   O bud, 1 night"
@@ -72,7 +73,7 @@ pub fn draw(edit frame: Frame, played: Game, landing: Place) {
   for id in 0..woods.branches.size {
     if woods.snapped.has(id) { continue }
     for (paces, cell) in outline(frame, corner, woods, id, load) {
-      if not woods.supports(load.landed_at(:branch(id, paces))) {
+      if played.is_weak(:branch(id, paces)) {
         put(edit frame, cell, "{art.weak_glyph}", art.danger)
         taken.add(cell)
       } else if not taken.has(cell) {
@@ -94,20 +95,13 @@ pub fn draw(edit frame: Frame, played: Game, landing: Place) {
     }
   }
 
-  // Fallen sprigs come after those that still hang, so they can't push one out of its place.
-  for sprig in played.sprigs().sorted_by(sprig => woods.is_gone(sprig.place)) {
-    cell = free_cell(frame, taken, cell_at(frame, corner, woods.sprig_position(sprig, load)))
-    put(edit frame, cell, "{sprig.leaves}", art.leaf)
+  for label in labels.in_order(played) {
+    cell = free_cell(frame, taken, cell_at(frame, corner, woods.sprig_position(label.sprig, load)))
+    put(edit frame, cell, label.text, label.color)
 
     // A number also takes the cell on each side, where another label would read as part of it.
-    for across in -1..=1 { taken.add(cell.moved(across, 0)) }
-  }
-
-  // Buds give way to them all.
-  for bud in played.buds() {
-    cell = free_cell(frame, taken, cell_at(frame, corner, woods.position(bud.sprig.place, load)))
-    put(edit frame, cell, "{art.bud_glyph(bud)}", art.bud)
-    taken.add(cell)
+    margin = if label.is_bud { 0 } else { 1 }
+    for across in -margin..=margin { taken.add(cell.moved(across, 0)) }
   }
 
   put_at(edit frame, corner, woods.position(woods.roost(), load), "⌂", art.straw)

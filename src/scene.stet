@@ -3,6 +3,7 @@ import extra/tui { Color, Frame }
 import ./art { Sprite }
 import ./forest { Forest, Load, Place, Point, Sprig, Tree, pace, rung }
 import ./game { Game }
+import ./labels
 import ./moves { Move }
 import ./picture { Cell, Picture, Pixel }
 
@@ -74,7 +75,7 @@ pub fn draw(edit frame: Frame, played: Game, pose: Pose, preview: Move? = none) 
   // Weak wood, marks and numbers go on after all the sound wood and leaves, which would hide them.
   for pixel in weak_pixels { scene.draw_weak(pixel) }
   for id in doomed { scene.draw_doomed(played, id, pose.load) }
-  scene.draw_numbers_and_buds(played, pose)
+  scene.draw_labels(played, pose)
   pose.sprite.draw(edit scene.canvas, scene.project(pose.feet), played.facing)
   if preview is some(planned) { scene.draw_preview(played, planned) }
   scene.canvas.show(edit frame)
@@ -84,7 +85,7 @@ fn Scene.stamp(edit self, sprite: Sprite, point: Point) {
   sprite.draw(edit @canvas, @project(point))
 }
 
-fn Scene.draw_label(edit self, cell: Cell, glyph: Char, color: Color) {
+fn Scene.draw_badge(edit self, cell: Cell, glyph: Char, color: Color) {
   @canvas.badge(cell, glyph, color)
   @labeled.add(cell)
 }
@@ -160,17 +161,12 @@ fn Scene.outline(self, woods: Forest, id: Size, load: Load) -> List<(Size, Pixel
   pixels
 }
 
-// Wood is weak if it wouldn't bear her after one more move.
-fn is_weak(played: Game, id: Size, paces: Size) -> Bool {
-  not played.woods.supports(played.load().landed_at(:branch(id, paces)))
-}
-
 // Returns the pixels of the weak part, to be drawn later. A thicker branch keeps its second row of
 // pixels longer.
 fn Scene.draw_sound_part(edit self, played: Game, id: Size, load: Load) -> List<Pixel> {
   var weak = List<Pixel>()
   for (paces, pixel) in @outline(played.woods, id, load) {
-    if is_weak(played, id, paces) {
+    if played.is_weak(:branch(id, paces)) {
       weak.push(pixel)
       continue
     }
@@ -192,8 +188,8 @@ fn Scene.draw_weak(edit self, pixel: Pixel) {
 
 fn Scene.draw_doomed(edit self, played: Game, id: Size, load: Load) {
   for (paces, pixel) in @outline(played.woods, id, load) {
-    if is_weak(played, id, paces) { @draw_weak(pixel) }
-    @draw_label(pixel.cell(), art.doomed_glyph, art.doomed)
+    if played.is_weak(:branch(id, paces)) { @draw_weak(pixel) }
+    @draw_badge(pixel.cell(), art.doomed_glyph, art.doomed)
   }
 }
 
@@ -220,18 +216,10 @@ fn sprig_top(woods: Forest, sprig: Sprig, pose: Pose) -> Point {
   Point { ..point, y: max(point.y, 3 * pixel_size) }
 }
 
-// Buds come last, so that they can't push a number out of its place.
-fn Scene.draw_numbers_and_buds(edit self, played: Game, pose: Pose) {
-  woods = played.woods
-  for sprig in played.sprigs().sorted_by(sprig => woods.is_gone(sprig.place)) {
-    cell = @label_spot(woods, sprig, pose)
-    for at, digit in "{sprig.leaves}".char_list() {
-      @draw_label(cell.moved(at, 0), digit, art.leaf)
-    }
-  }
-
-  for bud in played.buds() {
-    @draw_label(@label_spot(woods, bud.sprig, pose), art.bud_glyph(bud), art.bud)
+fn Scene.draw_labels(edit self, played: Game, pose: Pose) {
+  for label in labels.in_order(played) {
+    cell = @label_spot(played.woods, label.sprig, pose)
+    for at, glyph in label.text.char_list() { @draw_badge(cell.moved(at, 0), glyph, label.color) }
   }
 }
 
