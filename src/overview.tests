@@ -48,13 +48,13 @@ fn cells_along(played: Game, ids: [Size]) -> Set<(Int, Int)> {
   woods = played.woods
   tallest = woods.trees.map(tree => tree.rungs).max() else panic("it has trees")
   corner = Point { x: woods.last_column * pace, y: (tallest + 2) * rung }
-  frame = Frame.new((80, 21))
+  chart = Chart { frame: Frame.new((80, 21)), corner }
   var cells = Set<(Int, Int)>()
   for id in ids {
     for quarter in 0..4 * woods.branches[id].paces {
       inner = woods.position(:branch(id, quarter / 4), played.load())
       outer = woods.position(:branch(id, quarter / 4 + 1), played.load())
-      cell = cell_at(frame, corner, inner.toward(outer, quarter % 4 + 1, 4))
+      cell = chart.cell_at(inner.toward(outer, quarter % 4 + 1, 4))
       cells.add((cell.column, cell.row))
     }
   }
