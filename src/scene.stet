@@ -35,7 +35,7 @@ pub fn resting_pose(woods: Forest, load: Load) -> Pose {
 
 // A picture of part of the forest. `left` and `top` are its edges, in pixels from the forest's
 // origin. `labeled` has the cells that no number or bud may cover, even those that are out of
-// sight. `weak` has those with weak wood, even if it's behind a mark.
+// sight. `weak` has those with weak wood, even if it's behind a mark, and the arrow avoids them.
 type Scene {
   canvas: Picture,
   left: Int,
@@ -61,20 +61,15 @@ pub fn draw(edit frame: Frame, played: Game, pose: Pose, preview: Move? = none) 
   scene.draw_floor(woods)
   for tree in woods.trees { scene.draw_tree(tree) }
   if preview is some(planned) { scene.draw_ghost(played, planned.flight.landing) }
-  doomed = played.doomed_branches()
-  var weak_pixels = List<Pixel>()
-  for id in 0..woods.branches.size {
-    if woods.snapped.has(id) or doomed.has(id) { continue }
-    weak_pixels.append(scene.draw_sound_part(played, id, pose.load))
-  }
-
+  wood = scene.unmarked_wood(played, pose.load)
+  for (pixel, color) in wood.sound { scene.canvas.plot(pixel, color) }
   scene.draw_debris(woods, pose)
   scene.stamp(art.nest, woods.position(woods.roost(), pose.load))
   for sprig in played.sprigs() { scene.stamp(art.sprig, sprig_top(woods, sprig, pose)) }
 
   // Weak wood, marks and numbers go on after all the sound wood and leaves, which would hide them.
-  for pixel in weak_pixels { scene.draw_weak(pixel) }
-  for id in doomed { scene.draw_doomed(played, id, pose.load) }
+  for pixel in wood.weak { scene.draw_weak(pixel) }
+  for id in played.doomed_branches() { scene.draw_marks(played, id, pose.load) }
   scene.draw_labels(played, pose)
   pose.sprite.draw(edit scene.canvas, scene.project(pose.feet), played.facing)
   if preview is some(planned) { scene.draw_preview(played, planned) }
@@ -161,23 +156,28 @@ fn Scene.outline(self, woods: Forest, id: Size, load: Load) -> List<(Size, Pixel
   pixels
 }
 
-// Returns the pixels of the weak part, to be drawn later. A thicker branch keeps its second row of
-// pixels longer.
-fn Scene.draw_sound_part(edit self, played: Game, id: Size, load: Load) -> List<Pixel> {
-  var weak = List<Pixel>()
-  for (paces, pixel) in @outline(played.woods, id, load) {
-    if played.is_weak(:branch(id, paces)) {
-      weak.push(pixel)
-      continue
-    }
+// The pixels of some branches, in two parts, since the leaves are drawn between them.
+data Wood { sound: List<(Pixel, Color)> = [], weak: List<Pixel> = [] }
 
-    @canvas.plot(pixel, art.limb)
-    if played.woods.branches[id].thickness >= 48 + 3 * paces {
-      @canvas.plot(pixel.moved(0, 1), art.dark_bark)
+// Every branch that's standing, but for those that a warning marks.
+fn Scene.unmarked_wood(self, played: Game, load: Load) -> Wood {
+  doomed = played.doomed_branches()
+  var wood = Wood {}
+  for id, branch in played.woods.branches {
+    if played.woods.snapped.has(id) or doomed.has(id) { continue }
+    for (paces, pixel) in @outline(played.woods, id, load) {
+      if played.is_weak(:branch(id, paces)) {
+        wood.weak.push(pixel)
+        continue
+      }
+
+      // A thicker branch keeps its second row of pixels longer.
+      wood.sound.push((pixel, art.limb))
+      if branch.thickness >= 48 + 3 * paces { wood.sound.push((pixel.moved(0, 1), art.dark_bark)) }
     }
   }
 
-  weak
+  wood
 }
 
 fn Scene.draw_weak(edit self, pixel: Pixel) {
@@ -186,10 +186,12 @@ fn Scene.draw_weak(edit self, pixel: Pixel) {
   @weak.add(pixel.cell())
 }
 
-fn Scene.draw_doomed(edit self, played: Game, id: Size, load: Load) {
+// The marks cover all of a branch that y would break. Its weak part doesn't show, but is noted so
+// that the arrow keeps off it.
+fn Scene.draw_marks(edit self, played: Game, id: Size, load: Load) {
   for (paces, pixel) in @outline(played.woods, id, load) {
-    if played.is_weak(:branch(id, paces)) { @draw_weak(pixel) }
     @draw_badge(pixel.cell(), art.doomed_glyph, art.doomed)
+    if played.is_weak(:branch(id, paces)) { @weak.add(pixel.cell()) }
   }
 }
 
@@ -218,14 +220,14 @@ fn sprig_top(woods: Forest, sprig: Sprig, pose: Pose) -> Point {
 
 fn Scene.draw_labels(edit self, played: Game, pose: Pose) {
   for label in labels.in_order(played) {
-    cell = @label_spot(played.woods, label.sprig, pose)
+    cell = @label_cell(played.woods, label.sprig, pose)
     for at, glyph in label.text.char_list() { @draw_badge(cell.moved(at, 0), glyph, label.color) }
   }
 }
 
 // A label that would cover another, or weak wood, hangs lower. If its sprig has fallen, it goes on
 // top.
-fn Scene.label_spot(self, woods: Forest, sprig: Sprig, pose: Pose) -> Cell {
+fn Scene.label_cell(self, woods: Forest, sprig: Sprig, pose: Pose) -> Cell {
   var cell = @project(sprig_top(woods, sprig, pose)).cell().moved(0, 1)
   while @labeled.has(cell) {
     cell.row += if woods.is_gone(sprig.place) { -1 } else { 1 }
