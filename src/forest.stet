@@ -163,6 +163,9 @@ pub fn Forest.supports(self, load: Load) -> Bool {
   not @snapped.has(id) and wood.bears(@branches[id].thickness, load.grams, paces)
 }
 
+// Wood is weak if it wouldn't bear her after one more move.
+pub fn Forest.is_weak(self, place: Place, her: Load) -> Bool { not @supports(her.landed_at(place)) }
+
 // A sprig whose branch has snapped lies on the floor below where it grew.
 pub fn Forest.sprig_position(self, sprig: Sprig, load: Load) -> Point {
   @position(if @is_gone(sprig.place) { :floor(@column(sprig.place)) } else { sprig.place }, load)

@@ -123,9 +123,6 @@ pub fn Game.load(self) -> Load {
   }
 }
 
-// Wood is weak if it wouldn't bear her after one more move.
-pub fn Game.is_weak(self, place: Place) -> Bool { not @woods.supports(@load().landed_at(place)) }
-
 // The jump that she's aiming now.
 pub fn Game.aimed_jump(self) -> Move { moves.jump(@woods, @load(), @aim, @facing) }
 

@@ -32,7 +32,7 @@ pub fn draw(edit frame: Frame, played: Game, landing: Place) {
   load = played.load()
   var chart = Chart.new(replace(edit frame, Frame.new((0, 0))), woods)
   chart.draw_background()
-  chart.draw_branches(played)
+  chart.draw_branches(woods, load)
   chart.draw_marks(played)
   for tree in woods.trees { chart.draw_trunk(tree) }
   chart.draw_labels(played)
@@ -82,11 +82,11 @@ fn Chart.outline(self, woods: Forest, id: Size, load: Load) -> List<(Size, Cell)
 }
 
 // Where weak and sound wood share a cell, it shows the weak.
-fn Chart.draw_branches(edit self, played: Game) {
-  for id in 0..played.woods.branches.size {
-    if played.woods.snapped.has(id) { continue }
-    for (paces, cell) in @outline(played.woods, id, played.load()) {
-      if played.is_weak(:branch(id, paces)) {
+fn Chart.draw_branches(edit self, woods: Forest, load: Load) {
+  for id in 0..woods.branches.size {
+    if woods.snapped.has(id) { continue }
+    for (paces, cell) in @outline(woods, id, load) {
+      if woods.is_weak(:branch(id, paces), load) {
         @put(cell, "{art.weak_glyph}", art.danger)
         @taken.add(cell)
       } else if not @taken.has(cell) {

@@ -127,13 +127,13 @@ fn Scene.draw_tree(edit self, tree: Tree) {
 
 fn Scene.draw_floor(edit self, woods: Forest) {
   for x in 0..@canvas.columns {
-    is_thicket = not -3 <= x + @left <= woods.last_column * pace / pixel_size + 3
-    for y in 0..@canvas.height() {
-      if y >= @top {
-        @canvas.plot(Pixel { x, y }, if y == @top { art.moss } else { art.soil })
-      }
+    for y in @top..@canvas.height() {
+      @canvas.plot(Pixel { x, y }, if y == @top { art.moss } else { art.soil })
+    }
 
-      if is_thicket { @canvas.write_behind(Pixel { x, y }.cell(), '░', art.moss) }
+    is_thicket = not -3 <= x + @left <= woods.last_column * pace / pixel_size + 3
+    if is_thicket {
+      for row in 0..@canvas.rows { @canvas.write_behind(Cell { column: x, row }, '░', art.moss) }
     }
   }
 
@@ -166,7 +166,7 @@ fn Scene.unmarked_wood(self, played: Game, load: Load) -> Wood {
   for id, branch in played.woods.branches {
     if played.woods.snapped.has(id) or doomed.has(id) { continue }
     for (paces, pixel) in @outline(played.woods, id, load) {
-      if played.is_weak(:branch(id, paces)) {
+      if played.woods.is_weak(:branch(id, paces), played.load()) {
         wood.weak.push(pixel)
         continue
       }
@@ -191,7 +191,7 @@ fn Scene.draw_weak(edit self, pixel: Pixel) {
 fn Scene.draw_marks(edit self, played: Game, id: Size, load: Load) {
   for (paces, pixel) in @outline(played.woods, id, load) {
     @draw_badge(pixel.cell(), art.doomed_glyph, art.doomed)
-    if played.is_weak(:branch(id, paces)) { @weak.add(pixel.cell()) }
+    if played.woods.is_weak(:branch(id, paces), played.load()) { @weak.add(pixel.cell()) }
   }
 }
 
