@@ -1,7 +1,9 @@
-import ./flight { Jump }
-import ./forest { Forest, Side }
+import ./forest { Forest }
 import ./grow
-import ./samples { Triplet, after_breaking, cells_of, crashes_in, leaves_shown, states_in }
+import ./samples {
+  RandomLeg, Triplet, after_breaking, cells_of, crashes_among, leaves_shown, states_in,
+  thinned_forest,
+}
 
 fn sized_map(played: Game, size: (Int, Int)) -> Text {
   var frame = Frame.new(size)
@@ -24,9 +26,7 @@ test "a weak tip is marked even if leaves grow on it" {
 }
 
 test "nothing that grows hides weak wood or leaves" (seed: Int, thinning: u8) {
-  // Thinner wood stands in for a later day.
-  var woods = grow.from_seed(seed)
-  for edit branch in woods.branches { branch.thickness -= thinning % 10 }
+  woods = thinned_forest(seed, thinning % 10)
   map = map_of(Game.new(woods))
   expect leaves_shown(map) == woods.first_sprigs.sum(sprig => sprig.leaves)
 
@@ -64,9 +64,10 @@ fn cells_along(played: Game, ids: [Size]) -> Set<(Int, Int)> {
 
 test "the map marks all of each branch that y would break, and nothing else" (
   seed: Int,
-  legs: [(Side, u8, Jump); 4],
+  nights: u8,
+  legs: [RandomLeg; 4],
 ) {
-  for crash in crashes_in(seed, legs) {
+  for crash in crashes_among(states_in(seed, nights, legs)) {
     map = map_of(crash.before)
     var in_sight = cells_along(crash.before, crash.broken())
     for glyph in "┃⌂X@".chars { in_sight = in_sight.difference(cells_of(glyph, map)) }
@@ -128,7 +129,7 @@ test "every number stands apart, in its sprig's column, whichever have fallen" (
 test "in any play, no number has another or a bud beside it" (
   seed: Int,
   nights: u8,
-  legs: [(Side, u8, Jump); 4],
+  legs: [RandomLeg; 4],
 ) {
   for state in states_in(seed, nights, legs) { expect joined_in(map_of(state.played)) == [] }
 }

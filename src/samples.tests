@@ -35,6 +35,13 @@ pub fn two_weak_branches() -> Forest {
   woods
 }
 
+// A grown forest with thinner wood, as if on a later day, so that warnings are common.
+pub fn thinned_forest(seed: Int, millimeters: Int = 10) -> Forest {
+  var woods = grow.from_seed(seed)
+  for edit branch in woods.branches { branch.thickness -= millimeters }
+  woods
+}
+
 // A game in which each branch has broken today if its bit in `broken` is set.
 pub fn after_breaking(seed: Int, broken: u64) -> Game {
   var woods = grow.from_seed(seed)
@@ -62,49 +69,49 @@ pub fn leaves_shown(screen: Str) -> Int {
   screen.chars.filter_map(glyph => glyph.to_digit(10)).sum()
 }
 
+// One part of a random game, in which she walks and then jumps.
+pub data RandomLeg { side: Side, paces: Paces, jump: Jump }
+
+pub type Paces = u8 where it <= 8
+
+// The states of a short game in a thinned forest, in which she picks what she can and goes ahead at
+// every warning. There's one after each walk and jump, and one on each side of a crash, so they
+// have warnings, fallen sprigs, buds and replays.
+pub fn states_in(seed: Int, nights: u8, legs: [RandomLeg]) -> List<App> {
+  var state = App { seed, played: Game.new(thinned_forest(seed)) }, states = List<App>()
+  for _ in 0..nights % 3 { state.act(:sleep) }
+  for leg in legs {
+    for actions in [List.filled(leg.paces, Action.walk(leg.side)), [:pick, :aim(leg.jump), :jump]] {
+      for action in actions {
+        state.poses.clear()
+        state.act(action)
+        if state.played.warning is none { continue }
+        states.push(state)
+        state.act(:go_ahead)
+        states.push(state)
+      }
+
+      states.push(state)
+    }
+  }
+
+  states.dedup()
+  states
+}
+
 // A game with a warning waiting, and the same game once she has gone ahead.
 pub data Crash { before: Game, after: Game }
 
 pub fn Crash.broken(self) -> [Size] { @after.woods.snapped[@before.woods.snapped.size..] }
 
-// She walks and then jumps in each leg, and goes ahead at every warning. The wood is thinned, so
-// that warnings are common.
-pub fn crashes_in(seed: Int, legs: [(Side, u8, Jump)]) -> List<Crash> {
-  var woods = grow.from_seed(seed)
-  for edit branch in woods.branches { branch.thickness -= 10 }
-  var played = Game.new(woods), crashes = List<Crash>()
-  for (side, paces, kind) in legs {
-    for action in List.filled(paces % 9, Action.walk(side)) + [:aim(kind), :jump] {
-      played.act(action) catch _ { continue }
-      if played.warning is none { continue }
-      before = played
-      played.act(:go_ahead)
-      crashes.push(Crash { before, after: played })
-    }
+pub fn crashes_among(states: [App]) -> List<Crash> {
+  var crashes = List<Crash>()
+  for at, state in states {
+    if state.played.warning is none { continue }
+    crashes.push(Crash { before: state.played, after: states[at + 1].played })
   }
 
   crashes
-}
-
-// The state after each move of a short game, in which she picks what she can and goes ahead at
-// every warning. It has fallen sprigs, buds and replays, and the wood is thinned.
-pub fn states_in(seed: Int, nights: u8, legs: [(Side, u8, Jump)]) -> List<App> {
-  var woods = grow.from_seed(seed)
-  for edit branch in woods.branches { branch.thickness -= 10 }
-  var state = App { seed, played: Game.new(woods) }, states = List<App>()
-  for _ in 0..nights % 3 { state.act(:sleep) }
-  for (side, paces, kind) in legs {
-    for actions in [List.filled(paces % 9, Action.walk(side)), [:pick, :aim(kind), :jump]] {
-      state.poses.clear()
-      for action in actions { state.act(action) }
-      states.push(state)
-      if state.played.warning is none { continue }
-      state.act(:go_ahead)
-      states.push(state)
-    }
-  }
-
-  states
 }
 
 // The column and row of each cell that shows the glyph.

@@ -4,7 +4,8 @@ import ./forest { Side }
 import ./game { Action }
 import ./grow
 import ./samples {
-  Triplet, across, after_breaking, cells_of, crashes_in, leaves_shown, states_in, thin, two_trees,
+  RandomLeg, Triplet, across, after_breaking, cells_of, crashes_among, leaves_shown, states_in,
+  thin, two_trees,
 }
 import ./wood
 
@@ -200,7 +201,7 @@ fn expect_weak_wood_shown(played: Game, pose: Pose, preview: Move?, size: (Int, 
 test "in any play, all weak wood in sight is ~ unless she, the X or a mark is on it, and no more" (
   seed: Int,
   nights: u8,
-  legs: [(Side, u8, Jump); 2],
+  legs: [RandomLeg; 2],
   moment: u8,
 ) {
   for state in states_in(seed, nights, legs) {
@@ -218,8 +219,11 @@ test "in any play, all weak wood in sight is ~ unless she, the X or a mark is on
 }
 
 test "the arrow doesn't take the place of a mark that's on weak wood" {
-  warned = states_in(10, 2, [(:left, 1, :vault), (:left, 0, :leap)])
-    .filter(state => state.played.warning is not none)
+  legs = [
+    RandomLeg { side: :left, paces: 1, jump: :vault },
+    RandomLeg { side: :left, paces: 0, jump: :leap },
+  ]
+  warned = states_in(10, 2, legs).filter(state => state.played.warning is not none)
   expect not warned.is_empty()
   for state in warned {
     played = state.played
@@ -241,9 +245,10 @@ test "the arrow to a landing that's out of sight hides no weak wood" {
 
 test "the view marks all of each branch that y would break, and nothing else" (
   seed: Int,
-  legs: [(Side, u8, Jump); 2],
+  nights: u8,
+  legs: [RandomLeg; 2],
 ) {
-  for crash in crashes_in(seed, legs) {
+  for crash in crashes_among(states_in(seed, nights, legs)) {
     played = crash.before
     scene = Scene.new(wide_view.0, wide_view.1, resting_pose(played.woods, played.load()).focus)
     along = crash.broken()

@@ -1,12 +1,14 @@
 // A Session runs the view with no terminal.
 import extra/tui { Color, Frame }
 import ./art
-import ./flight { Flight, Jump }
+import ./flight { Flight }
 import ./forest { Forest, Place, Side, Sprig, pace }
 import ./game { Game }
 import ./grow
 import ./moves { Move }
-import ./samples { across, cells_of, fed_until, stout, thin, two_trees, two_weak_branches }
+import ./samples {
+  RandomLeg, across, cells_of, fed_until, stout, thin, thinned_forest, two_trees, two_weak_branches,
+}
 import ./joey
 
 type Tester { state: App, session: ui.Session }
@@ -294,23 +296,16 @@ fn Tester.move_as_shown(edit self, key: Str) {
   }
 }
 
-test "in any play, space and y do just what the screen showed" (
-  seed: Int,
-  legs: [(Side, u8, Jump); 2],
-) {
+test "in any play, space and y do just what the screen showed" (seed: Int, legs: [RandomLeg; 2]) {
   set_time_limit(120s)
 
-  // The wood is thinned, so that warnings are common.
-  var woods = grow.from_seed(seed)
-  for edit branch in woods.branches { branch.thickness -= 10 }
-  var tester = Tester.new(woods)
+  var tester = Tester.new(thinned_forest(seed))
   is_raining = each(false, true)
   if is_raining { tester.state.act(:sleep) }
   tester.session.resize(tall_screen)
-  for (side, paces, kind) in legs {
-    tester.session.send_keys(
-      "{Int(kind) + 1}" + (if side == :left { "h" } else { "l" }).repeat(paces % 9)
-    )
+  for leg in legs {
+    step = if leg.side == :left { "h" } else { "l" }
+    tester.session.send_keys("{Int(leg.jump) + 1}" + step.repeat(leg.paces))
     for key in ["y", " ", "y"] { tester.move_as_shown(key) }
   }
 }
