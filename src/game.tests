@@ -1,12 +1,5 @@
 import ./grow
-import ./samples { across, fed_until, stout, thin, two_trees }
-
-// A new game, after she has walked this far along the thin branch.
-fn out_on_the_limb(paces: Size) -> Game {
-  var played = Game.new(two_trees())
-  for _ in 0..paces { played.act(:walk(:right)) }
-  played
-}
+import ./samples { across, fed_until, out_on_the_limb, stout, thin, two_trees }
 
 test "a jump lands where its preview showed, and costs its energy" {
   var played = out_on_the_limb(5)
@@ -253,14 +246,6 @@ test "in any game, the sprigs and buds are those that a diary of her picking giv
   }
 }
 
-// The same walk on the second day, in the rain.
-fn out_in_the_rain(paces: Size) -> Game {
-  var played = Game.new(two_trees())
-  played.act(:sleep)
-  for _ in 0..paces { played.act(:walk(:right)) }
-  played
-}
-
 test "on days 2, 5 and 8 each move adds 40 g, up to 800 g, and she wakes dry" {
   day = each(1..=10)
   var played = fed_until(day, two_trees())
@@ -277,13 +262,13 @@ test "on days 2, 5 and 8 each move adds 40 g, up to 800 g, and she wakes dry" {
 }
 
 test "a jump of any kind adds water, even a drop or one that ends where it began" {
-  var played = out_in_the_rain(0)
+  var played = out_on_the_limb(0, in_rain: true)
   for action in [Action.aim(each(Jump.all)), :jump] { played.act(action) }
   expect played.water == 40
 }
 
 test "turning, aiming, picking, eating and a refused move add no water" {
-  var played = out_in_the_rain(5)
+  var played = out_on_the_limb(5, in_rain: true)
   played.energy = 0
   expect played.act(:jump) fails :too_tired
   expect played.act(:climb) fails :no_trunk
@@ -293,7 +278,7 @@ test "turning, aiming, picking, eating and a refused move add no water" {
 
 test "a step warns if its own water would break the branch, and then adds that just once" {
   // She weighs 8,100 g at the seventh pace, which is just what the eighth bears.
-  var played = out_in_the_rain(3)
+  var played = out_on_the_limb(3, in_rain: true)
   played.act(:pick)
   for _ in 0..30 { played.act(:walk(:right)) }
   expect played.place == :branch(thin, 7) and played.load().grams == 8100
@@ -304,7 +289,7 @@ test "a step warns if its own water would break the branch, and then adds that j
 
 test "water counts when she picks, but only what she already carries" {
   // She weighs 8,020 g at the eighth pace, which bears 8,100 g.
-  var played = out_in_the_rain(8)
+  var played = out_on_the_limb(8, in_rain: true)
   played.shoots = [1, 1].map(leaves => Shoot { sprig: Sprig { place: played.place, leaves } })
   played.act(:pick)
   expect played.act(:pick) fails :too_heavy

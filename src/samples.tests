@@ -35,6 +35,22 @@ pub fn two_weak_branches() -> Forest {
   woods
 }
 
+// A new game among the two trees, after each action has been taken that many times.
+pub fn game_after(runs: [(Action, Int)]) -> Game {
+  var played = Game.new(two_trees())
+  for (action, times) in runs {
+    for _ in 0..times { played.act(action) }
+  }
+
+  played
+}
+
+// The same, after she has walked this far along the thin branch. For rain, she first sleeps a
+// night.
+pub fn out_on_the_limb(paces: Int, in_rain: Bool = false) -> Game {
+  game_after([(:sleep, if in_rain { 1 } else { 0 }), (:walk(:right), paces)])
+}
+
 // A grown forest with thinner wood, as if on a later day, so that warnings are common.
 pub fn thinned_forest(seed: Int, millimeters: Int = 10) -> Forest {
   var woods = grow.from_seed(seed)

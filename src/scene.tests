@@ -4,8 +4,8 @@ import ./forest { Side }
 import ./game { Action }
 import ./grow
 import ./samples {
-  RandomLeg, Triplet, across, after_breaking, cells_of, crashes_among, leaves_shown, states_in,
-  thin, two_trees,
+  RandomLeg, Triplet, across, after_breaking, cells_of, crashes_among, game_after, leaves_shown,
+  out_on_the_limb, states_in, thin, two_trees,
 }
 import ./wood
 
@@ -22,16 +22,6 @@ fn has_color(frame: Frame, color: Color) -> Bool {
 test "wood is red only if it's standing, and wouldn't bear her" {
   expect has_color(drawn(Game.new(two_trees())), art.danger)
   expect not has_color(drawn(Game.new(Forest { ..two_trees(), snapped: [thin] })), art.danger)
-}
-
-// A new game, after each action has been taken that many times.
-fn game_after(runs: [(Action, Int)]) -> Game {
-  var played = Game.new(two_trees())
-  for (action, times) in runs {
-    for _ in 0..times { played.act(action) }
-  }
-
-  played
 }
 
 // The pixels and the characters that are on the screen while she stands and aims.
@@ -71,7 +61,7 @@ test "in the rain, wood is red if it wouldn't bear her after one more move" {
 }
 
 test "her branch is drawn as it sags, and the one that would catch her as it will" {
-  played = game_after([(:walk(:right), 5)])
+  played = out_on_the_limb(5)
   shot = Snapshot.new(played)
   landed = Load { ..played.load(), place: :branch(across, 7) }
   expect shot.color_at(played.woods.position(:branch(thin, 8), played.load())) == art.limb
@@ -107,7 +97,7 @@ test "she's drawn where she stands, facing the way that she'd jump" {
 }
 
 test "the dots are on the arc, and follow it to its last stretch" {
-  played = game_after([(:walk(:right), 4)])
+  played = out_on_the_limb(4)
   shot = Snapshot.new(played)
   on_arc = played.aimed_jump().flight.arc
     .map(point => shot.scene.project(point))
@@ -234,7 +224,7 @@ test "the arrow doesn't take the place of a mark that's on weak wood" {
 
 test "the arrow to a landing that's out of sight hides no weak wood" {
   // She's on the thin branch, and aims at the floor. Some of these screens end at its weak tip.
-  played = game_after([(:walk(:right), each(4, 7))])
+  played = out_on_the_limb(each(4, 7))
   pose = resting_pose(played.woods, played.load())
   for columns in 4..=30 {
     for rows in 1..=8 {
@@ -261,16 +251,13 @@ test "the view marks all of each branch that y would break, and nothing else" (
 }
 
 test "only a branch that y would break has the mark's color" {
-  expect has_color(drawn(game_after([(:walk(:right), 9)])), art.doomed)
-  expect not has_color(drawn(game_after([(:walk(:right), 8)])), art.doomed)
+  expect has_color(drawn(out_on_the_limb(9)), art.doomed)
+  expect not has_color(drawn(out_on_the_limb(8)), art.doomed)
 }
 
 test "a sprig shows its number of leaves until it's picked" {
-  var played = Game.new(two_trees())
-  expect drawn(played).text().count("2") == 3
-  for _ in 0..3 { played.act(:walk(:right)) }
-  played.act(:pick)
-  expect drawn(played).text().count("2") == 2
+  expect drawn(Game.new(two_trees())).text().count("2") == 3
+  expect drawn(game_after([(:walk(:right), 3), (:pick, 1)])).text().count("2") == 2
 }
 
 // This shows any forest whole, from its roost.
@@ -300,7 +287,7 @@ test "a bud hangs where its number would, with no leaves, and hides or moves no 
 }
 
 test "a bud has a color of its own" {
-  expect not has_color(drawn(game_after([(:walk(:right), 3)])), art.bud)
+  expect not has_color(drawn(out_on_the_limb(3)), art.bud)
   expect has_color(drawn(game_after([(:walk(:right), 3), (:pick, 1), (:sleep, 1)])), art.bud)
 }
 
