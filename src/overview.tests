@@ -1,7 +1,7 @@
 import ./forest { Forest }
 import ./grow
 import ./samples {
-  RandomLeg, Triplet, after_breaking, cells_of, crashes_among, leaves_shown, states_in,
+  BudComparison, RandomLeg, after_breaking, cells_of, crashes_among, leaves_shown, states_in,
   thinned_forest,
 }
 
@@ -82,7 +82,7 @@ test "a bud is where its number would be, and hides or moves no number, mark or 
   nights: u8,
   paces: u8,
 ) {
-  Triplet.new(empty, full, nights, paces).check(map_of)
+  BudComparison.new(empty, full, nights, paces).expect_buds_in_place(map_of)
 }
 
 // Each two characters that could be misread as one number.
@@ -140,8 +140,8 @@ test "on a crowded branch, buds keep away from the numbers, and move none" (
   nights: u8,
 ) {
   // This forest is so small that its paces are a column apart only on a narrow map.
-  games = Triplet.new(empty, full, nights, 0)
+  games = BudComparison.new(empty, full, nights, 0)
   (budded, bare) = (sized_map(games.budded, (41, 21)), sized_map(games.bare, (41, 21)))
-  expect joined_in(budded) == [] and cells_of(games.mark, budded).size == 3
+  expect joined_in(budded) == [] and cells_of(games.bud_glyph, budded).size == 3
   for digit in "1234".chars { expect cells_of(digit, budded) == cells_of(digit, bare) }
 }

@@ -142,20 +142,21 @@ pub fn cells_of(glyph: Char, screen: Str) -> Set<(Int, Int)> {
   cells
 }
 
-// The same play in three forests. Some sprigs have no leaves, and so no weight. In `budded` they
-// come first and she picked them, in `grown` they come last and she didn't, and `bare` has none.
-pub data Triplet { budded: Game, grown: Game, bare: Game, mark: Char }
+// Three games that differ only in a few sprigs, to show what buds change in a picture. Those sprigs
+// have no leaves, and so no weight. In `budded` they come first and she picked them, in `grown`
+// they come last and she didn't, and `bare` has none.
+pub data BudComparison { budded: Game, grown: Game, bare: Game, bud_glyph: Char }
 
 // The thin branch is crowded with sprigs. She walks out to pick, sleeps up to two nights, and walks
 // out again, perhaps as far as a warning.
-pub fn Triplet.new(empty: [u8], full: [u8], nights: u8, paces: u8) -> Triplet {
+pub fn BudComparison.new(empty: [u8], full: [u8], nights: u8, paces: u8) -> BudComparison {
   zeros = empty.map(at => Sprig { place: :branch(thin, at % 9 + 1), leaves: 0 })
   others = full.map(at => Sprig { place: :branch(thin, at % 9 + 1), leaves: at % 4 + 1 })
-  Triplet {
+  BudComparison {
     budded: walk_twice(zeros + others, true, nights % 3, paces % 12),
     grown: walk_twice(others + zeros, false, nights % 3, paces % 12),
     bare: walk_twice(others, false, nights % 3, paces % 12),
-    mark: ['.', 'o', 'O'][nights % 3],
+    bud_glyph: ['.', 'o', 'O'][nights % 3],
   }
 }
 
@@ -175,12 +176,12 @@ fn walk_twice(sprigs: [Sprig], picks: Bool, nights: Int, paces: Int) -> Game {
 }
 
 // Each bud has to be where its number would hang, and all else has to be as if it weren't there.
-pub fn Triplet.check(self, view: fn(Game) -> Text) {
+pub fn BudComparison.expect_buds_in_place(self, view: fn(Game) -> Text) {
   (budded, bare) = (view(@budded), view(@bare))
-  marks = cells_of(@mark, budded)
-  expect marks == cells_of('0', view(@grown))
+  buds = cells_of(@bud_glyph, budded)
+  expect buds == cells_of('0', view(@grown))
   for glyph in "1234#~".chars { expect cells_of(glyph, budded) == cells_of(glyph, bare) }
   for glyph in "▀▄█─┃".chars {
-    expect cells_of(glyph, budded) == cells_of(glyph, bare).difference(marks)
+    expect cells_of(glyph, budded) == cells_of(glyph, bare).difference(buds)
   }
 }

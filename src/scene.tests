@@ -4,8 +4,8 @@ import ./forest { Side }
 import ./game { Action }
 import ./grow
 import ./samples {
-  RandomLeg, Triplet, across, after_breaking, cells_of, crashes_among, game_after, leaves_shown,
-  out_on_the_limb, states_in, thin, two_trees,
+  BudComparison, RandomLeg, across, after_breaking, cells_of, crashes_among, game_after,
+  leaves_shown, out_on_the_limb, states_in, thin, two_trees,
 }
 import ./wood
 
@@ -283,7 +283,8 @@ test "a bud hangs where its number would, with no leaves, and hides or moves no 
   nights: u8,
   paces: u8,
 ) {
-  Triplet.new(empty, full, nights, paces).check(played => view_without_her(played, (80, 30)))
+  BudComparison.new(empty, full, nights, paces)
+    .expect_buds_in_place(played => view_without_her(played, (80, 30)))
 }
 
 test "a bud has a color of its own" {
