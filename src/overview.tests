@@ -1,9 +1,9 @@
 import ./forest { Forest }
 import ./grow
 import ./samples {
-  BudComparison, RandomLeg, after_breaking, cells_of, crashes_among, leaves_shown, states_in,
-  thinned_forest,
+  BudComparison, RandomLeg, after_breaking, crashes_among, states_in, thinned_forest,
 }
+import ./screens { cells_of, leaves_shown }
 
 fn sized_map(played: Game, size: (Int, Int)) -> Text {
   var frame = Frame.new(size)
@@ -44,18 +44,17 @@ test "the map shows every sprig's number, whichever have fallen" (seed: Int, bro
 }
 
 // The cells that these branches pass through, from fork to tip.
-fn cells_along(played: Game, ids: [Size]) -> Set<(Int, Int)> {
+fn cells_along(played: Game, ids: [Size]) -> Set<Cell> {
   woods = played.woods
   tallest = woods.trees.map(tree => tree.rungs).max() else panic("it has trees")
   corner = Point { x: woods.last_column * pace, y: (tallest + 2) * rung }
   chart = Chart { frame: Frame.new((80, 21)), corner }
-  var cells = Set<(Int, Int)>()
+  var cells = Set<Cell>()
   for id in ids {
     for quarter in 0..4 * woods.branches[id].paces {
       inner = woods.position(:branch(id, quarter / 4), played.load())
       outer = woods.position(:branch(id, quarter / 4 + 1), played.load())
-      cell = chart.cell_at(inner.toward(outer, quarter % 4 + 1, 4))
-      cells.add((cell.column, cell.row))
+      cells.add(chart.cell_at(inner.toward(outer, quarter % 4 + 1, 4)))
     }
   }
 
@@ -115,7 +114,7 @@ test "every number stands apart, in its sprig's column, whichever have fallen" (
 
   woods = played.woods
   shown = [1, 2, 3, 4].flat_map(leaves => {
-    cells_of(Char(u8('0' + leaves)), map).keys().map(((column, _)) => (column, leaves))
+    cells_of(Char(u8('0' + leaves)), map).keys().map(cell => (cell.column, leaves))
   })
 
   expect shown.sorted()

@@ -1,9 +1,10 @@
-// Small forests and helpers that the tests share.
+// The forests and games that the tests share.
 import ./app { App }
 import ./flight { Jump }
 import ./forest { Branch, Forest, Side, Sprig, Tree }
 import ./game { Action, Game }
 import ./grow
+import ./screens { cells_of }
 
 pub const thin = 0
 pub const stout = 1
@@ -81,10 +82,6 @@ pub fn fed_until(day: Int, take woods: Forest) -> Game {
   played
 }
 
-pub fn leaves_shown(screen: Str) -> Int {
-  screen.chars.filter_map(glyph => glyph.to_digit(10)).sum()
-}
-
 // One part of a random game, in which she walks and then jumps.
 pub data RandomLeg { side: Side, paces: Paces, jump: Jump }
 
@@ -128,18 +125,6 @@ pub fn crashes_among(states: [App]) -> List<Crash> {
   }
 
   crashes
-}
-
-// The column and row of each cell that shows the glyph.
-pub fn cells_of(glyph: Char, screen: Str) -> Set<(Int, Int)> {
-  var cells = Set<(Int, Int)>()
-  for row, line in screen.lines() {
-    for column, shown in line.char_list() {
-      if shown == glyph { cells.add((column, row)) }
-    }
-  }
-
-  cells
 }
 
 // Three games that differ only in a few sprigs, to show what buds change in a picture. Those sprigs

@@ -4,9 +4,10 @@ import ./forest { Side }
 import ./game { Action }
 import ./grow
 import ./samples {
-  BudComparison, RandomLeg, across, after_breaking, cells_of, crashes_among, game_after,
-  leaves_shown, out_on_the_limb, states_in, thin, two_trees,
+  BudComparison, RandomLeg, across, after_breaking, crashes_among, game_after, out_on_the_limb,
+  states_in, thin, two_trees,
 }
+import ./screens { cells_of, leaves_shown }
 import ./wood
 
 fn drawn(played: Game, size: (Int, Int) = (80, 20)) -> Frame {
@@ -138,18 +139,18 @@ fn view_without_her(played: Game, size: (Int, Int)) -> Text {
 }
 
 // The cells in sight that have wood too weak for her next move.
-fn weak_cells(played: Game, pose: Pose, size: (Int, Int)) -> Set<(Int, Int)> {
+fn weak_cells(played: Game, pose: Pose, size: (Int, Int)) -> Set<Cell> {
   woods = played.woods
   scene = Scene.new(size.0, size.1, pose.focus)
   grams = played.load().grams + played.load().added_water
-  var cells = Set<(Int, Int)>()
+  var cells = Set<Cell>()
   for id, branch in woods.branches {
     if woods.snapped.has(id) { continue }
     for (paces, Pixel { x, y }) in scene.outline(woods, id, pose.load) {
       if 0 <= x < size.0
           and 0 <= y < 2 * size.1
           and not wood.bears(branch.thickness, grams, paces) {
-        cells.add((x, y / 2))
+        cells.add(Cell { column: x, row: y / 2 })
       }
     }
   }
@@ -171,11 +172,11 @@ test "on any branch, the weak wood is ~ and the sound wood isn't" (
 }
 
 // The cells that have any pixel of her.
-fn her_cells(played: Game, pose: Pose, size: (Int, Int)) -> Set<(Int, Int)> {
+fn her_cells(played: Game, pose: Pose, size: (Int, Int)) -> Set<Cell> {
   var scene = Scene.new(size.0, size.1, pose.focus), frame = Frame.new(size)
   pose.sprite.draw(edit scene.canvas, scene.project(pose.feet), played.facing)
   scene.canvas.show(edit frame)
-  var cells = Set<(Int, Int)>()
+  var cells = Set<Cell>()
   for glyph in "▀▄█".chars { cells.add_all(cells_of(glyph, frame.text())) }
   cells
 }
@@ -243,8 +244,8 @@ test "the view marks all of each branch that y would break, and nothing else" (
     scene = Scene.new(wide_view.0, wide_view.1, resting_pose(played.woods, played.load()).focus)
     along = crash.broken()
       .flat_map(id => scene.outline(played.woods, id, played.load()))
-      .map(((_, pixel)) => (pixel.x, pixel.y.floor_div(2)))
-      .filter(((column, row)) => 0 <= column < wide_view.0 and 0 <= row < wide_view.1)
+      .map(((_, pixel)) => Cell { column: pixel.x, row: pixel.y.floor_div(2) })
+      .filter(cell => 0 <= cell.column < wide_view.0 and 0 <= cell.row < wide_view.1)
     expect cells_of('#', view_without_her(played, wide_view)) == Set.of(along)
     expect not drawn(crash.after).text().contains("#")
   }
@@ -273,8 +274,8 @@ test "of two sprigs that hang in one spot, the second's number goes below the fi
   var woods = two_trees()
   woods.first_sprigs = [1, 3].map(leaves => Sprig { place: :branch(thin, 6), leaves })
   view = drawn(Game.new(woods)).text()
-  [(column, row)] = cells_of('1', view).keys() else panic("the 1 shows once")
-  expect cells_of('3', view).keys() == [(column, row + 1)]
+  [first] = cells_of('1', view).keys() else panic("the 1 shows once")
+  expect cells_of('3', view).keys() == [first.moved(0, 1)]
 }
 
 test "a bud hangs where its number would, with no leaves, and hides or moves no number or mark" (
@@ -299,7 +300,7 @@ test "a bud sinks as its branch is bent in a replay" {
   for grams in [0, 8000, 16_000] {
     var frame = Frame.new((80, 30))
     draw(edit frame, played, Pose { ..pose, load: Load { place: :branch(thin, 8), grams } })
-    rows.extend(cells_of('o', frame.text()).keys().map(((_, row)) => row))
+    rows.extend(cells_of('o', frame.text()).keys().map(cell => cell.row))
   }
 
   expect rows.size == 3 and rows[0] < rows[1] < rows[2]
@@ -352,5 +353,6 @@ test "an arrow backs away from weak wood at the edge, in line with the landing" 
   scene.draw_weak(Pixel { x, y })
   scene.draw_target(Cell { column, row }, art.gold)
   scene.canvas.show(edit frame)
-  expect cells_of(glyph, frame.text()).keys() == [(1, 1)] and frame.text().contains("~")
+  expect cells_of(glyph, frame.text()).keys() == [Cell { column: 1, row: 1 }]
+    and frame.text().contains("~")
 }

@@ -7,9 +7,13 @@ import ./game { Game }
 import ./grow
 import ./moves { Move }
 import ./samples {
-  RandomLeg, across, cells_of, fed_until, stout, thin, thinned_forest, two_trees, two_weak_branches,
+  RandomLeg, across, fed_until, stout, thin, thinned_forest, two_trees, two_weak_branches,
 }
 import ./joey
+import ./picture { Cell }
+import ./screens {
+  advice_line, cells_of, first_cell_of, labels_in, line_at, picture_in, text_at, top_line,
+}
 
 type Tester { state: App, session: ui.Session }
 
@@ -52,17 +56,6 @@ fn Tester.watch_replay(edit self) {
 fn screen_after(keys: Str) -> Text {
   var tester = Tester.new()
   tester.type_keys(keys)
-}
-
-fn top_line(screen: Str) -> Text { "{screen.lines()[0].trim()}" }
-
-// The column and row of the first cell that has the glyph.
-fn cell_of(glyph: Char, screen: Str) -> (Int, Int)? {
-  for row, line in screen.lines() {
-    if line.char_list().find(glyph) is some(column) { return (column, row) }
-  }
-
-  none
 }
 
 test "walking out shows the sag and the strain" {
@@ -143,12 +136,12 @@ test "a warning marks the branches that y then breaks, and the map's legend says
 
   // The three on the right of the roost's tree are marked. Those on its left are only weak.
   map = tester.play("m")
-  (trunk, _) = cell_of('⌂', map) else panic("the map shows the roost")
-  marks = cells_of('#', map).filter(((_, row)) => row < 23)
-  expect marks.all(((column, _)) => trunk < column <= trunk + 6)
-  expect marks.count(((column, _)) => column == trunk + 1) == 3
-  expect cells_of('~', map).any(((column, _)) => trunk - 6 <= column < trunk)
-  expect map.lines()[23].contains("# would break") and map.contains("Any key goes back.")
+  trunk = first_cell_of('⌂', map)?.column else panic("the map shows the roost")
+  marks = cells_of('#', map).filter(cell => cell.row < 23)
+  expect marks.all(cell => trunk < cell.column <= trunk + 6)
+  expect marks.count(cell => cell.column == trunk + 1) == 3
+  expect cells_of('~', map).any(cell => trunk - 6 <= cell.column < trunk)
+  expect line_at(map, 23).contains("# would break") and map.contains("Any key goes back.")
 
   expect tester.play("x").contains("CREAK! That would break 3 branches")
   expect not tester.play("y").contains("#") and not tester.play("m").contains("#")
@@ -163,7 +156,7 @@ test "a warning marks the branches that y then breaks, and the map's legend says
 test "at 40 columns, a warning gives the count and the key" {
   var tester = Tester.in_forest(59)
   tester.session.resize((40, 24))
-  line = tester.play("4 l").lines()[22]
+  line = advice_line(tester.play("4 l"))
   expect line.contains("3 branches") and line.contains("Press y")
 }
 
@@ -173,7 +166,7 @@ test "a warning is whole on any screen that's 40 columns or wider" {
   _ = tester.type_keys(keys)
   for columns in 40..=80 {
     tester.session.resize((columns, 8))
-    line = tester.type_keys("").lines()[6].trim()
+    line = advice_line(tester.type_keys(""))
     expect line.contains(count) and line.contains("Press y") and line.ends_with(".")
   }
 }
@@ -230,7 +223,7 @@ test "while a step's warning waits, the fall is previewed in place of any jump" 
 
   // She's in column 40, and the fork is in row 10. She'll land a pace out, and 3.8 m below the
   // fork.
-  expect cell_of('X', screen_after(keys)) == (42, 19)
+  expect first_cell_of('X', screen_after(keys)) == Cell { column: 42, row: 19 }
   expect screen_after(keys).contains("Costs 1, to a branch 2.3 m down  BREAKS WOOD")
 }
 
@@ -239,8 +232,8 @@ test "on the map, she ends up in the cell that had the X" {
   (keys, move) = each(("lllll", " "), ("lllllllll", "y"))
   var tester = Tester.new()
   tester.session.resize((80, 50))
-  target = cell_of('X', tester.type_keys(keys + "m"))
-  expect target is not none and cell_of('@', tester.type_keys("m" + move + "m")) == target
+  target = first_cell_of('X', tester.type_keys(keys + "m"))
+  expect target is not none and first_cell_of('@', tester.type_keys("m" + move + "m")) == target
 }
 
 test "in the rain, the preview allows for the sag from the jump's own water" {
@@ -248,8 +241,8 @@ test "in the rain, the preview allows for the sag from the jump's own water" {
   var tester = Tester.new()
   _ = tester.type_keys("zylllll")
   tester.session.resize((80, 1000))
-  target = cell_of('X', tester.type_keys("m"))
-  expect target is not none and cell_of('@', tester.type_keys("m m")) == target
+  target = first_cell_of('X', tester.type_keys("m"))
+  expect target is not none and first_cell_of('@', tester.type_keys("m m")) == target
   expect tester.state.played.place == :branch(across, 7)
 }
 
@@ -269,12 +262,12 @@ test "in the rain, the preview says how far down she'll be with the jump's own w
 const tall_screen = (90, 68)
 
 // Where the X belongs on a tall screen, for a move that's going to end at `landing`.
-fn target_cell(played: Game, landing: Place) -> (Int, Int) {
+fn target_cell(played: Game, landing: Place) -> Cell {
   var frame = Frame.new((tall_screen.0, tall_screen.1 - 4))
   pose = scene.resting_pose(played.woods, played.load())
   scene.draw(edit frame, played, pose, Move { flight: Flight { landing }, energy: 0 })
-  (column, row) = cell_of('X', frame.text()) else panic("the landing is in sight")
-  (column, row + 1)
+  target = first_cell_of('X', frame.text()) else panic("the landing is in sight")
+  target.moved(0, 1)
 }
 
 // Presses space or y. If that makes a move, it has to be the one that was on the screen.
@@ -292,7 +285,7 @@ fn Tester.move_as_shown(edit self, key: Str) {
 
   if after.place != before.place or spent != 0 {
     expect shown.contains("Costs {spent},") and shown.contains("BREAKS WOOD") == (broken > 0)
-    expect cell_of('X', shown) == target_cell(before, after.place)
+    expect first_cell_of('X', shown) == target_cell(before, after.place)
   }
 }
 
@@ -379,7 +372,7 @@ test "the morning's line says if the joey went hungry in that night" {
     ("zy" + fed, "Morning. The joey weighs 1.0 kg, and needs 9 leaves by tonight."),
     ("zyzyzy", ""),
   )
-  expect screen_after(keys).lines()[22].trim() == line
+  expect advice_line(screen_after(keys)) == line
 }
 
 test "the night brings what the question said it would" {
@@ -597,14 +590,9 @@ test "no keys and no size of screen make it panic" (
 }
 
 test "the map shows her, the roost, the landing and weak wood, until the next key" {
-  forest_rows = screen_after("lllllm").lines()[1..22].join("\n")
+  forest_rows = picture_in(screen_after("lllllm"))
   expect forest_rows.count(each("@", "⌂", "X", "20")) == 1 and forest_rows.contains("~")
   expect screen_after("lllllm ") == screen_after("lllll")
-}
-
-fn map_of(woods: Forest) -> Text {
-  var tester = Tester.new(woods)
-  tester.type_keys("m").lines()[1..22].join("\n")
 }
 
 test "the map marks a branch that's weak only at its tip, and leaves out one that has broken" {
@@ -613,8 +601,11 @@ test "the map marks a branch that's weak only at its tip, and leaves out one tha
   var woods = two_trees()
   woods.branches[thin].paces = paces
   woods.first_sprigs.clear()
-  expect map_of(woods).contains("~") == is_weak and map_of(woods).contains("─")
-  expect not map_of(Forest { ..woods, snapped: [thin, stout, across] }).contains(each("~", "─"))
+  var standing = Tester.new(woods)
+  map = picture_in(standing.type_keys("m"))
+  expect map.contains("~") == is_weak and map.contains("─")
+  var broken = Tester.new(Forest { ..woods, snapped: [thin, stout, across] })
+  expect not picture_in(broken.type_keys("m")).contains(each("~", "─"))
 }
 
 test "a branch creaks at the last pace that bears her" {
@@ -643,10 +634,11 @@ test "a branch that points left creaks too" {
 }
 
 test "two sprigs that fall on one spot show one above the other, in the view and on the map" {
-  (keys, spot) = each(("h3 hy", (44, 18)), ("h3 hym", (34, 21)))
+  (keys, spot) =
+    each(("h3 hy", Cell { column: 44, row: 18 }), ("h3 hym", Cell { column: 34, row: 21 }))
   var tester = Tester.in_forest(20)
   screen = tester.play(keys)
-  expect cells_of('1', screen).has(spot) and cells_of('2', screen).has((spot.0, spot.1 - 1))
+  expect cells_of('1', screen).has(spot) and cells_of('2', screen).has(spot.moved(0, -1))
 }
 
 test "with a bud in reach and no sprig, the line gives the soonest bud, and then the smallest" {
@@ -661,7 +653,7 @@ test "with a bud in reach and no sprig, the line gives the soonest bud, and then
     ("zyl", "Press f to pick 1 leaf."),
     ("ff", "Bud: 20 leaves in 1 night."),
   ] {
-    line = tester.type_keys(keys).lines()[22].trim()
+    line = advice_line(tester.type_keys(keys))
     expect line.cut_text("%.  ").1 == prompt
   }
 
@@ -673,18 +665,6 @@ test "a picked sprig's bud is in reach, but f is refused" {
   screen = tester.play("2 lf")
   expect screen.contains("Leaves 3/7") and screen.contains("It creaks!  Bud: 3 leaves in 3 nights.")
   expect tester.play("f").contains("No leaves are within reach.")
-}
-
-// Just the forest, from a screen that shows it or its map.
-fn picture_in(screen: Str) -> Text {
-  lines = screen.lines()
-  lines[1..if screen.contains("Any key goes back.") { 22 } else { 21 }].join("\n")
-}
-
-// The numbers and the buds' marks in that picture, in order of their characters.
-fn labels_in(screen: Str) -> Text {
-  labels = picture_in(screen).chars.filter(glyph => glyph is '0'..='9' | '.' | 'o' | 'O')
-  labels.sorted().map(glyph => "{glyph}").join("")
 }
 
 test "both views show a dot where the 3 hung" {
@@ -749,9 +729,9 @@ test "a bud that's left on the last day shows three nights, and no spare leaf re
 test "the map's legend explains the buds, and is whole at 80 columns, with a warning or without" {
   (keys, start) = each(("m", "@ you"), ("4 lm", "# would break"))
   var tester = Tester.in_forest(59)
-  lines = tester.play(keys).lines().map(line => "{line.trim()}")
-  expect lines[22] == ". bud, 3 nights to wait   o bud, 2 nights   O bud, 1 night"
-  expect lines[23].starts_with(start) and lines[23].ends_with("Any key goes back.")
+  map = tester.play(keys)
+  expect line_at(map, 22) == ". bud, 3 nights to wait   o bud, 2 nights   O bud, 1 night"
+  expect line_at(map, 23).starts_with(start) and line_at(map, 23).ends_with("Any key goes back.")
 }
 
 test "rain is forecast on the first night, and she wakes to it dry" {
@@ -812,55 +792,51 @@ test "a lost game's top line is short, and the next game starts dry" {
   expect not screen.contains("Rain")
 }
 
-// The characters in part of a row. Rows and columns count from 1 here.
-fn text_at(screen: Str, row: Int, first: Int, last: Int) -> Text {
-  screen.lines()[row - 1].char_list()[first - 1..last].map(glyph => "{glyph}").join("")
-}
-
 test "weak wood can be told from sound without color" {
   var tester = Tester.in_forest(7)
-  expect text_at(tester.play("zyjkjk6 2 "), 12, 42, 45) == "~~~~"
+  expect text_at(tester.play("zyjkjk6 2 "), Cell { column: 41, row: 11 }, width: 4) == "~~~~"
 }
 
 test "a branch that y would break has only marks, even where it's weak" {
   var tester = Tester.in_forest(7)
   warned = tester.play("2 ll")
-  branch = [11, 12, 13].map(row => text_at(warned, row, 31, 46)).join("")
+  branch = [10, 11, 12].map(row => text_at(warned, Cell { column: 30, row }, width: 16)).join("")
   expect warned.contains("CREAK!") and branch.contains("#") and not branch.contains("~")
 }
 
 test "weak wood goes in front of leaves, numbers and sound wood, and the numbers hang lower" {
-  (seed, keys, (row, column), threes) = each<(Int, Str, (Int, Int), List<(Int, Int)>)>(
-    (118, "2 l", (12, 44), [(13, 43)]),
-    (259, "", (11, 58), [(12, 59), (13, 59)]),
-    (10, "", (21, 57), []),
+  (seed, keys, weak, threes) = each<(Int, Str, Cell, List<Cell>)>(
+    (118, "2 l", Cell { column: 43, row: 11 }, [Cell { column: 42, row: 12 }]),
+    (259, "", Cell { column: 57, row: 10 }, [11, 12].map(row => Cell { column: 58, row })),
+    (10, "", Cell { column: 56, row: 20 }, []),
   )
   var tester = Tester.in_forest(seed)
   screen = tester.play(keys)
-  expect text_at(screen, row, column, column + 1) == "~~"
-  expect threes.all(((below, at)) => text_at(screen, below, at, at) == "3")
+  expect text_at(screen, weak, width: 2) == "~~"
+  expect threes.all(cell => text_at(screen, cell) == "3")
   expect tester.render()
-    .runs()[row - 1]
+    .runs()[weak.row]
     .filter(run => run.text.contains("~"))
     .all(run => run.style.color == art.danger)
 }
 
 test "on the map, one of two numbers that would be side by side hangs a row lower" {
-  (row, column, pair) = each((10, 13, "42"), (15, 23, "24"))
+  (first, pair) = each((Cell { column: 12, row: 9 }, "42"), (Cell { column: 22, row: 14 }, "24"))
   var tester = Tester.in_forest(20)
   map = tester.play("m")
   expect labels_in(map).size == 35
-  expect text_at(map, row, column, column + 1) != pair
-  expect [(row, row + 1), (row + 1, row)].any(((left, right)) => {
-    text_at(map, left, column, column) + text_at(map, right, column + 1, column + 1) == pair
+  expect text_at(map, first, width: 2) != pair
+  expect [(0, 1), (1, 0)].any(((left_drop, right_drop)) => {
+    text_at(map, first.moved(0, left_drop)) + text_at(map, first.moved(1, right_drop)) == pair
   })
 }
 
 test "on the map, a bud that would be beside a number hangs a row lower" {
   var tester = Tester.in_forest(92)
   map = tester.play("h3 fm")
-  expect text_at(map, 7, 37, 37) == "3" and text_at(map, 8, 38, 38) == "."
-  expect text_at(map, 7, 38, 38) != "."
+  number = Cell { column: 36, row: 6 }
+  expect text_at(map, number) == "3" and text_at(map, number.moved(1, 1)) == "."
+  expect text_at(map, number.moved(1, 0)) != "."
 }
 
 const shift_left = "\x1b[1;2D"
@@ -931,13 +907,13 @@ test "a refused action says why, and costs nothing" {
   )
   var tester = Tester.in_forest(7)
   screen = tester.play(keys)
-  expect screen.lines()[22].trim() == reason and top_line(screen).contains(" 150 ")
+  expect advice_line(screen) == reason and top_line(screen).contains(" 150 ")
 }
 
 test "she keeps a leaf that she isn't hungry for" {
   var tester = Tester.in_forest(7)
   screen = tester.play("2 lfe")
-  expect screen.lines()[22].trim() == "She isn't hungry yet."
+  expect advice_line(screen) == "She isn't hungry yet."
   expect top_line(screen).contains(" 146   Leaves 3/7")
 }
 
@@ -971,7 +947,7 @@ test "a key with no job leaves a warning waiting, even a capital Y" {
 
 test "on a rung with a branch on each side, it names both" {
   var tester = Tester.in_forest(16)
-  expect tester.play("").lines()[22].trim() == "In her roost. She can step left or right."
+  expect advice_line(tester.play("")) == "In her roost. She can step left or right."
 }
 
 test "an ending stays on the screen at any key that it doesn't offer" {
