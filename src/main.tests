@@ -62,7 +62,7 @@ test "it says so if there's no terminal" {
 
 // Runs a new game in forest 7, and returns what the terminal shows after these bursts of bytes.
 // Each replay ends before the next burst.
-fn screen_after(bursts: [Str]) -> Text {
+fn terminal_after(bursts: [Str]) -> Text {
   Env.arguments = ["--seed", "7"]
   Stdout.out.clear()
   for at, burst in bursts { Stdin.after(3s * (at + 1), burst) }
@@ -78,11 +78,11 @@ fn screen_after(bursts: [Str]) -> Text {
 test "Alt-y only closes the map or the help, and leaves a warning waiting" {
   run_as_written()
   (cover, alt_y) = (each("m", "?"), "\x1by")
-  warned = screen_after(["x2 ", "ll"])
+  warned = terminal_after(["x2 ", "ll"])
   expect warned.contains("CREAK!") and warned.contains(" 146 ")
-  expect screen_after(["x2 ", "ll", cover, alt_y]) == warned
-  expect screen_after(["x2 ", "ll", cover, alt_y, alt_y]) == warned
-  broken = screen_after(["x2 ", "ll", cover, alt_y, alt_y, "y"])
+  expect terminal_after(["x2 ", "ll", cover, alt_y]) == warned
+  expect terminal_after(["x2 ", "ll", cover, alt_y, alt_y]) == warned
+  broken = terminal_after(["x2 ", "ll", cover, alt_y, alt_y, "y"])
   expect broken.contains("CRACK!") and broken.contains(" 145 ")
 }
 
@@ -95,8 +95,8 @@ test "on any screen, Alt with any key does just what x does" {
 
   // The last two lead to a warning and to an ending.
   way = each(ways_to_screens.map(keys => "{keys}") + ["x2 ll", "xzyzyzy"])
-  after_x = screen_after([way, "x"])
-  for key in keys_with_jobs { expect screen_after([way, "\x1b{key}"]) == after_x }
+  after_x = terminal_after([way, "x"])
+  for key in keys_with_jobs { expect terminal_after([way, "\x1b{key}"]) == after_x }
 }
 
 test "Esc and a second key that comes a little later are two keys" {

@@ -1,80 +1,37 @@
-// A Session runs the view with no terminal.
 import extra/tui { Color, Frame }
 import ./art
-import ./flight { Flight }
+import ./flight { Flight, Jump }
 import ./forest { Forest, Place, Side, Sprig, pace }
 import ./game { Game }
 import ./grow
+import ./joey
 import ./moves { Move }
+import ./picture { Cell }
 import ./samples {
   RandomLeg, across, fed_until, stout, thin, thinned_forest, two_trees, two_weak_branches,
 }
-import ./joey
-import ./picture { Cell }
 import ./screens {
   advice_line, cells_of, first_cell_of, labels_in, line_at, picture_in, text_at, top_line,
 }
-
-type Tester { state: App, session: ui.Session }
-
-fn Tester.new(woods: Forest = two_trees()) -> Tester {
-  Tester { state: App { seed: 0, played: Game.new(woods) }, session: ui.Session.new((80, 24)) }
-}
-
-fn Tester.render(edit self) -> Frame {
-  @session.render((edit provider) => with ui.View = edit provider { show(edit @state) })
-}
-
-// Returns the text on the screen after these keys are typed.
-fn Tester.type_keys(edit self, keys: Str) -> Text {
-  @session.send_keys(keys)
-  @render().text()
-}
-
-// A new game in a numbered forest, with the help closed.
-fn Tester.in_forest(seed: Int) -> Tester {
-  Tester { state: App.new(seed), session: ui.Session.new((80, 24)) }
-}
-
-// Types each key once the last one's replay has ended, and returns the screen after them all.
-fn Tester.play(edit self, keys: Str) -> Text {
-  for key in keys.chars {
-    _ = @type_keys("{key}")
-    @watch_replay()
-  }
-
-  @type_keys("")
-}
-
-fn Tester.watch_replay(edit self) {
-  while @state.is_animating() {
-    @session.advance(animation.frame_time)
-    _ = @type_keys("")
-  }
-}
-
-fn screen_after(keys: Str) -> Text {
-  var tester = Tester.new()
-  tester.type_keys(keys)
-}
+import ./tester { Tester, screen_in_two_trees }
 
 test "walking out shows the sag and the strain" {
-  screen = screen_after(each("l", "\x1b[C").repeat(6))
+  screen = screen_in_two_trees(each("l", "\x1b[C").repeat(6))
   expect screen.contains("Branch 60 mm, sag 61 cm, strain 69%.") and screen.contains(" 144 ")
 }
 
 test "the arrows do what h, j, k and l do" {
   (arrow, letter) = each(("\x1b[D", "h"), ("\x1b[B", "j"), ("\x1b[A", "k"), ("\x1b[C", "l"))
-  expect screen_after("jjjjjj{arrow}") == screen_after("jjjjjj{letter}")
-  expect screen_after("jjjjjj{arrow}") != screen_after("jjjjjj")
+  expect screen_in_two_trees("jjjjjj{arrow}") == screen_in_two_trees("jjjjjj{letter}")
+  expect screen_in_two_trees("jjjjjj{arrow}") != screen_in_two_trees("jjjjjj")
 }
 
 test "leaves are offered, picked and counted" {
-  expect screen_after("lll").contains("Press f to pick 2 leaves.")
-  expect screen_after("lllf").contains("Leaves 2/7")
-  expect screen_after("lllf").contains("Weight 7.5 kg")
-  expect screen_after("lllff").contains("No leaves are within reach.")
-  expect screen_after("lllfllle").contains("Leaves 1/7")
+  expect screen_in_two_trees("lll").contains("Press f to pick 2 leaves.")
+  expect screen_in_two_trees("lllf").contains("Leaves 2/7")
+  expect screen_in_two_trees("lllf").contains("Weight 7.5 kg")
+  expect screen_in_two_trees("lllff").contains("No leaves are within reach.")
+  expect screen_in_two_trees("lllfllle").contains("Leaves 1/7")
 }
 
 test "a key that's held down stops at the warning, and y goes on" {
@@ -178,21 +135,22 @@ test "she aims with w, s and the digits, and jumps with space" {
 }
 
 test "on a trunk, it says whether there's a branch to step onto" {
-  expect screen_after("").contains("In her roost. She can step right.")
-  expect screen_after("j").lines().any(line => line.trim() == "On a trunk, 6.6 m up.")
+  expect screen_in_two_trees("").contains("In her roost. She can step right.")
+  expect screen_in_two_trees("j").lines().any(line => line.trim() == "On a trunk, 6.6 m up.")
 }
 
 test "the preview follows each step, and points down at a landing that's out of sight" {
-  expect screen_after("llll").contains("Costs 6, to the floor 7.0 m down")
-    and screen_after("llll").contains("▼")
-  expect screen_after("lllll").contains("Costs 6, to a branch 0.8 m down")
-    and screen_after("lllll").contains("X")
+  expect screen_in_two_trees("llll").contains("Costs 6, to the floor 7.0 m down")
+    and screen_in_two_trees("llll").contains("▼")
+  expect screen_in_two_trees("lllll").contains("Costs 6, to a branch 0.8 m down")
+    and screen_in_two_trees("lllll").contains("X")
 }
 
 test "the preview names the jump, what would catch her, and how far up or down that is" {
   // She drops to the floor, walks three paces from the trunk and turns back to it.
-  expect screen_after("1 lllh4").contains(" 3  4 leap    5  6  Costs 6, to a trunk 1.2 m up")
-  expect screen_after("1").contains(" 1 drop    2  3  4  5  6  Costs 0, to the floor 7.2 m down")
+  expect screen_in_two_trees("1 lllh4").contains(" 3  4 leap    5  6  Costs 6, to a trunk 1.2 m up")
+  expect screen_in_two_trees("1")
+    .contains(" 1 drop    2  3  4  5  6  Costs 0, to the floor 7.2 m down")
 }
 
 test "a spring from the roost comes back to it" {
@@ -214,8 +172,8 @@ test "the roost catches a vault that comes down on it" {
 }
 
 test "a jump that would break a branch says so before space is pressed" {
-  expect not screen_after("2lllll").contains("BREAKS WOOD")
-    and screen_after("2llllll").contains("BREAKS WOOD")
+  expect not screen_in_two_trees("2lllll").contains("BREAKS WOOD")
+    and screen_in_two_trees("2llllll").contains("BREAKS WOOD")
 }
 
 test "while a step's warning waits, the fall is previewed in place of any jump" {
@@ -223,8 +181,8 @@ test "while a step's warning waits, the fall is previewed in place of any jump" 
 
   // She's in column 40, and the fork is in row 10. She'll land a pace out, and 3.8 m below the
   // fork.
-  expect first_cell_of('X', screen_after(keys)) == Cell { column: 42, row: 19 }
-  expect screen_after(keys).contains("Costs 1, to a branch 2.3 m down  BREAKS WOOD")
+  expect first_cell_of('X', screen_in_two_trees(keys)) == Cell { column: 42, row: 19 }
+  expect screen_in_two_trees(keys).contains("Costs 1, to a branch 2.3 m down  BREAKS WOOD")
 }
 
 test "on the map, she ends up in the cell that had the X" {
@@ -359,9 +317,10 @@ test "space doesn't jump while she's in the air, or while a step's fall is previ
 }
 
 test "sleeping asks first, and says what the night would bring" {
-  expect screen_after("z").contains("It would go hungry")
-    and screen_after("z").contains("with 150 energy")
-  expect screen_after("jz").contains("with 100 energy") and screen_after("zz").contains("Day 1/10")
+  expect screen_in_two_trees("z").contains("It would go hungry")
+    and screen_in_two_trees("z").contains("with 150 energy")
+  expect screen_in_two_trees("jz").contains("with 100 energy")
+    and screen_in_two_trees("zz").contains("Day 1/10")
 }
 
 test "the morning's line says if the joey went hungry in that night" {
@@ -372,7 +331,7 @@ test "the morning's line says if the joey went hungry in that night" {
     ("zy" + fed, "Morning. The joey weighs 1.0 kg, and needs 9 leaves by tonight."),
     ("zyzyzy", ""),
   )
-  expect advice_line(screen_after(keys)) == line
+  expect advice_line(screen_in_two_trees(keys)) == line
 }
 
 test "the night brings what the question said it would" {
@@ -381,15 +340,10 @@ test "the night brings what the question said it would" {
     ("lllf", "It would go hungry", 150, 0, "♥♥·"),
     ("jjjjjjlllllllllf", "That's enough. She'll keep 5.", 100, 5, "♥♥♥"),
   )
-  question = screen_after(keys + "z")
-  morning = screen_after(keys + "zy")
+  question = screen_in_two_trees(keys + "z")
+  morning = screen_in_two_trees(keys + "zy")
   expect question.contains(verdict) and question.contains("wake with {energy} energy")
   expect morning.contains(" {energy}   Leaves {kept}/8   Joey {hearts}")
-}
-
-// The color of the count of leaves in the top line.
-fn Tester.color_of_count(edit self, count: Str) -> Color? {
-  @render().runs()[0].first_where(run => run.text == count)?.style.color
 }
 
 test "six leaves of seven aren't enough, and seven are" {
@@ -398,23 +352,15 @@ test "six leaves of seven aren't enough, and seven are" {
     (7, "2 lf2 f", "7/7", Color.green, "That's enough."),
   )
   var tester = Tester.in_forest(seed)
-  expect tester.play(keys).contains("Leaves {count}") and tester.color_of_count(count) == color
+  expect tester.play(keys).contains("Leaves {count}") and tester.color_in_top_line(count) == color
   expect tester.play("z").contains(verdict)
-}
-
-// A game on this day, in which she's in her roost with these leaves, and no night has been hungry.
-fn Tester.on_day(day: Int, leaves: Size) -> Tester {
-  var tester = Tester.new()
-  tester.state.played = fed_until(day, two_trees())
-  for _ in 0..leaves { tester.state.act(:pick) }
-  tester
 }
 
 test "on any day, the screen says that supper is enough just if sleeping then costs no heart" {
   day = each(1..=joey.last_day)
   for leaves in 0..=20 {
     var tester = Tester.on_day(day, leaves)
-    color = tester.color_of_count("{leaves}/{6 + day}")
+    color = tester.color_in_top_line("{leaves}/{6 + day}")
     question = tester.type_keys("z")
     is_fed = tester.type_keys("y").contains("Joey ♥♥♥")
     expect is_fed == (tester.state.played.joey.health == joey.full_health)
@@ -509,12 +455,12 @@ test "quitting asks first" {
 }
 
 test "the key that closes the help does nothing else" {
-  expect screen_after("?").contains("Press any key to play.")
-    and screen_after("? ") == screen_after("")
+  expect screen_in_two_trees("?").contains("Press any key to play.")
+    and screen_in_two_trees("? ") == screen_in_two_trees("")
 }
 
 test "the help explains weak wood, buds, spare leaves and rain, and is whole at 80 by 24" {
-  screen = screen_after("?")
+  screen = screen_in_two_trees("?")
   for words in [
     "╭ Out on a Limb",
     "a red ~, won't bear you",
@@ -530,7 +476,7 @@ test "the help explains weak wood, buds, spare leaves and rain, and is whole at 
     expect screen.contains(words)
   }
 
-  expect not screen.contains("…") and top_line(screen) == top_line(screen_after(""))
+  expect not screen.contains("…") and top_line(screen) == top_line(screen_in_two_trees(""))
 }
 
 test "ten good suppers win, and the leaves add up" {
@@ -546,9 +492,9 @@ test "ten good suppers win, and the leaves add up" {
 }
 
 test "three hungry nights lose, and then she can start again" {
-  expect screen_after("zyzyzy").contains("Too many hungry nights")
-  expect screen_after("zyzyzyr?").contains("forest 0")
-    and screen_after("zyzyzyn?").contains("forest 1")
+  expect screen_in_two_trees("zyzyzy").contains("Too many hungry nights")
+  expect screen_in_two_trees("zyzyzyr?").contains("forest 0")
+    and screen_in_two_trees("zyzyzyn?").contains("forest 1")
 }
 
 test "a lost game gives the last day that was played, and what was left over" {
@@ -590,9 +536,9 @@ test "no keys and no size of screen make it panic" (
 }
 
 test "the map shows her, the roost, the landing and weak wood, until the next key" {
-  forest_rows = picture_in(screen_after("lllllm"))
+  forest_rows = picture_in(screen_in_two_trees("lllllm"))
   expect forest_rows.count(each("@", "⌂", "X", "20")) == 1 and forest_rows.contains("~")
-  expect screen_after("lllllm ") == screen_after("lllll")
+  expect screen_in_two_trees("lllllm ") == screen_in_two_trees("lllll")
 }
 
 test "the map marks a branch that's weak only at its tip, and leaves out one that has broken" {
@@ -609,8 +555,8 @@ test "the map marks a branch that's weak only at its tip, and leaves out one tha
 }
 
 test "a branch creaks at the last pace that bears her" {
-  expect not screen_after("l".repeat(7)).contains("It creaks!")
-  expect screen_after("l".repeat(8)).contains("It creaks!")
+  expect not screen_in_two_trees("l".repeat(7)).contains("It creaks!")
+  expect screen_in_two_trees("l".repeat(8)).contains("It creaks!")
 }
 
 test "in the rain, a branch creaks and the map marks it if the next step's water is too much" {
@@ -883,17 +829,17 @@ test "a key that term_ui has no name for counts as any other key too" {
   // Shift-F1 and Ctrl-F4 as some terminals send them, and the keypad's 5 with Ctrl and alone.
   key = each("\x1bO2P", "\x1bO5S", "\x1b[1;5E", "\x1b[E")
   keys = each("z", "q", "?", "m", "6 ", "2 ll", "zyzyzy")
-  expect screen_after_both(keys, key) == screen_after_both(keys, "x")
+  expect screen_in_forest_7(keys, key) == screen_in_forest_7(keys, "x")
 }
 
 test "a terminal's report isn't a key" {
   report = each("\x1b[I", "\x1b[?62;c", "\x1b]11;rgb:0/0/0\x07")
   keys = each("z", "m")
-  expect screen_after_both(keys, report) == screen_after_both(keys, "")
+  expect screen_in_forest_7(keys, report) == screen_in_forest_7(keys, "")
 }
 
 // The second keys come before any replay has ended.
-fn screen_after_both(first: Str, second: Str) -> Text {
+fn screen_in_forest_7(first: Str, second: Str) -> Text {
   var tester = Tester.in_forest(7)
   _ = tester.type_keys(first)
   tester.type_keys(second)
@@ -922,7 +868,7 @@ test "the energy bar turns red when it's down to two blocks" {
     each(("jjjj", "■■■·······", 31, Color.green), ("jk", "■■········", 30, Color.red))
   var tester = Tester.in_forest(7)
   expect top_line(tester.play("jk".repeat(23) + last_keys)).contains("Energy {bar} {energy} ")
-  expect tester.color_of_count(bar) == color
+  expect tester.color_in_top_line(bar) == color
 }
 
 test "with no energy the bar is empty, and she's too tired to climb but can drop" {
