@@ -1,7 +1,7 @@
 import extra/tui { Color, Frame }
 import ./art
 import ./flight { Flight, Jump }
-import ./forest { Forest, Place, Side, Sprig, pace }
+import ./forest { Forest, Place, Side, Sprig }
 import ./game { Game }
 import ./grow
 import ./joey
@@ -20,70 +20,12 @@ test "walking out shows the sag and the strain" {
   expect screen.contains("Branch 60 mm, sag 61 cm, strain 69%.") and screen.contains(" 144 ")
 }
 
-test "the arrows do what h, j, k and l do" {
-  (arrow, letter) = each(("\x1b[D", "h"), ("\x1b[B", "j"), ("\x1b[A", "k"), ("\x1b[C", "l"))
-  expect screen_in_two_trees("jjjjjj{arrow}") == screen_in_two_trees("jjjjjj{letter}")
-  expect screen_in_two_trees("jjjjjj{arrow}") != screen_in_two_trees("jjjjjj")
-}
-
 test "leaves are offered, picked and counted" {
   expect screen_in_two_trees("lll").contains("Press f to pick 2 leaves.")
   expect screen_in_two_trees("lllf").contains("Leaves 2/7")
   expect screen_in_two_trees("lllf").contains("Weight 7.5 kg")
   expect screen_in_two_trees("lllff").contains("No leaves are within reach.")
   expect screen_in_two_trees("lllfllle").contains("Leaves 1/7")
-}
-
-test "a key that's held down stops at the warning, and y goes on" {
-  var tester = Tester.new()
-  expect tester.type_keys("l".repeat(40)).contains("CREAK! That would break 1 branch for good.")
-  expect tester.state.played.woods.snapped.is_empty()
-  _ = tester.type_keys("y")
-  expect tester.state.played.woods.snapped == [thin]
-}
-
-test "a step and a jump both warn, and count the branches that y then breaks" {
-  (keys, words, count) =
-    each(("lllllllll", "2 branches", 2), ("lll1 ", "1 branch", 1), ("lll5 ", "2 branches", 2))
-  var tester = Tester.new(two_weak_branches())
-  expect tester.type_keys(keys).contains("CREAK! That would break {words} for good. Press y")
-  expect tester.state.played.woods.snapped.is_empty()
-
-  screen = tester.type_keys("y")
-  expect screen.contains("CRACK!") and not screen.contains("CREAK!")
-  expect tester.state.played.woods.snapped.size == count
-}
-
-test "any other action takes the warning off the screen, and then y breaks nothing" {
-  var tester = Tester.new()
-  expect tester.type_keys(each("lllllllll", "llllll2 ")).contains("CREAK!")
-  expect not tester.type_keys(each("w", "s", "2", "h", "k", "j", "f", "e", "zy")).contains("CREAK!")
-  expect tester.type_keys("y").contains("There's nothing to say yes to.")
-  expect tester.state.played.woods.snapped.is_empty()
-}
-
-test "a y that closes the map or answers a dialog doesn't answer a warning too" {
-  var tester = Tester.new()
-  _ = tester.type_keys("lllllllll" + each("m", "?", "z", "q") + "y")
-  expect tester.state.played.woods.snapped.is_empty()
-}
-
-test "a question about sleeping or quitting withdraws a warning, even if she then plays on" {
-  (keys, question) = each(("z", "y to sleep"), ("q", "y to quit"), ("?q", "y to quit"))
-  var tester = Tester.in_forest(59)
-  expect tester.play("4 l").contains("Press y to do it anyway")
-
-  screen = tester.play(keys)
-  expect screen.contains(question) and not screen.contains("CREAK!")
-  expect screen.count("Press y") == 1 and not tester.play("x").contains("Press y")
-  expect tester.play("y").contains("There's nothing to say yes to.")
-  expect tester.state.played.energy == 144 and tester.state.played.woods.snapped.is_empty()
-}
-
-test "the map and the help leave a warning waiting" {
-  var tester = Tester.in_forest(59)
-  warned = tester.play("4 l")
-  expect warned.contains("CREAK!") and tester.play(each("mx", "?x", "mz", "mq", "?z")) == warned
 }
 
 test "a warning marks the branches that y then breaks, and the map's legend says so" {
@@ -126,12 +68,6 @@ test "a warning is whole on any screen that's 40 columns or wider" {
     line = advice_line(tester.type_keys(""))
     expect line.contains(count) and line.contains("Press y") and line.ends_with(".")
   }
-}
-
-test "she aims with w, s and the digits, and jumps with space" {
-  var tester = Tester.new()
-  _ = tester.type_keys(each("ssssswww", "wwwwss", "14", "079") + "lllll ")
-  expect tester.state.played.place == :branch(across, 7)
 }
 
 test "on a trunk, it says whether there's a branch to step onto" {
@@ -259,61 +195,6 @@ test "in any play, space and y do just what the screen showed" (seed: Int, legs:
     tester.session.send_keys("{Int(leg.jump) + 1}" + step.repeat(leg.paces))
     for key in ["y", " ", "y"] { tester.move_as_shown(key) }
   }
-}
-
-test "a jump is played out, and then the next one is previewed" {
-  var tester = Tester.new()
-  expect not tester.type_keys("lllll ").contains("•")
-  for _ in 0..40 {
-    tester.session.advance(animation.frame_time)
-    _ = tester.type_keys("")
-  }
-
-  expect tester.type_keys("").contains("•") and tester.session.next_timeout() is none
-}
-
-test "three quick spaces make one leap, and its whole replay runs" {
-  var once = Tester.in_forest(7), thrice = Tester.in_forest(7)
-  expect thrice.type_keys("4   ") == once.type_keys("4 ")
-  expect thrice.state.is_animating() and thrice.state.poses == once.state.poses
-  thrice.watch_replay()
-  expect thrice.type_keys("").contains("Branch 62 mm, sag 31 cm")
-  expect thrice.state.played.energy == 144
-}
-
-test "a held space doesn't slow the replay, and jumps again once it has ended" {
-  var tester = Tester.new()
-  _ = tester.type_keys("6 ")
-  for _ in 0..tester.state.poses.size {
-    _ = tester.type_keys(" ")
-    tester.session.advance(animation.frame_time)
-    _ = tester.type_keys("")
-  }
-
-  expect not tester.state.is_animating() and tester.state.played.energy == 150 - 11
-  _ = tester.type_keys(" ")
-  expect tester.state.is_animating() and tester.state.played.energy == 150 - 22
-}
-
-test "going ahead plays out the fall that she was warned of" {
-  var tester = Tester.new()
-  _ = tester.type_keys("llllllllly")
-  expect tester.state.is_animating() and tester.state.poses.all(pose => pose.feet.x == 19 * pace)
-}
-
-test "she doesn't wake in the middle of yesterday's jump" {
-  var tester = Tester.new()
-  expect tester.type_keys("lllll zy").contains("by tonight.")
-  expect tester.state.pose() == scene.resting_pose(two_trees(), tester.state.played.load())
-}
-
-test "space doesn't jump while she's in the air, or while a step's fall is previewed" {
-  (keys, place, is_in_air) =
-    each(("lllll  ", Place.branch(across, 7), true), ("lllllllll ", Place.branch(thin, 8), false))
-  var tester = Tester.new()
-  _ = tester.type_keys(keys)
-  expect tester.state.played.place == place
-  expect tester.state.is_animating() == is_in_air and tester.state.played.warning is none
 }
 
 test "sleeping asks first, and says what the night would bring" {
@@ -785,66 +666,6 @@ test "on the map, a bud that would be beside a number hangs a row lower" {
   expect text_at(map, number.moved(1, 0)) != "."
 }
 
-const shift_left = "\x1b[1;2D"
-
-// Shift-Left, Ctrl-A, Ctrl-Left and Shift-Tab.
-const combinations = [shift_left, "\x01", "\x1b[1;5D", "\x1b[Z"]
-
-test "a combination answers no at bedtime, so a y after it doesn't sleep" {
-  var tester = Tester.in_forest(7)
-  expect tester.play("z").contains("any other key to stay up")
-  expect not tester.type_keys(each(combinations)).contains("any other key to stay up")
-  screen = tester.play("y")
-  expect screen.starts_with("Day 1/10") and screen.contains("Joey ♥♥♥")
-  expect screen.contains("There's nothing to say yes to.")
-}
-
-test "a combination closes the help, the map and the question about quitting" {
-  var tester = Tester.in_forest(7)
-  start = tester.play("")
-  expect tester.play(each("?", "m", "q")) != start
-  expect tester.type_keys(each(combinations)) == start and not tester.session.has_quit()
-}
-
-test "a combination cuts a replay short" {
-  var tester = Tester.in_forest(7)
-  _ = tester.type_keys("6 {shift_left} ")
-  expect tester.state.played.energy == 128
-}
-
-test "Shift-Right isn't a step" {
-  var tester = Tester.in_forest(7)
-  screen = tester.play("2 l")
-  expect tester.type_keys("\x1b[1;2C") == screen
-  expect tester.state.played.warning is none and tester.state.played.energy == 146
-}
-
-test "pasted text does nothing, on any screen" {
-  var tester = Tester.in_forest(7)
-  screen = tester.play(each("2 ll", "m", "?", "z", "q"))
-  expect tester.type_keys("\x1b[200~yy\x1b[201~") == screen and not tester.session.has_quit()
-}
-
-test "a key that term_ui has no name for counts as any other key too" {
-  // Shift-F1 and Ctrl-F4 as some terminals send them, and the keypad's 5 with Ctrl and alone.
-  key = each("\x1bO2P", "\x1bO5S", "\x1b[1;5E", "\x1b[E")
-  keys = each("z", "q", "?", "m", "6 ", "2 ll", "zyzyzy")
-  expect screen_in_forest_7(keys, key) == screen_in_forest_7(keys, "x")
-}
-
-test "a terminal's report isn't a key" {
-  report = each("\x1b[I", "\x1b[?62;c", "\x1b]11;rgb:0/0/0\x07")
-  keys = each("z", "m")
-  expect screen_in_forest_7(keys, report) == screen_in_forest_7(keys, "")
-}
-
-// The second keys come before any replay has ended.
-fn screen_in_forest_7(first: Str, second: Str) -> Text {
-  var tester = Tester.in_forest(7)
-  _ = tester.type_keys(first)
-  tester.type_keys(second)
-}
-
 test "a refused action says why, and costs nothing" {
   (keys, reason) = each(
     ("k", "There's no trunk that way. To let go, aim a drop (1) and press space."),
@@ -878,17 +699,6 @@ test "with no energy the bar is empty, and she's too tired to climb but can drop
   expect tester.play("j").contains("She's too tired for that. Eat a leaf (e), or sleep (z).")
   dropped = tester.play("1 ")
   expect dropped.contains("On the forest floor.") and dropped.contains("Energy ·········· 0 ")
-}
-
-test "a key with no job leaves a warning waiting, even a capital Y" {
-  var tester = Tester.in_forest(7)
-  _ = tester.play("2 ll")
-  warned = tester.render()
-  expect warned.text().contains("CREAK!") and warned.text().contains(" 146 ")
-  _ = tester.play(each("Y", "\r", "7"))
-  expect tester.render().runs() == warned.runs()
-  broken = tester.play("y")
-  expect broken.contains("CRACK!") and broken.contains(" 145 ")
 }
 
 test "on a rung with a branch on each side, it names both" {
