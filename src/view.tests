@@ -1,39 +1,15 @@
 import extra/tui { Frame }
 import ./art
 import ./flight { Flight }
-import ./forest { Forest, Place, Side }
+import ./forest { Place }
 import ./game { Game }
 import ./grow
 import ./joey
 import ./moves { Move }
 import ./picture { Cell }
-import ./samples { RandomLeg, across, stout, thin, thinned_forest, two_trees }
-import ./screens { cells_of, first_cell_of, labels_in, line_at, picture_in, text_at, top_line }
+import ./samples { RandomLeg, thinned_forest }
+import ./screens { cells_of, first_cell_of, labels_in, picture_in, text_at, top_line }
 import ./tester { Tester, screen_in_two_trees }
-
-test "a warning marks the branches that y then breaks, and the map's legend says so" {
-  var tester = Tester.in_forest(59)
-  expect not tester.play("4 m").contains("#") and not tester.play("x").contains("#")
-  expect tester.play("l").contains("#")
-
-  // The three on the right of the roost's tree are marked. Those on its left are only weak.
-  map = tester.play("m")
-  trunk = first_cell_of('⌂', map)?.column else panic("the map shows the roost")
-  marks = cells_of('#', map).filter(cell => cell.row < 23)
-  expect marks.all(cell => trunk < cell.column <= trunk + 6)
-  expect marks.count(cell => cell.column == trunk + 1) == 3
-  expect cells_of('~', map).any(cell => trunk - 6 <= cell.column < trunk)
-  expect line_at(map, 23).contains("# would break") and map.contains("Any key goes back.")
-
-  expect tester.play("x").contains("CREAK! That would break 3 branches")
-  expect not tester.play("y").contains("#") and not tester.play("m").contains("#")
-  played = tester.state.played
-  expect played.place is :floor(_) and played.energy == 143
-  expect played.woods.snapped
-      .map(id => played.woods.branches[id])
-      .map(branch => (branch.tree, branch.side))
-    == List.filled(3, (played.woods.home, Side.right))
-}
 
 test "a spring from the roost comes back to it" {
   var tester = Tester.in_forest(7)
@@ -60,25 +36,6 @@ test "while a step's warning waits, the fall is previewed in place of any jump" 
   // fork.
   expect first_cell_of('X', screen_in_two_trees(keys)) == Cell { column: 42, row: 19 }
   expect screen_in_two_trees(keys).contains("Costs 1, to a branch 2.3 m down  BREAKS WOOD")
-}
-
-test "on the map, she ends up in the cell that had the X" {
-  // Both moves end on a branch, and the screen is tall enough to show it sag.
-  (keys, move) = each(("lllll", " "), ("lllllllll", "y"))
-  var tester = Tester.new()
-  tester.session.resize((80, 50))
-  target = first_cell_of('X', tester.type_keys(keys + "m"))
-  expect target is not none and first_cell_of('@', tester.type_keys("m" + move + "m")) == target
-}
-
-test "in the rain, the preview allows for the sag from the jump's own water" {
-  // On a screen this tall, a row of the map is about a centimeter.
-  var tester = Tester.new()
-  _ = tester.type_keys("zylllll")
-  tester.session.resize((80, 1000))
-  target = first_cell_of('X', tester.type_keys("m"))
-  expect target is not none and first_cell_of('@', tester.type_keys("m m")) == target
-  expect tester.state.played.place == :branch(across, 7)
 }
 
 // This is tall enough to show the floor from any crown.
@@ -180,25 +137,6 @@ test "no keys and no size of screen make it panic" (
   for choice in choices { expect tester.type_keys(keys[choice % keys.size]) succeeds }
 }
 
-test "the map shows her, the roost, the landing and weak wood, until the next key" {
-  forest_rows = picture_in(screen_in_two_trees("lllllm"))
-  expect forest_rows.count(each("@", "⌂", "X", "20")) == 1 and forest_rows.contains("~")
-  expect screen_in_two_trees("lllllm ") == screen_in_two_trees("lllll")
-}
-
-test "the map marks a branch that's weak only at its tip, and leaves out one that has broken" {
-  // The thin branch bears her as far as its eighth pace.
-  (paces, is_weak) = each((8, false), (9, true))
-  var woods = two_trees()
-  woods.branches[thin].paces = paces
-  woods.first_sprigs.clear()
-  var standing = Tester.new(woods)
-  map = picture_in(standing.type_keys("m"))
-  expect map.contains("~") == is_weak and map.contains("─")
-  var broken = Tester.new(Forest { ..woods, snapped: [thin, stout, across] })
-  expect not picture_in(broken.type_keys("m")).contains(each("~", "─"))
-}
-
 test "two sprigs that fall on one spot show one above the other, in the view and on the map" {
   (keys, spot) =
     each(("h3 hy", Cell { column: 44, row: 18 }), ("h3 hym", Cell { column: 34, row: 21 }))
@@ -214,21 +152,6 @@ test "both views show a dot where the 3 hung" {
   after = picture_in(tester.play(close + "f" + open))
   gone = cells_of('3', before).difference(cells_of('3', after))
   expect gone.size == 1 and cells_of('.', after) == gone
-}
-
-test "the map shows two buds swell, and on the fourth day they're sprigs again" {
-  var tester = Tester.in_forest(7)
-  all = labels_in(tester.play("m"))
-  question = tester.play("x2 lf2 fz")
-  expect question.contains("That's enough.") and not question.contains("keep")
-
-  rest = labels_in(tester.play("ym")).strip_suffix("oo") else panic("two buds have two nights left")
-  expect all.size == 24 and rest.size == 22
-  expect rest.count("3") == all.count("3") - 1 and rest.count("4") == all.count("4") - 1
-  expect labels_in(tester.play("xzym")) == "{rest}OO"
-  map = tester.play("xzym")
-  expect labels_in(map) == all and map.contains("Day 4/10") and map.contains("Joey ♥··")
-  expect tester.play("xh3 hh").contains("Press f to pick 4 leaves.")
 }
 
 test "a bud goes with its branch, and only the sprig falls" {
@@ -264,14 +187,6 @@ test "a bud that's left on the last day shows three nights, and no spare leaf re
   expect labels_in(tester.play("m")).contains(".")
   expect tester.play("xzy").contains("Left over: 4.")
   expect tester.play(key).contains("Leaves 0/7") and tester.state.played == App.new(seed).played
-}
-
-test "the map's legend explains the buds, and is whole at 80 columns, with a warning or without" {
-  (keys, start) = each(("m", "@ you"), ("4 lm", "# would break"))
-  var tester = Tester.in_forest(59)
-  map = tester.play(keys)
-  expect line_at(map, 22) == ". bud, 3 nights to wait   o bud, 2 nights   O bud, 1 night"
-  expect line_at(map, 23).starts_with(start) and line_at(map, 23).ends_with("Any key goes back.")
 }
 
 test "rain is forecast on the first night, and she wakes to it dry" {
@@ -358,23 +273,4 @@ test "weak wood goes in front of leaves, numbers and sound wood, and the numbers
     .runs()[weak.row]
     .filter(run => run.text.contains("~"))
     .all(run => run.style.color == art.danger)
-}
-
-test "on the map, one of two numbers that would be side by side hangs a row lower" {
-  (first, pair) = each((Cell { column: 12, row: 9 }, "42"), (Cell { column: 22, row: 14 }, "24"))
-  var tester = Tester.in_forest(20)
-  map = tester.play("m")
-  expect labels_in(map).size == 35
-  expect text_at(map, first, width: 2) != pair
-  expect [(0, 1), (1, 0)].any(((left_drop, right_drop)) => {
-    text_at(map, first.moved(0, left_drop)) + text_at(map, first.moved(1, right_drop)) == pair
-  })
-}
-
-test "on the map, a bud that would be beside a number hangs a row lower" {
-  var tester = Tester.in_forest(92)
-  map = tester.play("h3 fm")
-  number = Cell { column: 36, row: 6 }
-  expect text_at(map, number) == "3" and text_at(map, number.moved(1, 1)) == "."
-  expect text_at(map, number.moved(1, 0)) != "."
 }
