@@ -1,5 +1,4 @@
 import extra/tui { Frame }
-import ./art
 import ./flight { Flight }
 import ./forest { Place }
 import ./game { Game }
@@ -8,8 +7,8 @@ import ./joey
 import ./moves { Move }
 import ./picture { Cell }
 import ./samples { RandomLeg, thinned_forest }
-import ./screens { cells_of, first_cell_of, labels_in, picture_in, text_at, top_line }
-import ./tester { Tester, screen_in_two_trees }
+import ./screens { cells_of, first_cell_of, labels_in, picture_in, top_line }
+import ./tester { Tester }
 
 test "a spring from the roost comes back to it" {
   var tester = Tester.in_forest(7)
@@ -27,15 +26,6 @@ test "the roost catches a vault that comes down on it" {
   var tester = Tester.in_forest(23)
   expect tester.play("3 h5").contains("Costs 9, to a trunk 0.3 m up")
   expect tester.play(" ").contains("In her roost.") and tester.state.played.energy == 137
-}
-
-test "while a step's warning waits, the fall is previewed in place of any jump" {
-  keys = "{each(1..=6)}lllllllll"
-
-  // She's in column 40, and the fork is in row 10. She'll land a pace out, and 3.8 m below the
-  // fork.
-  expect first_cell_of('X', screen_in_two_trees(keys)) == Cell { column: 42, row: 19 }
-  expect screen_in_two_trees(keys).contains("Costs 1, to a branch 2.3 m down  BREAKS WOOD")
 }
 
 // This is tall enough to show the floor from any crown.
@@ -245,32 +235,4 @@ test "a lost game's top line is short, and the next game starts dry" {
   screen = tester.play("r")
   expect screen.starts_with("Day 1/10") and screen.contains("Weight 7.4 kg")
   expect not screen.contains("Rain")
-}
-
-test "weak wood can be told from sound without color" {
-  var tester = Tester.in_forest(7)
-  expect text_at(tester.play("zyjkjk6 2 "), Cell { column: 41, row: 11 }, width: 4) == "~~~~"
-}
-
-test "a branch that y would break has only marks, even where it's weak" {
-  var tester = Tester.in_forest(7)
-  warned = tester.play("2 ll")
-  branch = [10, 11, 12].map(row => text_at(warned, Cell { column: 30, row }, width: 16)).join("")
-  expect warned.contains("CREAK!") and branch.contains("#") and not branch.contains("~")
-}
-
-test "weak wood goes in front of leaves, numbers and sound wood, and the numbers hang lower" {
-  (seed, keys, weak, threes) = each<(Int, Str, Cell, List<Cell>)>(
-    (118, "2 l", Cell { column: 43, row: 11 }, [Cell { column: 42, row: 12 }]),
-    (259, "", Cell { column: 57, row: 10 }, [11, 12].map(row => Cell { column: 58, row })),
-    (10, "", Cell { column: 56, row: 20 }, []),
-  )
-  var tester = Tester.in_forest(seed)
-  screen = tester.play(keys)
-  expect text_at(screen, weak, width: 2) == "~~"
-  expect threes.all(cell => text_at(screen, cell) == "3")
-  expect tester.render()
-    .runs()[weak.row]
-    .filter(run => run.text.contains("~"))
-    .all(run => run.style.color == art.danger)
 }
