@@ -53,7 +53,7 @@ test "the map's legend explains the buds, and is whole at 80 columns, with a war
 
 // ## Weak wood
 
-test "the map marks a branch that's weak only at its tip, and leaves out one that has broken" {
+test "the map has a ~ for a branch that's weak only at its tip, and leaves out one that has broken" {
   // The thin branch bears her as far as its eighth pace.
   (paces, is_weak) = each((8, false), (9, true))
   var woods = two_trees()
@@ -66,7 +66,7 @@ test "the map marks a branch that's weak only at its tip, and leaves out one tha
   expect not picture_in(broken.type_keys("m")).contains(each("~", "─"))
 }
 
-test "a weak tip is marked even if leaves grow on it" {
+test "a weak tip shows even if leaves grow on it" {
   // Branch 5 is too weak at its tip, and all the others are gone.
   var woods = grow.from_seed(0)
   for id in 0..woods.branches.size {
@@ -82,10 +82,10 @@ test "nothing that grows hides weak wood or leaves" (seed: Int, thinning: u8) {
   map = map_of(Game.new(woods))
   expect leaves_shown(map) == woods.first_sprigs.sum(sprig => sprig.leaves)
 
-  marked = cells_of('~', map)
+  weak = cells_of('~', map)
   for branch in woods.branches {
     alone = Forest { ..woods, branches: [branch], first_sprigs: [] }
-    expect marked.has_all(cells_of('~', map_of(Game.new(alone))))
+    expect weak.has_all(cells_of('~', map_of(Game.new(alone))))
   }
 }
 

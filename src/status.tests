@@ -117,7 +117,7 @@ test "a branch that points left creaks too" {
   expect tester.type_keys("h").contains("It creaks!")
 }
 
-test "in the rain, a branch creaks and the map marks it if the next step's water is too much" {
+test "in the rain, a branch creaks and is ~ on the map if the next step's water is too much" {
   // The thin branch ends at its eighth pace, and she's one short of it, after nine moves or ten.
   (keys, is_weak) = each(("jk", false), ("jk6 ", true))
   var woods = two_trees()
