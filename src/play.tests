@@ -11,6 +11,23 @@ test "a game starts in the forest that its seed grows" (seed: Int) {
   expect App.new(seed).played.woods == grow.from_seed(seed)
 }
 
+test "the first day in README.md goes as it says" {
+  var tester = Tester.in_forest(7)
+  tester.state.mode = :help
+  expect not tester.play("\r").contains("Press any key to play.")
+  for (keys, words) in [
+    ("2", "Costs 3, to a branch 1.5 m down"),
+    (" l", "It creaks!  Press f to pick 3 leaves."),
+    ("f", "Leaves 3/7"),
+    (" ", "Press f to pick 4 leaves."),
+    ("f", "Leaves 7/7"),
+    ("z", "That's enough."),
+    ("y", "Morning. The joey weighs 0.7 kg, and needs 8 leaves by tonight."),
+  ] {
+    expect tester.play(keys).contains(words)
+  }
+}
+
 // ## Jumps onto trunks
 
 test "a spring from the roost comes back to it" {
