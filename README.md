@@ -65,8 +65,8 @@ Gather the joey's supper before her energy runs out, and then sleep. After ten d
 
 - Everything on the screen is only tested. That includes the X, the weak wood, a warning's marks, the numbers and buds, the replays and every message.
 - So is how a key gets from the terminal to the game, and which action most keys ask for.
-- So are which way and how far each kind of jump goes, where a step or a climb leads, what's in reach, and how stiff and strong wood is.
-- So are the growing of a forest, the order in which sprigs come back, and the endings.
+- Tests alone show that she makes the jump that she aimed and faced, how far each kind goes, where a step or a climb leads, and what's in reach.
+- The same goes for how stiff and strong wood is, how a forest grows, the order in which sprigs come back, and the endings.
 - A simple scripted player wins the first eight forests, and loses most of them if it can only climb and drop. Nothing shows that every forest can be won.
 
 NOTES.md has the finer rules, and AGENTS.md is a guide to the code.
